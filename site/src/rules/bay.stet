@@ -1,0 +1,91 @@
+// A bay that's fit to be a puzzle, because just one of its coves explains the intake's log.
+import vectors { vec2 }
+import ./chart { Spot }
+import ./drift { Release, Track, Waters, stays_afloat }
+import ./intake_log { IntakeLog }
+import ./tide { Hour }
+
+pub const swarm_size = 400
+pub const trial_size = 20
+
+// Jellyfish start within this many cells of their cove's mark.
+const bloom_radius = 1.0
+
+// Turning by this angle from one jellyfish to the next spreads them evenly, like a sunflower's
+// seeds.
+const golden_angle = 2.399963229728653
+
+// Whatever lives in a cove sets out from around its `mark`, at the `hour` when the cove empties.
+pub data Cove { name: Text, mark: Spot, hour: Hour }
+
+pub fn Cove.release(self) -> Release { Release { spot: @mark, hour: @hour } }
+
+// Lets `count` jellyfish go from a cove. Any that would start ashore are left out.
+pub fn bloom(waters: Waters, cove: Cove, count: Size) -> List<Track> {
+  claim every track in result { rides(track, waters) }
+
+  var tracks = List<Track>()
+  for index in 0..count {
+    release = Release { spot: scatter(cove.mark, index, count), hour: cove.hour }
+    if waters.chart.is_water(release.spot) { tracks.push(waters.drift(release)) }
+  }
+
+  tracks
+}
+
+fn scatter(middle: Spot, index: Int, count: Int) -> Spot {
+  angle = golden_angle * F64(index)
+  distance = bloom_radius * (F64(index) / F64(count)).sqrt()
+  Spot.near(middle.point() + vec2(angle.cos(), angle.sin()) * distance)
+}
+
+// The track is just what these waters do with its release, and it never crosses land.
+pub spec fn rides(track: Track, waters: Waters) -> Bool {
+  waters.chart.is_water(track.release.spot)
+    and track == waters.drift(track.release)
+    and stays_afloat(track.path, waters.chart)
+}
+
+// `trials` has a trial release for each cove, and `swarm` is the whole bloom from the nursery.
+pub type Bay {
+  pub readonly waters: Waters,
+  pub readonly coves: List<Cove>,
+  pub readonly nursery: Size,
+  pub readonly swarm: List<Track>,
+  pub readonly log: IntakeLog,
+  pub readonly trials: List<List<Track>>,
+}
+  claim @nursery < @coves.size and @trials.size == @coves.size
+  // The log is the record of the very swarm that the player watches.
+  claim @swarm == bloom(@waters, @coves[@nursery], swarm_size) and @log == IntakeLog.of(@swarm)
+  claim every jellyfish in @swarm { rides(jellyfish, @waters) }
+  // Every cove has been tried, and the nursery is the only one that matches.
+  claim every i in 0..@coves.size { @trials[i] == bloom(@waters, @coves[i], trial_size) }
+  claim every i in 0..@coves.size { @log.matches(@trials[i]) == (i == @nursery) }
+
+// Tries every cove against the log of the nursery's swarm. It's the only way to make a Bay.
+pub fn Bay.keep(waters: Waters, coves: [Cove], nursery: Size) -> Bay? {
+  require nursery < coves.size
+
+  swarm = bloom(waters, coves[nursery], swarm_size)
+  log = IntakeLog.of(swarm)
+  trials = coves.map(cove => bloom(waters, cove, trial_size))
+  for index, trial in trials {
+    if log.matches(trial) != (index == nursery) { return none }
+  }
+
+  Bay { waters, coves, nursery, swarm, log, trials }
+}
+
+// Where a float goes, or none if it would start on land.
+pub fn Bay.float_track(self, drop: Release) -> Track? {
+  claim (result is not none) == @waters.chart.is_water(drop.spot)
+  claim if result is some(track) { track.release == drop and rides(track, @waters) }
+
+  // A float that starts with a jellyfish stays with it to the end.
+  claim every jellyfish in @swarm {
+    if jellyfish.release == drop { result == jellyfish }
+  }
+
+  if @waters.chart.is_water(drop.spot) { @waters.drift(drop) } else { none }
+}

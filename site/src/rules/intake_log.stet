@@ -1,0 +1,45 @@
+// The power station's record of when jellyfish hit its screens, and what it means to match that.
+import ./drift { Track }
+import ./tide { TideTime, hours_per_tide, tide_count }
+
+pub const clog_tides = 3
+pub const clog_hours = 3
+
+// The same few hours of a few tides running.
+pub data Clog { first_tide: Int, first_hour: Int }
+
+pub fn Clog.last_tide(self) -> Int { @first_tide + clog_tides - 1 }
+pub fn Clog.last_hour(self) -> Int { @first_hour + clog_hours - 1 }
+
+pub fn Clog.covers(self, time: TideTime) -> Bool {
+  @first_tide <= time.tide <= @last_tide() and @first_hour <= time.hour <= @last_hour()
+}
+
+pub fn Clog.catches(self, track: Track) -> Bool { track.arrival() is some(time) and @covers(time) }
+
+// `clog` is when the screens were busiest.
+pub type IntakeLog { pub readonly arrivals: List<TideTime>, pub readonly clog: Clog }
+
+pub fn IntakeLog.of(swarm: [Track]) -> IntakeLog {
+  arrivals = swarm.filter_map(track => track.arrival())
+  IntakeLog { clog: busiest(arrivals), arrivals }
+}
+
+// Of several that are equally busy, this gives the earliest.
+fn busiest(arrivals: [TideTime]) -> Clog {
+  var best = Clog { first_tide: 1, first_hour: 0 }, most = 0
+  for first_tide in 1..=tide_count - clog_tides + 1 {
+    for first_hour in 0..=hours_per_tide - clog_hours {
+      clog = Clog { first_tide, first_hour }
+      count = arrivals.count(time => clog.covers(time))
+      if count > most { (best, most) = (clog, count) }
+    }
+  }
+
+  best
+}
+
+// A trial release matches the log if more than half of it reaches the intake during the clog.
+pub fn IntakeLog.matches(self, trial: [Track]) -> Bool {
+  2 * trial.count(track => @clog.catches(track)) > trial.size
+}
