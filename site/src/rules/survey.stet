@@ -1,0 +1,74 @@
+// All that the player has done in one bay.
+import json { Json }
+import ./chart { Chart }
+import ./drift { Release }
+
+pub const float_count = 5
+
+pub table Refusal | message: Str {
+  on_land         | "That's dry land. Pick a spot in the water."
+  no_floats       | "All your floats are out. It's time to name a cove."
+  closed          | "You've already named a cove in this bay."
+}
+
+// `ruled_out` and `answer` are positions in the bay's list of coves.
+pub type Survey {
+  pub readonly floats_left: Size,
+  pub readonly drops: List<Release>,
+  pub readonly ruled_out: List<Size>,
+  pub readonly answer: Size?,
+}
+  // Every float is either on deck or in the water.
+  claim @floats_left + @drops.size == float_count
+
+pub Survey is Json
+
+pub fn Survey.new() -> Survey {
+  Survey { floats_left: float_count, drops: [], ruled_out: [], answer: none }
+}
+
+// A drop uses exactly one float, and one that's refused uses none.
+pub fn Survey.drop_float(edit self, drop: Release, coast: Chart) {
+  claim succeeds == (old @answer is none and old @floats_left > 0 and coast.is_water(drop.spot))
+  claim if succeeds {
+    @floats_left == old @floats_left - 1 and @drops == old @drops + [drop]
+  }
+
+  claim if fails { identical(self, old self) }
+  claim @answer == old @answer
+
+  if @answer is not none { fail Refusal.closed }
+  if @floats_left == 0 { fail Refusal.no_floats }
+  if not coast.is_water(drop.spot) { fail Refusal.on_land }
+  @floats_left -= 1
+  @drops.push(drop)
+}
+
+// Crosses a cove off, or puts it back if it's crossed off already.
+pub fn Survey.toggle_ruled_out(edit self, cove: Size) {
+  claim identical(self, Survey { ..old self, ruled_out: @ruled_out })
+
+  if @ruled_out.has(cove) {
+    @ruled_out.retain(other => other != cove)
+  } else {
+    @ruled_out.push(cove)
+  }
+}
+
+// Only the first answer counts.
+pub fn Survey.name_nursery(edit self, cove: Size) {
+  claim identical(self, Survey { ..old self, answer: some((old @answer) else cove) })
+
+  if @answer is none { @answer = cove }
+}
+
+pub const most_stars = 3
+
+pub fn Survey.stars(self, nursery: Size) -> Int { stars_for(@answer == nursery, @floats_left) }
+
+table stars_for(is_right: Bool, floats_left: Size) -> Int {
+  false | _     => 0
+  true  | 0     => 1
+  true  | 1..=2 => 2
+  true  | _     => most_stars
+}
