@@ -33,7 +33,7 @@ pub fn Capsule.distance(self, point: Point) -> F64 {
 }
 
 const basin_middle: Point = vec2(48.0, 32.0)
-const basin_radii: Point = vec2(34.5, 20.5)
+const basin_radii: Point = vec2(36.5, 21.5)
 
 // An ellipse with three broad lobes and five slight ones, each set turned by its own amount.
 pub data Basin { broad_turn: F64, slight_turn: F64 }
