@@ -8,8 +8,8 @@ import ./layout { Layout }
 import ./settle { settle }
 import ./shapes { Disc, between }
 
-const creek_water = 26.0
-const pumped_water = 110.0
+const creek_water = 36.0
+const pumped_water = 170.0
 
 // At mid ebb, every cell gives up water at this rate as the level falls.
 const tidal_drain = 0.35
@@ -18,7 +18,7 @@ const tidal_drain = 0.35
 data Eddy { middle: Point, radius: F64, speed: F64 }
 
 pub fn random_currents(edit rng: Rng, sketch: Layout, coast: Chart) -> Currents {
-  gyres = scatter_eddies(edit rng, 6, 20.0)
+  gyres = scatter_eddies(edit rng, 6, 15.0)
   races = tidal_races(edit rng, sketch)
   swirls = scatter_eddies(edit rng, 3, 6.0)
   Currents {
@@ -63,7 +63,7 @@ fn scatter_eddies(edit rng: Rng, most: Int, speed: F64) -> List<Eddy> {
 fn tidal_races(edit rng: Rng, sketch: Layout) -> List<Eddy> {
   offshore = sketch.intake - shapes.outward(sketch.station) * 6.0
   middles = sketch.islands.map(island => island.middle()) + [offshore]
-  middles.map(middle => Eddy { middle, radius: 8.0, speed: either_way(edit rng, 22.0) })
+  middles.map(middle => Eddy { middle, radius: 8.0, speed: either_way(edit rng, 30.0) })
 }
 
 fn steady_supply(sketch: Layout, coast: Chart) -> List<F64> {

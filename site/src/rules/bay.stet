@@ -9,7 +9,7 @@ pub const swarm_size = 400
 pub const trial_size = 20
 
 // Jellyfish start within this many cells of their cove's mark.
-const bloom_radius = 1.0
+const bloom_radius = 0.7
 
 // Turning by this angle from one jellyfish to the next spreads them evenly, like a sunflower's
 // seeds.

@@ -27,7 +27,7 @@ test "a bloom starts round its cove's mark, at its cove's hour" {
   expect Set.of(tracks.map(track => track.release.spot)).size == 20
   for track in tracks {
     expect track.release.hour == 3
-    expect track.release.spot.is_within(1000, Spot { x: 20_000, y: 30_000 })
+    expect track.release.spot.is_within(700, Spot { x: 20_000, y: 30_000 })
   }
 }
 

@@ -1,0 +1,113 @@
+// Makes random bays until one of them is a fair puzzle, and an interesting one.
+import random { Rng }
+import ../rules/bay { Bay, Cove, bloom, trial_size }
+import ../rules/chart { Spot }
+import ../rules/drift { Track, Waters }
+import ../rules/intake_log { IntakeLog }
+import ../rules/routes
+import ./circulation
+import ./layout { Layout }
+import ./names
+import ./shapes { between }
+import ./terrain { Terrain }
+
+// A shorter journey than this would be over before it had gone anywhere.
+const fewest_tides = 4
+
+// With this many coves sending floats to the intake, it's the timing that tells them apart.
+const fewest_suspects = 4
+
+const tries_per_layout = 8
+
+pub data Puzzle { sketch: Layout, ground: Terrain, bay: Bay }
+
+// The same number always gives the same puzzle.
+pub fn find(number: Size) -> Puzzle {
+  claim is_fair(result.bay)
+
+  var attempt = 0
+  loop {
+    var rng = random.stream(number, attempt)
+    if propose(edit rng) is some(found) and is_fair(found.bay) { return found }
+    attempt += 1
+  }
+}
+
+// A float never misleads a player who drops it on a cove's mark at that cove's hour. It arrives
+// during the clog if the cove is the nursery, and otherwise it doesn't.
+fn is_fair(kept: Bay) -> Bool {
+  claim result
+    == every i in 0..kept.coves.size { float_matches(kept, kept.coves[i]) == (i == kept.nursery) }
+
+  for index, cove in kept.coves {
+    if float_matches(kept, cove) != (index == kept.nursery) { return false }
+  }
+
+  true
+}
+
+fn float_matches(kept: Bay, cove: Cove) -> Bool {
+  kept.float_track(cove.release()) is some(track) and kept.log.clog.catches(track)
+}
+
+fn propose(edit rng: Rng) -> Puzzle? {
+  sketch = Layout.random(edit rng)
+  ground = sketch.terrain()
+  (coast, intake) = (ground.chart(), Spot.near(sketch.intake))
+  if not routes.is_one_body(coast, intake) { return none }
+
+  waters = Waters {
+    currents: circulation.random_currents(edit rng, sketch, coast),
+    chart: coast,
+    intake,
+  }
+
+  Puzzle { bay: try seed_coves(edit rng, sketch, waters), sketch, ground }
+}
+
+// Currents are slow to work out, so each set gets several tries, with new marks and hours.
+fn seed_coves(edit rng: Rng, sketch: Layout, waters: Waters) -> Bay? {
+  for _ in 0..tries_per_layout {
+    coves = name_coves(edit rng, sketch)
+    nursery = choose_nursery(waters, coves) else continue
+    kept = Bay.keep(waters, coves, nursery) else continue
+
+    // A small trial can be lucky, so the whole swarm has to keep to the clog as well.
+    if kept.log.matches(kept.swarm) { return kept }
+  }
+
+  none
+}
+
+// Each cove empties at some hour of the ebb.
+fn name_coves(edit rng: Rng, sketch: Layout) -> List<Cove> {
+  List.filled_by(sketch.inlets.size, index => {
+    inlet = sketch.inlets[index]
+    mark = Spot.near(inlet.pool.middle - inlet.heading() * between(edit rng, 0.0, 2.0))
+    Cove { name: names.cove_name(edit rng, index), mark, hour: rng.below(6) }
+  })
+}
+
+// Of the coves whose swarms would make a good log, this gives the farthest from the intake.
+fn choose_nursery(waters: Waters, coves: [Cove]) -> Size? {
+  var promising = List<Size>(), suspects = 0
+  for index, cove in coves {
+    if not waters.chart.is_water(cove.mark) { return none }
+    arrival = waters.drift(cove.release()).arrival() else continue
+    suspects += 1
+    if arrival.tide >= fewest_tides and keeps_clogging(bloom(waters, cove, trial_size)) {
+      promising.push(index)
+    }
+  }
+
+  if suspects < fewest_suspects { return none }
+  promising.max_by(index => (coves[index].mark.point() - waters.intake.point()).length())
+}
+
+// Most of the jellyfish come at one stage of the tide, and they do so on more than one tide.
+fn keeps_clogging(trial: [Track]) -> Bool {
+  log = IntakeLog.of(trial)
+  clogged = log.arrivals.filter(time => log.clog.covers(time))
+  worst_tide = clogged.map(time => clogged.count(other => other.tide == time.tide)).max() else 0
+  log.matches(trial) and clogged.size - worst_tide >= trial.size / 5
+}

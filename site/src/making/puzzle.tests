@@ -1,0 +1,29 @@
+import ../rules/chart { cell_size }
+
+test "a bay's number is enough to make it again, and the next one is different" {
+  set_time_limit(120s)
+  first = find(1)
+  expect first.bay == find(1).bay
+  expect first.bay.waters.chart != find(2).bay.waters.chart
+}
+
+test "a puzzle has several suspects, and the timing picks out its nursery" {
+  set_time_limit(120s)
+  kept = find(each(1..=6)).bay
+  arrivals = kept.coves.map(cove => (try kept.float_track(cove.release())).arrival())
+  expect arrivals.size == 8 and arrivals.count(arrival => arrival is not none) >= 4
+
+  (first_tide, first_hour) = (kept.log.clog.first_tide, kept.log.clog.first_hour)
+  for index, arrival in arrivals {
+    is_on_time =
+      arrival is some(time) and 0 <= time.tide - first_tide < 3 and 0 <= time.hour - first_hour < 3
+    expect is_on_time == (index == kept.nursery)
+  }
+}
+
+test "most of the swarm clogs the intake at one stage, on more than one tide" {
+  set_time_limit(120s)
+  log = find(each(1..=6)).bay.log
+  clogged = log.arrivals.filter(time => log.clog.covers(time))
+  expect clogged.size > 200 and Set.of(clogged.map(time => time.tide)).size >= 2
+}
