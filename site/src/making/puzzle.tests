@@ -1,5 +1,3 @@
-import ../rules/chart { cell_size }
-
 test "a bay's number is enough to make it again, and the next one is different" {
   set_time_limit(120s)
   first = find(1)

@@ -1,0 +1,71 @@
+// Drawing on the chart. Positions are in cells, and sizes are in pixels of a chart that's 960 wide.
+import browser
+import math { tau }
+import ../rules/chart { Point, columns, rows }
+
+pub const cell_pixels = 10.0
+
+// The canvases have twice as many pixels as that each way, to stay sharp on a large or fine screen.
+const sharpness = 2
+pub const canvas_width = columns * 10 * sharpness
+pub const canvas_height = rows * 10 * sharpness
+
+pub data Pen { context: CanvasRenderingContext2D }
+
+// Wipes a canvas, and gives a pen for it.
+pub fn Pen.on_blank(canvas: HTMLCanvasElement) -> Pen? {
+  context = try canvas.get_context("2d")
+  context.reset()
+  context.scale(sharpness, sharpness)
+  context.line_cap = :round
+  context.line_join = :round
+  context.text_align = :center
+  context.text_baseline = :middle
+  Pen { context }
+}
+
+// Adds a line through some points to the shape that `fill` or `stroke` will finish.
+pub fn Pen.line(self, points: [Point]) {
+  for index, point in points {
+    (x, y) = (point.x * cell_pixels, point.y * cell_pixels)
+    if index == 0 { @context.move_to(x, y) } else { @context.line_to(x, y) }
+  }
+}
+
+pub fn Pen.circle(self, middle: Point, radius: F64) {
+  (x, y) = (middle.x * cell_pixels, middle.y * cell_pixels)
+  @context.move_to(x + radius, y)
+  @context.arc(x, y, radius, 0, tau)
+}
+
+pub fn Pen.fill(self, color: Str) {
+  @context.fill_style = color
+  @context.fill()
+  @context.begin_path()
+}
+
+pub fn Pen.stroke(self, color: Str, width: F64, dashes: [F64] = []) {
+  @context.stroke_style = color
+  @context.line_width = width
+  @context.set_line_dash(dashes)
+  @context.stroke()
+  @context.begin_path()
+}
+
+pub fn Pen.disc(self, middle: Point, radius: F64, color: Str) {
+  @circle(middle, radius)
+  @fill(color)
+}
+
+pub fn Pen.write(self, words: Str, middle: Point, font: Str, color: Str) {
+  @context.font = font
+  @context.fill_style = color
+  @context.fill_text(words, middle.x * cell_pixels, middle.y * cell_pixels)
+}
+
+pub fn Pen.faded(self, opacity: F64, draw: fn()) {
+  before = @context.global_alpha
+  @context.global_alpha = before * opacity.clamp(0.0, 1.0)
+  draw()
+  @context.global_alpha = before
+}
