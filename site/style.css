@@ -4,11 +4,11 @@
 
 :root {
   --font-heading: "Iowan Old Style", "Palatino Linotype", Palatino, Georgia, serif;
-  --background: #081423;
-  --popover: #0f2033;
-  --card: #0f2033;
+  --background: light-dark(#fff, #081423);
+  --popover: light-dark(#fff, #0f2033);
+  --card: light-dark(#fff, #0f2033);
   --border: #22394f;
-  --muted-foreground: #9db2c5;
+  --muted-foreground: light-dark(#44586b, #9db2c5);
   --glow: #7df3e1;
   --intake: #ff7ab8;
   --gold: #ffd166;
@@ -27,7 +27,10 @@
 .office h1 { font-size: 1.6rem; font-style: italic; font-weight: 500; color: var(--glow) }
 
 .office > main { display: grid; grid-template-columns: minmax(0, 1fr) var(--side); gap: 1rem; align-items: start }
-.table { display: grid; gap: 0.75rem; grid-template-columns: minmax(0, 1fr) }
+.table, .office aside { display: grid; gap: 0.75rem; grid-template-columns: minmax(0, 1fr) }
+
+.panel { display: grid; gap: 0.5rem; padding: 0.8rem 1rem; border: 1px solid var(--border); border-radius: 0.5rem; background: var(--card) }
+.panel h2 { font-size: 1.15rem; font-weight: 500; letter-spacing: 0 }
 
 .loading { display: flex; gap: 0.75rem; align-items: center; justify-content: center; min-height: 70dvh }
 

@@ -1,7 +1,9 @@
 // A game in which the player drops floats into a tidal bay, to find where its jellyfish come from.
+import widgets/tooltips
 import ./game
 import ./making/names
 import ./views/chart_table { ChartTable }
+import ./views/log_panel { LogPanel }
 
 view Page() {
   <div class="office dark">
@@ -12,9 +14,13 @@ view Page() {
       </hgroup>
     </header>
     if game.current is some(found) {
-      <main><div class="table"><ChartTable found={found}/></div></main>
+      <main>
+        <div class="table"><ChartTable found={found}/></div>
+        <aside><LogPanel log={found.bay.log}/></aside>
+      </main>
     } else {
       <p class="loading" role="status"><span class="spinner"></span>"Sounding the bay…"</p>
     }
+    <tooltips.Tooltips/>
   </div>
 }

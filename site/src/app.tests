@@ -1,4 +1,5 @@
-import test_tabs { becomes_true, css, open_tab }
+import test_tabs
+import ./playing { open_bay }
 
 with test_tabs
 
@@ -8,7 +9,6 @@ test "the address chooses the bay, and a bad one gives the first" {
     ("/?bay=-4", "Chart 1 · Moonwater Sound"),
     ("/?bay=kelp", "Chart 1 · Moonwater Sound"),
   )
-  tab = open_tab(address)
-  expect becomes_true(10s, () => tab.is_visible(css(".chart")))
+  tab = open_bay(address)
   expect tab.is_visible(title)
 }

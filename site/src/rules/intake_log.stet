@@ -43,3 +43,10 @@ fn busiest(arrivals: [TideTime]) -> Clog {
 pub fn IntakeLog.matches(self, trial: [Track]) -> Bool {
   2 * trial.count(track => @clog.catches(track)) > trial.size
 }
+
+// How many jellyfish came in each hour that had any.
+pub fn IntakeLog.tally(self) -> Map<TideTime, Int> {
+  var counts = Map<TideTime, Int>()
+  for time in @arrivals { counts.get_or_insert(time, 0) += 1 }
+  counts
+}

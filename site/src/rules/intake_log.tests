@@ -34,3 +34,8 @@ test "half of a trial isn't enough to match, and nor is an empty one" {
   expect not log.matches([arriving(5, 6), lost()])
   expect not log.matches([])
 }
+
+test "the tally counts each hour's arrivals" {
+  counts = IntakeLog.of([arriving(4, 7), arriving(5, 7), arriving(4, 7)]).tally()
+  expect counts.size == 2 and counts.get(TideTime { tide: 4, hour: 7 }) == 2
+}

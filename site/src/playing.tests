@@ -1,0 +1,21 @@
+// Steps that the page's tests share.
+//
+// Most of them play chart 1, whose log has its clog in hours 8 to 10 of tides 4 to 6. The rules
+// alone, with no page, give these fates for a float from each cove's mark:
+//
+//     Abbot Hole    adrift            Echo Cove     tide 4, hour 9 (the nursery)
+//     Beacon Hole   tide 4, hour 4    Flint Pool    out to sea in tide 8
+//     Chapel Pool   tide 2, hour 4    Garnet Haven  tide 8, hour 8
+//     Dunlin Cove   tide 1, hour 9    Hermit Cove   out to sea in tide 6
+import test_tabs { BrowserTab, becomes_true, css, open_tab }
+
+pub fn open_bay(address: Str = "/") -> BrowserTab {
+  tab = open_tab(address)
+  tab.set_frame_rate(5)
+  wait_for_chart(tab)
+  tab
+}
+
+pub fn wait_for_chart(tab: BrowserTab) {
+  expect becomes_true(10s, () => tab.is_visible(css(".chart")))
+}

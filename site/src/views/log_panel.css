@@ -1,0 +1,8 @@
+svg { width: 100%; max-width: 26rem; margin-inline: auto }
+strong { color: var(--intake); white-space: nowrap }
+text { font-size: 10.5px; fill: var(--muted-foreground) }
+line { stroke: var(--border) }
+.ruled { fill: #0b1929 }
+.ruled.odd { fill: #081423 }
+.clog { fill: #ff7ab81c; stroke: var(--intake); stroke-width: 1.5 }
+.jellyfish { fill: var(--glow); opacity: 0.85 }

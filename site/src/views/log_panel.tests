@@ -1,0 +1,25 @@
+import test_tabs { css }
+import ../making/puzzle
+import ../playing { open_bay }
+
+with test_tabs
+
+test "the clog is put in words, and outlined on the same rows and columns" {
+  tab = open_bay()
+  expect tab.texts(css(".clue strong")) == ["hours 8–10", "tides 4–6"]
+  outline = ["x", "y", "width", "height"].map(name => tab.attribute(css(".clog"), name) else "")
+  expect outline == ["216", "69", "66", "51"]
+}
+
+test "each hour's bubble counts the swarm's own arrivals" {
+  tab = open_bay()
+  caught = puzzle.find(1).bay.swarm.filter(jellyfish => jellyfish.fate == :caught)
+  hours = caught.map(jellyfish => jellyfish.end_tick() / 6)
+  expect tab.count(css(".jellyfish")) == Set.of(hours).size
+  for hour in Set.of(hours) {
+    cell = "g[transform='translate({51 + hour % 12 * 22} {26 + hour / 12 * 17}.5)']"
+    count = hours.count(other => other == hour)
+    expect tab.attribute(css("{cell} .jellyfish"), "data-tip")
+      == "Tide {hour / 12 + 1}, hour {hour % 12}: {count} jellyfish"
+  }
+}
