@@ -1,8 +1,10 @@
 // A game in which the player drops floats into a tidal bay, to find where its jellyfish come from.
+import widgets/toasts
 import widgets/tooltips
 import ./game
 import ./making/names
 import ./views/chart_table { ChartTable }
+import ./views/deck { Deck }
 import ./views/log_panel { LogPanel }
 
 view Page() {
@@ -15,12 +17,13 @@ view Page() {
     </header>
     if game.current is some(found) {
       <main>
-        <div class="table"><ChartTable found={found}/></div>
+        <div class="table"><ChartTable found={found}/><Deck/></div>
         <aside><LogPanel log={found.bay.log}/></aside>
       </main>
     } else {
       <p class="loading" role="status"><span class="spinner"></span>"Sounding the bay…"</p>
     }
+    <toasts.ToastList/>
     <tooltips.Tooltips/>
   </div>
 }

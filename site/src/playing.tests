@@ -7,7 +7,7 @@
 //     Beacon Hole   tide 4, hour 4    Flint Pool    out to sea in tide 8
 //     Chapel Pool   tide 2, hour 4    Garnet Haven  tide 8, hour 8
 //     Dunlin Cove   tide 1, hour 9    Hermit Cove   out to sea in tide 6
-import test_tabs { BrowserTab, becomes_true, css, open_tab }
+import test_tabs { BrowserTab, TestColor, becomes_true, css, open_tab }
 
 pub fn open_bay(address: Str = "/") -> BrowserTab {
   tab = open_tab(address)
@@ -19,3 +19,18 @@ pub fn open_bay(address: Str = "/") -> BrowserTab {
 pub fn wait_for_chart(tab: BrowserTab) {
   expect becomes_true(10s, () => tab.is_visible(css(".chart")))
 }
+
+// `x` and `y` are in the chart's cells.
+pub fn click_chart(tab: BrowserTab, x: F64, y: F64) {
+  scale = tab.bounding_box(css(".plot")).width / 96.0
+  tab.point_at(css(".plot"), x * scale, y * scale)
+  tab.pointer_down()
+  tab.pointer_up()
+}
+
+pub fn color_at(tab: BrowserTab, canvas: Str, x: F64, y: F64) -> TestColor {
+  scale = tab.bounding_box(css(canvas)).width / 96.0
+  tab.color_at(css(canvas), x * scale, y * scale)
+}
+
+pub fn stock(tab: BrowserTab) -> Text { tab.texts(css(".stock")).join("") }

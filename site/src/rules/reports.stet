@@ -1,6 +1,7 @@
 // The little that a float tells the player: where it is at each high water, and how it ended up.
+import ./bay { Bay }
 import ./chart { Chart, Point, Spot }
-import ./drift { Track }
+import ./drift { Release, Track }
 import ./routes
 import ./tide { TideTime, ticks_per_tide }
 
@@ -21,7 +22,17 @@ pub fn reports(track: Track) -> List<Spot> {
 // went.
 pub data Leg { route: List<Point>, end_tick: Int, tide: Int? }
 
-pub fn legs(track: Track, coast: Chart) -> List<Leg> {
+pub data Voyage { track: Track, legs: List<Leg> }
+
+pub fn Voyage.of(drop: Release, kept: Bay) -> Voyage? {
+  claim (result is none) == (kept.float_track(drop) is none)
+  claim if result is some(voyage) { kept.float_track(drop) == voyage.track }
+
+  track = try kept.float_track(drop)
+  Voyage { legs: legs(track, kept.waters.chart), track }
+}
+
+fn legs(track: Track, coast: Chart) -> List<Leg> {
   var found = List<Leg>(), from = track.release.spot
   for index, to in reports(track) {
     route = routes.between(from, to, coast)

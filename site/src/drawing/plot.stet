@@ -1,0 +1,69 @@
+// What the player pencils onto the chart: each float's reports, and the next drop's target.
+import vectors { vec2 }
+import ../rules/chart { Point }
+import ../rules/reports { Leg, Voyage }
+import ./pen { Pen }
+
+pub const float_colors: List<Literal> = ["#d1431d", "#1f66d0", "#17824a", "#8543c9", "#a36400"]
+
+// A leg is drawn in over this many ticks once its report has come, and its ripple lasts longer.
+const drawing_ticks = 22.0
+const ripple_ticks = 60.0
+
+// Draws as much of a voyage as has been reported by `tick`.
+pub fn draw_voyage(pen: Pen, voyage: Voyage, index: Size, tick: F64) {
+  color = float_colors[index]
+  heard = voyage.legs.filter(leg => F64(leg.end_tick) <= tick)
+  for leg in heard {
+    pen.line(first_part(leg.route, (tick - F64(leg.end_tick)) / drawing_ticks))
+  }
+
+  pen.stroke(color, 2.0, dashes: [0.1, 4.5])
+  for leg in heard { draw_report(pen, leg, color, tick - F64(leg.end_tick)) }
+  draw_float(pen, voyage.track.release.spot.point(), index)
+}
+
+fn first_part(route: [Point], share: F64) -> List<Point> {
+  if share >= 1.0 { return route }
+
+  reach = share * F64(route.size - 1)
+  whole = reach.to_int_clamped(0, route.size - 2)
+  route[..whole + 1] + [route[whole].mix(route[whole + 1], reach - F64(whole))]
+}
+
+fn draw_report(pen: Pen, leg: Leg, color: Str, age: F64) {
+  at = leg.route[leg.route.size - 1]
+  if age < ripple_ticks {
+    pen.circle(at, 8.0 + 28.0 * (age / ripple_ticks).sqrt())
+    pen.faded(1.0 - age / ripple_ticks, () => pen.stroke(color, 2.0))
+  }
+
+  if leg.tide is some(number) {
+    pen.disc(at, 8.2, color)
+    pen.disc(at, 6.7, "#ffffff")
+    pen.write("{number}", at + vec2(0.0, 0.06), "bold 10px system-ui, sans-serif", color)
+  } else {
+    pen.line([at - 0.4, at + 0.4])
+    pen.line([at + vec2(-0.4, 0.4), at + vec2(0.4, -0.4)])
+    pen.stroke(color, 3.0)
+  }
+}
+
+pub fn draw_float(pen: Pen, at: Point, index: Size) {
+  pen.line(diamond(at, 1.35))
+  pen.fill("#ffffff")
+  pen.line(diamond(at, 1.15))
+  pen.fill(float_colors[index])
+  pen.write("{index + 1}", at + vec2(0.0, 0.06), "bold 11px system-ui, sans-serif", "#ffffff")
+}
+
+fn diamond(at: Point, size: F64) -> List<Point> {
+  [at + vec2(size, 0.0), at + vec2(0.0, size), at - vec2(size, 0.0), at - vec2(0.0, size)]
+}
+
+pub fn draw_target(pen: Pen, at: Point) {
+  pen.disc(at, 15.0, "#ffd16688")
+  pen.circle(at, 15.0)
+  for tip in diamond(at, 2.2) { pen.line([at.mix(tip, 0.45), tip]) }
+  pen.stroke("#12263a", 2.0)
+}

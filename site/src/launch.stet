@@ -1,0 +1,77 @@
+// Where and when the next float will go in, and the wait for its reports.
+import widgets/toasts
+import ./game
+import ./rules/chart { Point, Spot }
+import ./rules/drift { Release }
+import ./rules/routes
+import ./rules/survey { Refusal }
+import ./rules/tide { Hour, last_tick, ticks_per_tide }
+
+// A click this near to a cove's mark is taken to mean the mark.
+const snap_distance = 2200
+
+const ticks_per_second = 110.0
+
+// The clock runs a tide past the last report, so that its ripple has time to fade.
+const all_heard = F64(last_tick + ticks_per_tide)
+
+pub var target: Spot? = none
+pub var hour: Hour = 0
+
+// The cove that was last aimed at. It stays chosen after a drop, so that it can be named.
+pub var cove: Size? = none
+
+// How far the newest float has got. The earlier ones have told all that they will.
+var newest_tick = all_heard
+
+pub live planned: Release? = @target.map(spot => Release { spot, hour: @hour })
+
+pub fn tick_of(index: Size) -> F64 {
+  if index == game.floats.size - 1 { @newest_tick } else { all_heard }
+}
+
+pub fn set_hour(chosen: Hour) { @hour = chosen }
+
+pub fn aim_at_cove(index: Size) {
+  found = game.current else return
+  @cove = index
+  @target = found.bay.coves[index].mark
+  @hour = found.bay.coves[index].hour
+}
+
+pub fn aim_at(point: Point) {
+  found = game.current else return
+  spot = Spot.near(point)
+  if found.bay.coves.find_where(near => near.mark.is_within(snap_distance, spot)) is some(index) {
+    aim_at_cove(index)
+    return
+  }
+
+  @cove = none
+  @target = routes.nearest_water(spot, found.bay.waters.chart)
+  if @target is none { toasts.show(Refusal.on_land.message) }
+}
+
+// The target is cleared, so that a double click can't spend a second float.
+pub fn drop_float() {
+  drop = @planned else return
+  game.drop_float(drop) catch refusal {
+    toasts.show(refusal.message)
+    return
+  }
+
+  @target = none
+  listen(drop)
+}
+
+action listen(drop: Release) {
+  restart if running
+
+  @newest_tick = F64(drop.tick())
+  var last_frame = await Window.next_frame()
+  while @newest_tick < all_heard {
+    now = await Window.next_frame()
+    @newest_tick += ticks_per_second * min(now - last_frame, 250.0) / 1000.0
+    last_frame = now
+  }
+}

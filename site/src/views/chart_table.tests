@@ -1,0 +1,41 @@
+import test_tabs { wait }
+import ../making/puzzle
+import ../playing { click_chart, color_at, open_bay }
+import ../rules/drift { Release }
+
+with test_tabs
+
+test "the chart is blue wherever the swarm goes, and buff on an island" {
+  tab = open_bay()
+  for jellyfish in puzzle.find(1).bay.swarm[..3] {
+    for step in 20..jellyfish.path.size - 20 by 20 {
+      point = jellyfish.path[step].point()
+      color = color_at(tab, ".sheet-day", point.x, point.y)
+      expect color.g > color.r
+    }
+  }
+
+  island = color_at(tab, ".sheet-day", 28.0, 30.0)
+  expect island.r > island.g
+}
+
+test "a float is plotted where it is at each high water, once that has come, and nowhere between" {
+  kept = puzzle.find(1).bay
+  track = kept.float_track(Release { spot: kept.coves[6].mark, hour: 9 }) else panic("it's on land")
+  tab = open_bay()
+  click_chart(tab, 50.0, 10.0)
+  tab.type("Hour of the drop", "9")
+  tab.click("Drop float")
+
+  // A drop at hour 9 has 18 ticks to go until its first high water.
+  third = track.path[18 + 2 * 72].point()
+  expect color_at(tab, ".plot", third.x, third.y).a == 0
+  wait(10s)
+  for step in 18..track.path.size by 72 {
+    point = track.path[step].point()
+    expect color_at(tab, ".plot", point.x, point.y).a == 255
+  }
+
+  between = track.path[18 + 2 * 72 + 36].point()
+  expect color_at(tab, ".plot", between.x, between.y).a == 0
+}

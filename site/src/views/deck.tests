@@ -1,0 +1,40 @@
+import test_tabs { css, wait }
+import ../playing { click_chart, open_bay, stock }
+
+with test_tabs
+
+test "aiming is free, and a drop uses one float even if it's clicked twice" {
+  tab = open_bay()
+  expect tab.is_disabled("Drop float")
+  click_chart(tab, 55.0, 24.0)
+  click_chart(tab, 38.0, 38.0)
+  expect stock(tab) == "5 floats left"
+  tab.double_click("Drop float")
+  expect stock(tab) == "4 floats left" and tab.is_disabled("Drop float")
+}
+
+test "a click on land says so, and takes away the old target" {
+  tab = open_bay()
+  click_chart(tab, 55.0, 24.0)
+  click_chart(tab, 28.0, 30.0)
+  expect tab.is_visible("That's dry land. Pick a spot in the water.")
+  expect tab.is_disabled("Drop float") and stock(tab) == "5 floats left"
+}
+
+test "five floats can go in without waiting, and then no more" {
+  tab = open_bay()
+  for left in ["4 floats", "3 floats", "2 floats", "1 float", "0 floats"] {
+    click_chart(tab, 55.0, 24.0)
+    tab.click("Drop float")
+    expect stock(tab) == "{left} left"
+  }
+
+  click_chart(tab, 55.0, 24.0)
+  expect tab.is_disabled("Drop float")
+}
+
+test "the dial names the stage of the tide" {
+  tab = open_bay()
+  tab.type("Hour of the drop", "6")
+  expect tab.texts(css(".chosen-hour")) == ["Drop at hour 6, low water"]
+}
