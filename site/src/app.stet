@@ -5,7 +5,9 @@ import ./game
 import ./making/names
 import ./views/chart_table { ChartTable }
 import ./views/deck { Deck }
+import ./views/float_list { FloatList }
 import ./views/log_panel { LogPanel }
+import ./launch
 
 view Page() {
   <div class="office dark">
@@ -17,8 +19,10 @@ view Page() {
     </header>
     if game.current is some(found) {
       <main>
-        <div class="table"><ChartTable found={found}/><Deck/></div>
-        <aside><LogPanel log={found.bay.log}/></aside>
+        <div class="table"><ChartTable found={found}/><Deck kept={found.bay}/></div>
+        <aside>
+          <LogPanel log={found.bay.log} floats={launch.news}/><FloatList kept={found.bay}/>
+        </aside>
       </main>
     } else {
       <p class="loading" role="status"><span class="spinner"></span>"Sounding the bay…"</p>

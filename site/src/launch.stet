@@ -3,6 +3,7 @@ import widgets/toasts
 import ./game
 import ./rules/chart { Point, Spot }
 import ./rules/drift { Release }
+import ./rules/reports { News }
 import ./rules/routes
 import ./rules/survey { Refusal }
 import ./rules/tide { Hour, last_tick, ticks_per_tide }
@@ -25,6 +26,10 @@ pub var cove: Size? = none
 var newest_tick = all_heard
 
 pub live planned: Release? = @target.map(spot => Release { spot, hour: @hour })
+
+pub live news: List<News> = List.filled_by(game.floats.size, index => {
+  reports.news(game.floats[index].track, tick_of(index).to_int_clamped(0, last_tick))
+})
 
 pub fn tick_of(index: Size) -> F64 {
   if index == game.floats.size - 1 { @newest_tick } else { all_heard }

@@ -34,3 +34,8 @@ pub fn color_at(tab: BrowserTab, canvas: Str, x: F64, y: F64) -> TestColor {
 }
 
 pub fn stock(tab: BrowserTab) -> Text { tab.texts(css(".stock")).join("") }
+
+pub fn drop_in(tab: BrowserTab, cove: Str) {
+  tab.click(cove)
+  tab.click("Drop float")
+}

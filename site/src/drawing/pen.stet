@@ -64,8 +64,7 @@ pub fn Pen.write(self, words: Str, middle: Point, font: Str, color: Str) {
 }
 
 pub fn Pen.faded(self, opacity: F64, draw: fn()) {
-  before = @context.global_alpha
-  @context.global_alpha = before * opacity.clamp(0.0, 1.0)
+  @context.global_alpha = opacity.clamp(0.0, 1.0)
   draw()
-  @context.global_alpha = before
+  @context.global_alpha = 1.0
 }

@@ -8,11 +8,14 @@ import ../game
 import ../launch
 import ../making/puzzle { Puzzle }
 import ../rules/chart { columns, rows }
+import ./cove_tags { CoveTags }
+import ./float_list
 
 pub view ChartTable(found: Puzzle) {
   <div class="chart">
     <Sheet found={found} light={:day}/>
     <Plot/>
+    <CoveTags found={found}/>
   </div>
 }
 
@@ -31,10 +34,14 @@ view Plot() {
   live ticks = List.filled_by(game.floats.size, index => launch.tick_of(index))
 
   task paint {
-    restart on @canvas is none, @ticks, launch.target
+    restart on @canvas is none, @ticks, launch.target, float_list.singled_out
 
     pen = Pen.on_blank(@canvas else return) else return
-    for index, voyage in game.floats { plot.draw_voyage(pen, voyage, index, @ticks[index]) }
+    for index, voyage in game.floats {
+      opacity = if (float_list.singled_out else index) == index { 1.0 } else { 0.2 }
+      pen.faded(opacity, () => plot.draw_voyage(pen, voyage, index, @ticks[index]))
+    }
+
     if launch.target is some(spot) { plot.draw_target(pen, spot.point()) }
   }
 

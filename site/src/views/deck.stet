@@ -2,11 +2,13 @@
 import icons { Icon }
 import ../game
 import ../launch
+import ../rules/bay { Bay }
+import ../wording
 import ../rules/tide { hours_per_tide, ticks_per_hour }
 
-pub view Deck() {
+pub view Deck(kept: Bay) {
   <section class="panel deck" aria-label="Drop a float">
-    <p class="advice" role="status">{advice()}</p>
+    <p class="advice" role="status">{wording.advice(game.notes, launch.planned, kept.coves)}</p>
     <HourDial/>
     <div class="drop">
       <button
@@ -19,15 +21,6 @@ pub view Deck() {
       <small class="stock">"{game.notes.floats_left.with_noun("float", "floats")} left"</small>
     </div>
   </section>
-}
-
-fn advice() -> Text {
-  if game.notes.floats_left == 0 { return "All your floats are out. Choose a cove and name it." }
-  if launch.planned is none {
-    return "Choose a cove, or any spot of water, to aim a float."
-  }
-
-  "Open water. The same spot can send a float another way at another hour."
 }
 
 // The slider lies unseen over a row of bars, which show the height of the water at each hour.

@@ -38,3 +38,18 @@ test "the dial names the stage of the tide" {
   tab.type("Hour of the drop", "6")
   expect tab.texts(css(".chosen-hour")) == ["Drop at hour 6, low water"]
 }
+
+test "choosing a cove sets its hour, and another hour or a repeat gets a warning" {
+  tab = open_bay()
+  tab.click("Garnet Haven")
+  expect tab.value("Hour of the drop") == "4"
+  tab.type("Hour of the drop", "9")
+  expect tab.has_text(css(".advice"), "Garnet Haven empties at hour 4, not hour 9")
+  tab.click("Drop float")
+  expect tab.texts(css(".from")) == ["Garnet Haven, hour 9"]
+
+  tab.click("Garnet Haven")
+  expect tab.has_text(css(".advice"), "rides out as its jellyfish would")
+  tab.type("Hour of the drop", "9")
+  expect tab.has_text(css(".advice"), "Float 1 went in just here")
+}

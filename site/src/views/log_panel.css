@@ -6,3 +6,8 @@ line { stroke: var(--border) }
 .ruled.odd { fill: #081423 }
 .clog { fill: #ff7ab81c; stroke: var(--intake); stroke-width: 1.5 }
 .jellyfish { fill: var(--glow); opacity: 0.85 }
+.arrival { animation: land 0.5s ease-out }
+.arrival path { stroke: #fff }
+.arrival text { fill: #fff; font-weight: 700 }
+
+@keyframes land { from { scale: 3; opacity: 0 } }

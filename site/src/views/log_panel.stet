@@ -1,5 +1,7 @@
 // The intake's log, as a grid with a row for each tide and a column for each hour.
 import ../rules/intake_log { IntakeLog, clog_hours, clog_tides }
+import ../rules/reports { News }
+import ../drawing/plot { float_colors }
 import ../rules/tide { TideTime, hours_per_tide, tide_count }
 
 const left = 40
@@ -10,7 +12,7 @@ const tide_height = 17
 fn x_of(hour: Int) -> Int { left + hour * hour_width }
 fn y_of(tide_number: Int) -> Int { top + (tide_number - 1) * tide_height }
 
-pub view LogPanel(log: IntakeLog) {
+pub view LogPanel(log: IntakeLog, floats: [News]) {
   clog = log.clog
 
   <section class="panel">
@@ -41,6 +43,9 @@ pub view LogPanel(log: IntakeLog) {
           />
         </InCell>
       }
+      for index, news in floats key index {
+        if news is :arrived(time) { <InCell time={time}><Arrival index={index}/></InCell> }
+      }
     </svg>
   </section>
 }
@@ -51,6 +56,13 @@ view InCell(time: TideTime, children: view()) {
   (x, y) = (x_of(time.hour) + hour_width / 2, F64(y_of(time.tide)) + F64(tide_height) / 2.0)
 
   <g transform="translate({x} {y})">children()</g>
+}
+
+view Arrival(index: Size) {
+  <g class="arrival">
+    <path d="M0 -10 10 0 0 10 -10 0Z" style.fill={float_colors[index]}/>
+    <text y="3.7" text-anchor="middle">"{index + 1}"</text>
+  </g>
 }
 
 view Ruling() {

@@ -1,0 +1,44 @@
+// The player's own logbook, with a line for each float.
+import ../drawing/plot { float_colors }
+import ../launch
+import ../rules/bay { Bay }
+import ../rules/survey { float_count }
+import ../game
+import ../wording
+
+// The float whose line the pointer is on. The others fade on the chart meanwhile.
+pub var singled_out: Size? = none
+
+pub view FloatList(kept: Bay) {
+  <section class="panel">
+    <h2>"Your floats"</h2>
+    <ol class="floats">
+      for index, news in launch.news key index {
+        <li on.pointerenter={@singled_out = index} on.pointerleave={@singled_out = none}>
+          <Buoy index={index}/>
+          <div>
+            <span class="from">
+              {wording.drop_text(game.floats[index].track.release, kept.coves)}
+            </span>
+            <small class="news">{wording.news_text(news)}</small>
+          </div>
+          if news is :arrived(time) {
+            <span class="timing" class.fits={kept.log.clog.covers(time)}>
+              {wording.timing(time, kept.log.clog)}
+            </span>
+          }
+        </li>
+      }
+    </ol>
+    if game.notes.floats_left > 0 {
+      <p class="spares">
+        for index in game.notes.drops.size..float_count { <Buoy index={index}/> }
+        <small>"on deck"</small>
+      </p>
+    }
+  </section>
+}
+
+view Buoy(index: Size) {
+  <span class="buoy" style.background-color={float_colors[index]}>"{index + 1}"</span>
+}

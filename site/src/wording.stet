@@ -1,0 +1,52 @@
+// The sentences that tell the player what a drop will do, and what came of it.
+import ./rules/bay { Cove }
+import ./rules/drift { Release }
+import ./rules/intake_log { Clog }
+import ./rules/reports { News }
+import ./rules/survey { Survey }
+import ./rules/tide { TideTime }
+
+pub fn advice(notes: Survey, planned: Release?, coves: [Cove]) -> Text {
+  if notes.floats_left == 0 { return "All your floats are out. Choose a cove and name it." }
+  if planned is some(drop) { return advice_on_drop(drop, notes, coves) }
+  if notes.drops.is_empty() {
+    return "You're the harbor biologist, and one of these coves is the nursery. Choose a cove, or any spot of water, to aim your first float."
+  }
+
+  "A float reports at each high water, and the dotted line only joins its reports. Aim another, or name a cove."
+}
+
+fn advice_on_drop(drop: Release, notes: Survey, coves: [Cove]) -> Text {
+  if notes.drops.find(drop) is some(index) {
+    return "Float {index + 1} went in just here at this hour. Another would go the same way."
+  }
+
+  match coves.first_where(cove => cove.mark == drop.spot) {
+    some(cove) if cove.hour == drop.hour => "{cove.name} empties at hour {cove.hour}. A float dropped then rides out as its jellyfish would."
+    some(cove) => "{cove.name} empties at hour {cove.hour}, not hour {drop.hour}, so this float may not go where its jellyfish would."
+    none => "Open water. One float here can test a route that several coves share, and the hour can change which way it goes."
+  }
+}
+
+pub fn drop_text(drop: Release, coves: [Cove]) -> Text {
+  place = coves.first_where(cove => cove.mark == drop.spot)?.name else "Open water"
+  "{place}, hour {drop.hour}"
+}
+
+pub fn news_text(news: News) -> Text {
+  match news {
+    :drifting(number) => "Drifting, tide {number}…"
+    :arrived(time) => "Intake in tide {time.tide}, hour {time.hour}"
+    :lost(number) => "Lost at sea in tide {number}"
+    :battery_flat => "Still adrift after {tide.tide_count} tides"
+  }
+}
+
+// How an arrival compares with the clog.
+pub fn timing(time: TideTime, clog: Clog) -> Str {
+  claim (result == "Fits the log") == clog.covers(time)
+
+  if time.tide < clog.first_tide { return "Too early" }
+  if time.tide > clog.last_tide() { return "Too late" }
+  if clog.first_hour <= time.hour <= clog.last_hour() { "Fits the log" } else { "Wrong hour" }
+}
