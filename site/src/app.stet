@@ -1,12 +1,16 @@
 // A game in which the player drops floats into a tidal bay, to find where its jellyfish come from.
+import widgets/dialog
 import widgets/toasts
 import widgets/tooltips
 import ./game
 import ./making/names
+import ./making/puzzle { Puzzle }
 import ./views/chart_table { ChartTable }
 import ./views/deck { Deck }
 import ./views/float_list { FloatList }
 import ./views/log_panel { LogPanel }
+import ./views/naming { Naming }
+import ./views/verdict { Verdict }
 import ./launch
 
 view Page() {
@@ -18,16 +22,29 @@ view Page() {
       </hgroup>
     </header>
     if game.current is some(found) {
-      <main>
-        <div class="table"><ChartTable found={found}/><Deck kept={found.bay}/></div>
-        <aside>
-          <LogPanel log={found.bay.log} floats={launch.news}/><FloatList kept={found.bay}/>
-        </aside>
-      </main>
+      <Desk found={found}/>
     } else {
       <p class="loading" role="status"><span class="spinner"></span>"Sounding the bay…"</p>
     }
+    <dialog.ConfirmDialog/>
     <toasts.ToastList/>
     <tooltips.Tooltips/>
   </div>
+}
+
+view Desk(found: Puzzle) {
+  <main>
+    <div class="table">
+      <ChartTable found={found}/>
+      if game.notes.answer is none { <Deck kept={found.bay}/> }
+    </div>
+    <aside>
+      match game.notes.answer {
+        some(answer) => <Verdict kept={found.bay} answer={answer}/>
+        none => <Naming kept={found.bay}/>
+      }
+      <LogPanel log={found.bay.log} floats={launch.news}/>
+      <FloatList kept={found.bay}/>
+    </aside>
+  </main>
 }

@@ -36,3 +36,7 @@ pub fn drop_float(drop: Release) {
   found = @current else return
   @notes.drop_float(drop, found.bay.waters.chart)
 }
+
+pub fn toggle_ruled_out(cove: Size) { @notes.toggle_ruled_out(cove) }
+
+pub fn name_nursery(cove: Size) { @notes.name_nursery(cove) }

@@ -39,3 +39,9 @@ pub fn drop_in(tab: BrowserTab, cove: Str) {
   tab.click(cove)
   tab.click("Drop float")
 }
+
+pub fn name_cove(tab: BrowserTab, cove: Str) {
+  tab.click(cove)
+  tab.click("This is the nursery")
+  tab.click("Name it")
+}

@@ -12,12 +12,13 @@
   cursor: pointer;
   transition: background-color 0.2s, color 0.2s;
 }
+.tag.ruled-out { text-decoration: line-through; opacity: 0.6 }
 .tag:hover { background: #fff }
 .tag:focus-visible { outline: 2px solid #1f66d0 }
 .tag[aria-pressed="true"] { color: var(--gold); background: #12263a }
 
 /* A small chart has room only for each cove's initial. */
-@container (max-width: 34rem) {
+@media (max-width: 36rem) {
   .tag { width: 1.6rem; padding: 0; line-height: 1.6rem; text-align: center }
   .tag span { display: none }
 }

@@ -1,5 +1,6 @@
 // Each cove's name, as a button on the chart.
 import vectors { vec2 }
+import ../game
 import ../launch
 import ../making/layout { Inlet }
 import ../making/puzzle { Puzzle }
@@ -10,6 +11,7 @@ pub view CoveTags(found: Puzzle) {
     place = tag_place(found.sketch.inlets[index])
     <button
       class="plain tag"
+      class.ruled-out={game.notes.ruled_out.has(index)}
       aria-label={cove.name}
       aria-pressed={launch.cove == index}
       style.left="{100.0 * place.x / F64(columns)}%"

@@ -1,0 +1,71 @@
+// Whether the player was right, and the trial releases that bear it out.
+import fields
+import icons { Icon }
+import extra/data_table
+import widgets/dialog
+import ../game
+import ../rules/bay { Bay, trial_size }
+import ../rules/survey { most_stars }
+
+pub view Verdict(kept: Bay, answer: Size) {
+  var shows_trials = false
+
+  stars = game.notes.stars(kept.nursery)
+  nursery = kept.coves[kept.nursery].name
+
+  <section class="panel verdict">
+    <header>
+      <h2 tabindex="-1" autofocus>
+        if answer == kept.nursery { "Yes, it's {nursery}!" } else { "It was {nursery}" }
+      </h2>
+      <span class="stars" role="img" aria-label="{stars} of {most_stars} stars">
+        for star in 0..most_stars {
+          <span class.won={star < stars}><Icon name={icons.star}/></span>
+        }
+      </span>
+    </header>
+    <p>
+      if answer == kept.nursery {
+        "You traced the swarm with {game.notes.floats_left.with_noun("float", "floats")} to spare."
+      } else {
+        "You named {kept.coves[answer].name}, where {on_time(kept, answer)} of {kept.trials[answer].size} trial jellyfish fit the log."
+      }
+    </p>
+    <div class="row">
+      <button on.click={@shows_trials = true}>"See the trials"</button>
+    </div>
+    if @shows_trials { <Trials kept={kept} on.close={@shows_trials = false}/> }
+  </section>
+}
+
+fn on_time(kept: Bay, cove: Size) -> Int {
+  kept.trials[cove].count(track => kept.log.clog.catches(track))
+}
+
+pub data TrialRow { cove: Text, caught: Int, on_time: Int }
+pub TrialRow is fields.Fields
+
+fn trial_rows(kept: Bay) -> List<TrialRow> {
+  List.filled_by(kept.coves.size, index => {
+    caught = kept.trials[index].count(track => track.fate == :caught)
+    TrialRow { cove: kept.coves[index].name, caught, on_time: on_time(kept, index) }
+  })
+}
+
+view Trials(kept: Bay, on.close) {
+  live columns = [
+    data_table.column("cove", "Cove"),
+    data_table.column("caught", "Reached the intake"),
+    data_table.column("on_time", "Fit the log"),
+  ]
+  live results = data_table.table(trial_rows(kept), row => row.cove, @columns)
+
+  <dialog.Dialog aria-label="Trial releases" on.close={on.close()}>
+    <h2>"Trial releases"</h2>
+    <p>
+      "Each cove let {trial_size} jellyfish go. Only from the nursery did more than half arrive during the clog."
+    </p>
+    <data_table.Table table={@results} label="Trial releases"/>
+    <footer><button on.click={on.close()}>"Close"</button></footer>
+  </dialog.Dialog>
+}
