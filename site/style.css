@@ -7,6 +7,9 @@
   --background: light-dark(#fff, #081423);
   --popover: light-dark(#fff, #0f2033);
   --card: light-dark(#fff, #0f2033);
+  --secondary: light-dark(#e6eef5, #1d3650);
+  --accent: light-dark(#e6eef5, #1d3650);
+  --muted: light-dark(#e6eef5, #162b41);
   --border: #22394f;
   --muted-foreground: light-dark(#44586b, #9db2c5);
   --glow: #7df3e1;

@@ -10,6 +10,8 @@ import ./views/deck { Deck }
 import ./views/float_list { FloatList }
 import ./views/log_panel { LogPanel }
 import ./views/naming { Naming }
+import ./night
+import ./views/player { Player }
 import ./views/verdict { Verdict }
 import ./launch
 
@@ -36,14 +38,18 @@ view Desk(found: Puzzle) {
   <main>
     <div class="table">
       <ChartTable found={found}/>
-      if game.notes.answer is none { <Deck kept={found.bay}/> }
+      if night.has_fallen { <Player kept={found.bay}/> } else { <Deck kept={found.bay}/> }
     </div>
     <aside>
       match game.notes.answer {
         some(answer) => <Verdict kept={found.bay} answer={answer}/>
         none => <Naming kept={found.bay}/>
       }
-      <LogPanel log={found.bay.log} floats={launch.news}/>
+      <LogPanel
+        log={found.bay.log}
+        floats={launch.news}
+        now={if night.has_fallen { night.time } else { none }}
+      />
       <FloatList kept={found.bay}/>
     </aside>
   </main>

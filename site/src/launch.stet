@@ -46,6 +46,8 @@ pub fn aim_at_cove(index: Size) {
 
 pub fn aim_at(point: Point) {
   found = game.current else return
+  if game.notes.answer is not none { return }
+
   spot = Spot.near(point)
   if found.bay.coves.find_where(near => near.mark.is_within(snap_distance, spot)) is some(index) {
     aim_at_cove(index)

@@ -68,3 +68,27 @@ pub fn Pen.faded(self, opacity: F64, draw: fn()) {
   draw()
   @context.global_alpha = 1.0
 }
+
+// A glow for `shine` to draw. `tint` has its red, green and blue.
+pub fn Pen.halo(self, tint: Str, opacity: F64) -> CanvasGradient {
+  gradient = @context.create_radial_gradient(0, 0, 0, 0, 0, 1)
+  gradient.add_color_stop(0, "rgb({tint} / {opacity})")
+  gradient.add_color_stop(0.4, "rgb({tint} / {opacity / 3.0})")
+  gradient.add_color_stop(1, "rgb({tint} / 0)")
+  gradient
+}
+
+pub fn Pen.shine(self, halo: CanvasGradient, middle: Point, radius: F64) {
+  @context.fill_style = halo
+  @placed(middle, radius, 0.0, () => @context.fill_rect(-1, -1, 2, 2))
+}
+
+// Has `draw` work round an origin at `middle`, enlarged by `size` and turned by `angle`.
+pub fn Pen.placed(self, middle: Point, size: F64, angle: F64, draw: fn()) {
+  @context.save()
+  @context.translate(middle.x * cell_pixels, middle.y * cell_pixels)
+  @context.rotate(angle)
+  @context.scale(size, size)
+  draw()
+  @context.restore()
+}

@@ -55,7 +55,7 @@ pub fn Waters.drift(self, release: Release) -> Track {
 
 // Moves for one tick, at the speed that's found halfway. The speed at the start would fling things
 // out of every eddy.
-fn Waters.carry(self, from: Spot, tick: F64) -> Spot {
+pub fn Waters.carry(self, from: Spot, tick: F64) -> Spot {
   proved require @chart.is_water(from)
   claim @chart.is_water(result) and @chart.is_clear(from, result)
 

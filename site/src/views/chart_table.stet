@@ -3,7 +3,11 @@ import browser
 import vectors { vec2 }
 import ../drawing/pen { Pen, canvas_height, canvas_width }
 import ../drawing/plot
+import ../drawing/ripples
 import ../drawing/sheet { Light }
+import ../drawing/glow
+import ../night
+import ../rules/bay { Bay }
 import ../game
 import ../launch
 import ../making/puzzle { Puzzle }
@@ -14,7 +18,8 @@ import ./float_list
 pub view ChartTable(found: Puzzle) {
   <div class="chart">
     <Sheet found={found} light={:day}/>
-    <Plot/>
+    if night.has_fallen { <Sheet found={found} light={:night}/> }
+    <Plot kept={found.bay}/>
     <CoveTags found={found}/>
   </div>
 }
@@ -29,20 +34,20 @@ view Sheet(found: Puzzle, light: Light) {
   ></canvas>
 }
 
-view Plot() {
+view Plot(kept: Bay) {
   var canvas: HTMLCanvasElement? = none
   live ticks = List.filled_by(game.floats.size, index => launch.tick_of(index))
 
   task paint {
-    restart on @canvas is none, @ticks, launch.target, float_list.singled_out
+    restart on @canvas is none,
+      @ticks,
+      launch.target,
+      float_list.singled_out,
+      night.tick,
+      night.compared
 
     pen = Pen.on_blank(@canvas else return) else return
-    for index, voyage in game.floats {
-      opacity = if (float_list.singled_out else index) == index { 1.0 } else { 0.2 }
-      pen.faded(opacity, () => plot.draw_voyage(pen, voyage, index, @ticks[index]))
-    }
-
-    if launch.target is some(spot) { plot.draw_target(pen, spot.point()) }
+    if night.has_fallen { paint_night(pen, kept) } else { paint_day(pen) }
   }
 
   <canvas
@@ -56,4 +61,36 @@ view Plot() {
       vec2(event.x / event.width * F64(columns), event.y / event.height * F64(rows))
     )}
   ></canvas>
+}
+
+fn paint_day(pen: Pen) {
+  for index, voyage in game.floats {
+    pen.faded(
+      float_opacity(index),
+      () => plot.draw_voyage(pen, voyage, index, launch.tick_of(index)),
+    )
+  }
+
+  if launch.target is some(spot) { plot.draw_target(pen, spot.point()) }
+}
+
+fn paint_night(pen: Pen, kept: Bay) {
+  ripples.draw(pen, kept.waters, night.tick)
+  glow.draw_alarm(pen, kept, night.tick)
+  for index, voyage in game.floats {
+    pen.faded(
+      float_opacity(index),
+      () => glow.draw_true_voyage(pen, voyage.track, index, night.tick),
+    )
+  }
+
+  if night.compared is some(cove) and cove != kept.nursery {
+    glow.draw_swarm(pen, kept.trials[cove], :amber, night.tick)
+  }
+
+  glow.draw_swarm(pen, kept.swarm, :teal, night.tick)
+}
+
+fn float_opacity(index: Size) -> F64 {
+  if (float_list.singled_out else index) == index { 1.0 } else { 0.2 }
 }

@@ -16,6 +16,9 @@
 .tag:hover { background: #fff }
 .tag:focus-visible { outline: 2px solid #1f66d0 }
 .tag[aria-pressed="true"] { color: var(--gold); background: #12263a }
+.tag.night { color: #8fa9bf; background: #0c1826; box-shadow: 0 0 0 1px #22394f }
+.tag.night:hover, .tag.night[aria-pressed="true"] { color: #ffb450 }
+.tag.night.nursery { color: #04222a; background: var(--glow); box-shadow: 0 0 1.5rem #5af0e180; opacity: 1 }
 
 /* A small chart has room only for each cove's initial. */
 @media (max-width: 36rem) {

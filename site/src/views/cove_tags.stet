@@ -4,6 +4,7 @@ import ../game
 import ../launch
 import ../making/layout { Inlet }
 import ../making/puzzle { Puzzle }
+import ../night
 import ../rules/chart { Point, columns, rows }
 
 pub view CoveTags(found: Puzzle) {
@@ -12,11 +13,15 @@ pub view CoveTags(found: Puzzle) {
     <button
       class="plain tag"
       class.ruled-out={game.notes.ruled_out.has(index)}
+      class.night={night.has_fallen}
+      class.nursery={night.has_fallen and index == found.bay.nursery}
       aria-label={cove.name}
-      aria-pressed={launch.cove == index}
+      aria-pressed={(if night.has_fallen { night.compared } else { launch.cove }) == index}
       style.left="{100.0 * place.x / F64(columns)}%"
       style.top="{100.0 * place.y / F64(rows)}%"
-      on.click={launch.aim_at_cove(index)}
+      on.click={
+        if night.has_fallen { night.compare_with(index) } else { launch.aim_at_cove(index) }
+      }
     >
       {cove.name.first_bytes(1)}<span>{cove.name[1..]}</span>
     </button>

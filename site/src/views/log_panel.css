@@ -5,6 +5,7 @@ line { stroke: var(--border) }
 .ruled { fill: #0b1929 }
 .ruled.odd { fill: #081423 }
 .clog { fill: #ff7ab81c; stroke: var(--intake); stroke-width: 1.5 }
+.now { fill: none; stroke: var(--gold); stroke-width: 1.5 }
 .jellyfish { fill: var(--glow); opacity: 0.85 }
 .arrival { animation: land 0.5s ease-out }
 .arrival path { stroke: #fff }

@@ -12,7 +12,7 @@ const tide_height = 17
 fn x_of(hour: Int) -> Int { left + hour * hour_width }
 fn y_of(tide_number: Int) -> Int { top + (tide_number - 1) * tide_height }
 
-pub view LogPanel(log: IntakeLog, floats: [News]) {
+pub view LogPanel(log: IntakeLog, floats: [News], now: TideTime?) {
   clog = log.clog
 
   <section class="panel">
@@ -45,6 +45,16 @@ pub view LogPanel(log: IntakeLog, floats: [News]) {
       }
       for index, news in floats key index {
         if news is :arrived(time) { <InCell time={time}><Arrival index={index}/></InCell> }
+      }
+      if now is some(time) {
+        <rect
+          class="now"
+          x={x_of(time.hour)}
+          y={y_of(time.tide)}
+          width={hour_width}
+          height={tide_height}
+          rx="3"
+        />
       }
     </svg>
   </section>

@@ -1,0 +1,53 @@
+// The playing of the swarm's journey, once a cove has been named.
+import ./game
+import ./rules/tide { TideTime, last_tick, ticks_per_tide }
+
+const ticks_per_second = 24.0
+
+// Only stragglers are left after the clog, so time goes this much faster.
+const hurry = 3.0
+
+pub live has_fallen = game.current is not none and game.notes.answer is not none
+
+pub var tick = 0.0
+pub var is_playing = true
+
+// The cove whose trial release is shown beside the swarm. At first it's the one that was named.
+var picked: Size? = none
+pub live compared: Size? = if @picked is none { game.notes.answer } else { @picked }
+
+pub live whole_tick: Size = @tick.to_int_clamped(0, last_tick)
+
+// The last tick belongs to the hour that it ends.
+pub live time: TideTime = tide.time_at(min(@whole_tick, last_tick - 1))
+
+pub fn toggle_playing() {
+  if @whole_tick == last_tick { @tick = 0.0 }
+  @is_playing = not @is_playing
+}
+
+pub fn skip_to(chosen: Size) {
+  @tick = F64(min(chosen, last_tick))
+  @is_playing = false
+}
+
+pub fn compare_with(cove: Size) {
+  @picked = cove
+  @tick = 0.0
+  @is_playing = true
+}
+
+task play {
+  run while @has_fallen and @is_playing
+
+  clog_end = F64((game.current else return).bay.log.clog.last_tide() * ticks_per_tide)
+  var last_frame = await Window.next_frame()
+  while @tick < F64(last_tick) {
+    now = await Window.next_frame()
+    speed = if @tick < clog_end { ticks_per_second } else { ticks_per_second * hurry }
+    @tick = min(@tick + speed * min(now - last_frame, 250.0) / 1000.0, F64(last_tick))
+    last_frame = now
+  }
+
+  @is_playing = false
+}

@@ -1,0 +1,44 @@
+import test_tabs { css, wait }
+import ../making/puzzle
+import ../playing { color_at, name_cove, open_bay }
+
+with test_tabs
+
+test "the journey plays by itself, and can be paused, wound on and replayed" {
+  set_time_limit(120s)
+  tab = open_bay()
+  name_cove(tab, "Echo Cove")
+
+  // Five frames make a second, which is 24 ticks or four hours.
+  wait(1100ms)
+  tab.click("Pause")
+  wait(5s)
+  expect tab.texts(css(".clock")) == ["Tide 1, hour 4, late ebb"]
+
+  tab.type("Time", "710")
+  tab.click("Play")
+  wait(1s)
+  expect tab.texts(css(".clock")) == ["Tide 10, hour 11, late flood"]
+  expect tab.texts(css(".caught")) == ["400 of 400 at the intake"]
+  tab.click("Replay")
+  expect tab.texts(css(".caught")) == ["0 of 400 at the intake"] and tab.is_visible("Pause")
+}
+
+test "the swarm glows where it is, beside an amber trial from the wrong cove" {
+  set_time_limit(120s)
+  kept = puzzle.find(1).bay
+  tab = open_bay()
+  name_cove(tab, "Hermit Cove")
+  tab.type("Time", "100")
+  (swarm, trial) = (kept.swarm[0].path[100 - 18].point(), kept.trials[7][0].path[100 - 18].point())
+  green = color_at(tab, ".plot", swarm.x, swarm.y)
+  expect green.a > 100 and green.b > green.r
+  amber = color_at(tab, ".plot", trial.x, trial.y)
+  expect amber.a > 50 and amber.r > amber.b
+
+  tab.type("Time", "287")
+  in_four_tides = kept.log.arrivals.count(time => time.tide <= 4)
+  expect tab.texts(css(".caught")) == ["{in_four_tides} of 400 at the intake"]
+  tab.click("Flint Pool")
+  expect tab.is_visible("The amber jellyfish are the trial release from Flint Pool.")
+}
