@@ -7,8 +7,8 @@
   --background: light-dark(#fff, #081423);
   --popover: light-dark(#fff, #0f2033);
   --card: light-dark(#fff, #0f2033);
-  --secondary: light-dark(#e6eef5, #1d3650);
-  --accent: light-dark(#e6eef5, #1d3650);
+  --secondary: light-dark(#e6eef5, #19314a);
+  --accent: light-dark(#e6eef5, #19314a);
   --muted: light-dark(#e6eef5, #162b41);
   --border: #22394f;
   --muted-foreground: light-dark(#44586b, #9db2c5);
@@ -25,10 +25,6 @@
   padding: 0 1rem 1rem;
 }
 
-.office > header { display: flex; align-items: center; gap: 0.25rem; min-height: 3.75rem }
-.office > header hgroup { display: flex; flex-flow: row wrap; align-items: baseline; gap: 0 1rem; flex: 1 }
-.office h1 { font-size: 1.6rem; font-style: italic; font-weight: 500; color: var(--glow) }
-
 .office > main { display: grid; grid-template-columns: minmax(0, 1fr) var(--side); gap: 1rem; align-items: start }
 .table, .office aside { display: grid; gap: 0.75rem; grid-template-columns: minmax(0, 1fr) }
 
@@ -39,6 +35,5 @@
 
 @media (max-width: 58rem) {
   .office { padding-inline: 0.5rem }
-  .office h1 { font-size: 1.2rem }
   .office > main { grid-template-columns: minmax(0, 1fr); gap: 0.75rem }
 }

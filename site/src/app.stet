@@ -3,12 +3,12 @@ import widgets/dialog
 import widgets/toasts
 import widgets/tooltips
 import ./game
-import ./making/names
 import ./making/puzzle { Puzzle }
 import ./views/chart_table { ChartTable }
 import ./views/deck { Deck }
 import ./views/float_list { FloatList }
 import ./views/log_panel { LogPanel }
+import ./views/masthead { Masthead }
 import ./views/naming { Naming }
 import ./night
 import ./views/player { Player }
@@ -17,12 +17,7 @@ import ./launch
 
 view Page() {
   <div class="office dark">
-    <header>
-      <hgroup>
-        <h1>"Where the Jellyfish Start"</h1>
-        <p>"Chart {game.bay_number} · {names.bay_name(game.bay_number)}"</p>
-      </hgroup>
-    </header>
+    <Masthead/>
     if game.current is some(found) {
       <Desk found={found}/>
     } else {

@@ -1,5 +1,5 @@
-import test_tabs
-import ./playing { open_bay }
+import test_tabs { becomes_true, css }
+import ./playing { drop_in, name_cove, open_bay, stock, wait_for_chart }
 
 with test_tabs
 
@@ -11,4 +11,59 @@ test "the address chooses the bay, and a bad one gives the first" {
   )
   tab = open_bay(address)
   expect tab.is_visible(title)
+}
+
+test "a reload gives no floats back, and no second answer" {
+  set_time_limit(120s)
+  tab = open_bay()
+  drop_in(tab, "Beacon Hole")
+  tab.reload()
+  wait_for_chart(tab)
+  expect stock(tab) == "4 floats left" and tab.texts(css(".news")) == ["Intake in tide 4, hour 4"]
+
+  name_cove(tab, "Flint Pool")
+  tab.reload()
+  wait_for_chart(tab)
+  expect tab.is_visible("It was Echo Cove")
+}
+
+test "the next bay starts afresh, and the stars add up" {
+  set_time_limit(120s)
+  tab = open_bay()
+  drop_in(tab, "Echo Cove")
+  name_cove(tab, "Echo Cove")
+  tab.click("Flint Pool")
+  tab.type("Time", "300")
+  tab.click("Next bay")
+  wait_for_chart(tab)
+  expect stock(tab) == "5 floats left" and tab.is_disabled("Drop float")
+  expect tab.is_visible("Name the nursery") and tab.count(css(".news")) == 0
+
+  name_cove(tab, "Cockle Cove")
+  expect tab.texts(css(".total")) == ["6"]
+  expect tab.texts(css(".clock")) == ["Tide 1, hour 0, high water"] and tab.is_visible("Pause")
+  expect tab.has_text(css(".key"), "Choose another cove")
+}
+
+test "two tabs draw on the same five floats" {
+  set_time_limit(120s)
+  (one, other) = (open_bay(), open_bay())
+  for cove in ["Abbot Hole", "Beacon Hole"] {
+    one.click(cove)
+    other.click(cove)
+    one.click("Drop float")
+    other.click("Drop float")
+  }
+
+  other.click("Flint Pool")
+  drop_in(one, "Echo Cove")
+  expect becomes_true(1s, () => stock(other) == "0 floats left")
+  expect other.is_disabled("Drop float") and other.count(css(".news")) == 5
+}
+
+test "the link that's copied names the bay" {
+  set_time_limit(120s)
+  tab = open_bay()
+  tab.click("Copy a link to this bay")
+  expect (tab.copied() else "").ends_with("/?bay=1")
 }

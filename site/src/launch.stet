@@ -31,6 +31,13 @@ pub live news: List<News> = List.filled_by(game.floats.size, index => {
   reports.news(game.floats[index].track, tick_of(index).to_int_clamped(0, last_tick))
 })
 
+task start_afresh {
+  restart on game.bay_number
+
+  listen.stop()
+  (@target, @hour, @cove, @newest_tick) = (none, 0, none, all_heard)
+}
+
 pub fn tick_of(index: Size) -> F64 {
   if index == game.floats.size - 1 { @newest_tick } else { all_heard }
 }

@@ -21,6 +21,12 @@ pub live whole_tick: Size = @tick.to_int_clamped(0, last_tick)
 // The last tick belongs to the hour that it ends.
 pub live time: TideTime = tide.time_at(min(@whole_tick, last_tick - 1))
 
+task start_afresh {
+  restart on game.bay_number
+
+  (@tick, @is_playing, @picked) = (0.0, true, none)
+}
+
 pub fn toggle_playing() {
   if @whole_tick == last_tick { @tick = 0.0 }
   @is_playing = not @is_playing

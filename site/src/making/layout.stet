@@ -1,11 +1,10 @@
 // A sketch of a bay: a basin that opens to the sea, with islands in it and coves round its shore.
 import random { Rng }
 import extra/perlin
+import ../rules/bay { cove_count }
 import ../rules/chart { Point }
 import ./shapes { Basin, Capsule, Disc, between, direction, outward, union, without }
 import ./terrain { Terrain }
-
-pub const cove_count = 8
 
 // The share of the basin's rim that's left for the sea's mouth.
 const mouth_share = 0.21

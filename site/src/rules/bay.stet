@@ -5,6 +5,7 @@ import ./drift { Release, Track, Waters, stays_afloat }
 import ./intake_log { IntakeLog }
 import ./tide { Hour }
 
+pub const cove_count = 8
 pub const swarm_size = 400
 pub const trial_size = 20
 

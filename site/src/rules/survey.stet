@@ -1,9 +1,13 @@
 // All that the player has done in one bay.
 import json { Json }
+import ./bay { cove_count }
 import ./chart { Chart }
 import ./drift { Release }
 
 pub const float_count = 5
+
+// A position in the bay's list of coves.
+pub type CoveIndex = Int where 0 <= it < cove_count
 
 pub table Refusal | message: Str {
   on_land         | "That's dry land. Pick a spot in the water."
@@ -11,12 +15,11 @@ pub table Refusal | message: Str {
   closed          | "You've already named a cove in this bay."
 }
 
-// `ruled_out` and `answer` are positions in the bay's list of coves.
 pub type Survey {
   pub readonly floats_left: Size,
   pub readonly drops: List<Release>,
-  pub readonly ruled_out: List<Size>,
-  pub readonly answer: Size?,
+  pub readonly ruled_out: List<CoveIndex>,
+  pub readonly answer: CoveIndex?,
 }
   // Every float is either on deck or in the water.
   claim @floats_left + @drops.size == float_count
@@ -44,8 +47,10 @@ pub fn Survey.drop_float(edit self, drop: Release, coast: Chart) {
   @drops.push(drop)
 }
 
+pub fn Survey.is_ruled_out(self, cove: Size) -> Bool { @ruled_out.any(other => other == cove) }
+
 // Crosses a cove off, or puts it back if it's crossed off already.
-pub fn Survey.toggle_ruled_out(edit self, cove: Size) {
+pub fn Survey.toggle_ruled_out(edit self, cove: CoveIndex) {
   claim identical(self, Survey { ..old self, ruled_out: @ruled_out })
 
   if @ruled_out.has(cove) {
@@ -56,7 +61,7 @@ pub fn Survey.toggle_ruled_out(edit self, cove: Size) {
 }
 
 // Only the first answer counts.
-pub fn Survey.name_nursery(edit self, cove: Size) {
+pub fn Survey.name_nursery(edit self, cove: CoveIndex) {
   claim identical(self, Survey { ..old self, answer: some((old @answer) else cove) })
 
   if @answer is none { @answer = cove }

@@ -12,7 +12,7 @@ pub view CoveTags(found: Puzzle) {
     place = tag_place(found.sketch.inlets[index])
     <button
       class="plain tag"
-      class.ruled-out={game.notes.ruled_out.has(index)}
+      class.ruled-out={game.notes.is_ruled_out(index)}
       class.night={night.has_fallen}
       class.nursery={night.has_fallen and index == found.bay.nursery}
       aria-label={cove.name}

@@ -9,6 +9,12 @@ import ../wording
 // The float whose line the pointer is on. The others fade on the chart meanwhile.
 pub var singled_out: Size? = none
 
+task show_all {
+  restart on game.bay_number
+
+  @singled_out = none
+}
+
 pub view FloatList(kept: Bay) {
   <section class="panel">
     <h2>"Your floats"</h2>

@@ -19,7 +19,7 @@ pub view Naming(kept: Bay) {
       <div class="row">
         <button class="name" on.click={await name(index)}>"This is the nursery"</button>
         <button on.click={game.toggle_ruled_out(index)}>
-          if game.notes.ruled_out.has(index) { "Put it back" } else { "Rule it out" }
+          if game.notes.is_ruled_out(index) { "Put it back" } else { "Rule it out" }
         </button>
       </div>
     } else {

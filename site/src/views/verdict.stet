@@ -6,6 +6,7 @@ import widgets/dialog
 import ../game
 import ../rules/bay { Bay, trial_size }
 import ../rules/survey { most_stars }
+import ./masthead { BayLink }
 
 pub view Verdict(kept: Bay, answer: Size) {
   var shows_trials = false
@@ -32,6 +33,7 @@ pub view Verdict(kept: Bay, answer: Size) {
       }
     </p>
     <div class="row">
+      <BayLink step={1} class="button primary">"Next bay"</BayLink>
       <button on.click={@shows_trials = true}>"See the trials"</button>
     </div>
     if @shows_trials { <Trials kept={kept} on.close={@shows_trials = false}/> }
