@@ -29,6 +29,7 @@
 .table, .office aside { display: grid; gap: 0.75rem; grid-template-columns: minmax(0, 1fr) }
 
 .panel { display: grid; gap: 0.5rem; padding: 0.8rem 1rem; border: 1px solid var(--border); border-radius: 0.5rem; background: var(--card) }
+.panel > :is(h2, p), .office header :is(h1, h2, p) { margin: 0 }
 .panel h2 { font: 500 1.2rem / 1.2 var(--font-heading); letter-spacing: 0 }
 
 .loading { display: flex; gap: 0.75rem; align-items: center; justify-content: center; min-height: 70dvh }

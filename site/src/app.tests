@@ -67,3 +67,16 @@ test "the link that's copied names the bay" {
   tab.click("Copy a link to this bay")
   expect (tab.copied() else "").ends_with("/?bay=1")
 }
+
+test "the page fits a phone, by day and by night, and its help opens and closes" {
+  set_time_limit(120s)
+  tab = open_bay()
+  tab.resize(360, 740)
+  tab.click("How to play")
+  expect tab.is_visible("Eight coves, five floats")
+  tab.click("To the chart")
+  drop_in(tab, "Garnet Haven")
+  expect not tab.overflows_horizontally(css("html"))
+  name_cove(tab, "Garnet Haven")
+  expect not tab.overflows_horizontally(css("html"))
+}

@@ -11,6 +11,7 @@ import ./rules/tide { Hour, last_tick, ticks_per_tide }
 // A click this near to a cove's mark is taken to mean the mark.
 const snap_distance = 2200
 
+const nudge_cells = 1.5
 const ticks_per_second = 110.0
 
 // The clock runs a tide past the last report, so that its ripple has time to fade.
@@ -64,6 +65,14 @@ pub fn aim_at(point: Point) {
   @cove = none
   @target = routes.nearest_water(spot, found.bay.waters.chart)
   if @target is none { toasts.show(Refusal.on_land.message) }
+}
+
+// Moves the target, unless that would put it ashore. With no target, it starts at the intake.
+pub fn nudge(heading: Point) {
+  waters = (game.current else return).bay.waters
+  from = @target else waters.intake
+  to = Spot.near(from.point() + heading * nudge_cells)
+  if waters.chart.is_water(to) { (@target, @cove) = (to, none) }
 }
 
 // The target is cleared, so that a double click can't spend a second float.

@@ -82,8 +82,9 @@ fn draw_graticule(pen: Pen, light: Light) {
   pen.stroke("{light.ink}24", 0.6)
 }
 
+// The fourth corner has the zoom buttons.
 fn emptiest_corner(found: Puzzle) -> Point {
-  corners: List<Point> = [vec2(7.0, 8.0), vec2(89.0, 8.0), vec2(7.0, 57.5), vec2(89.0, 57.5)]
+  corners: List<Point> = [vec2(7.0, 8.0), vec2(89.0, 8.0), vec2(7.0, 57.5)]
   landmarks = found.bay.coves.map(cove => cove.mark.point()) + [found.sketch.station]
   corners.max_by(corner => landmarks.map(point => (point - corner).length()).min() else 0.0)
     else corners[0]

@@ -1,4 +1,10 @@
-.chart { position: relative; width: 100%; aspect-ratio: 3 / 2; overflow: hidden; border-radius: 0.5rem; container-type: inline-size }
+.frame { container-type: inline-size }
+
+/* The zoom buttons lie over the chart, so those that can do nothing are left off. */
+.frame :global(button:is(:disabled, [aria-disabled="true"])) { display: none }
+.frame :global(:has(> [aria-label="Zoom in"])) { flex-direction: row-reverse }
+
+.chart { position: relative; width: 100cqw; aspect-ratio: 3 / 2; overflow: hidden; border-radius: 0.5rem }
 canvas { position: absolute; inset: 0; width: 100%; height: 100% }
 .plot { cursor: crosshair }
 .sheet-night { animation: dusk 1.2s ease-out }

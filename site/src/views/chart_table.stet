@@ -1,6 +1,7 @@
 // The chart, and all that's plotted on it.
 import browser
 import vectors { vec2 }
+import extra/zoomable { Zoomable }
 import ../drawing/pen { Pen, canvas_height, canvas_width }
 import ../drawing/plot
 import ../drawing/ripples
@@ -9,6 +10,7 @@ import ../drawing/glow
 import ../night
 import ../rules/bay { Bay }
 import ../game
+import ../keys
 import ../launch
 import ../making/puzzle { Puzzle }
 import ../rules/chart { columns, rows }
@@ -16,12 +18,14 @@ import ./cove_tags { CoveTags }
 import ./float_list
 
 pub view ChartTable(found: Puzzle) {
-  <div class="chart">
-    <Sheet found={found} light={:day}/>
-    if night.has_fallen { <Sheet found={found} light={:night}/> }
-    <Plot kept={found.bay}/>
-    <CoveTags found={found}/>
-  </div>
+  <Zoomable label="Chart" class="frame">
+    <div class="chart">
+      <Sheet found={found} light={:day}/>
+      if night.has_fallen { <Sheet found={found} light={:night}/> }
+      <Plot kept={found.bay}/>
+      <CoveTags found={found}/>
+    </div>
+  </Zoomable>
 }
 
 view Sheet(found: Puzzle, light: Light) {
@@ -54,9 +58,11 @@ view Plot(kept: Bay) {
     class="plot"
     width={canvas_width}
     height={canvas_height}
-    role="img"
+    role="button"
+    tabindex="0"
     aria-label="The chart of the bay, with the reports of {game.floats.size.with_noun("float", "floats")}"
     on.mount={@canvas = element}
+    on.keydown={if not night.has_fallen { keys.press(event) }}
     on.click={launch.aim_at(
       vec2(event.x / event.width * F64(columns), event.y / event.height * F64(rows))
     )}

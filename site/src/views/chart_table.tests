@@ -1,4 +1,4 @@
-import test_tabs { wait }
+import test_tabs { css, wait }
 import ../making/puzzle
 import ../playing { click_chart, color_at, open_bay }
 import ../rules/drift { Release }
@@ -38,4 +38,24 @@ test "a float is plotted where it is at each high water, once that has come, and
 
   between = track.path[18 + 2 * 72 + 36].point()
   expect color_at(tab, ".plot", between.x, between.y).a == 0
+}
+
+test "a click still lands in the right place once the chart is zoomed in" {
+  set_time_limit(120s)
+  tab = open_bay()
+  tab.click("Zoom in")
+  wait(1s)
+
+  // Panning isn't a click.
+  scale = tab.bounding_box(css(".plot")).width / 96.0
+  tab.point_at(css(".plot"), 50.0 * scale, 24.0 * scale)
+  tab.pointer_down()
+  tab.point_at(css(".plot"), 53.0 * scale, 24.0 * scale)
+  tab.pointer_up()
+  wait(1s)
+  expect tab.is_disabled("Drop float")
+
+  click_chart(tab, 55.0, 24.0)
+  tab.click("Drop float")
+  expect color_at(tab, ".plot", 55.0, 24.0).a == 255
 }

@@ -13,6 +13,6 @@ text { font-size: 10px; text-anchor: middle; fill: #cfe0ee }
 text.chosen { fill: #12263a; font-weight: 700 }
 
 @media (max-width: 70rem) {
-  .deck { grid-template-columns: minmax(0, 16rem) auto; justify-content: space-between; column-gap: 0.75rem }
+  .deck { grid-template-columns: minmax(0, 16rem) 8rem; justify-content: space-between; column-gap: 0.75rem }
   .advice { grid-column: 1 / -1; order: 1 }
 }

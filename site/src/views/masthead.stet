@@ -5,8 +5,11 @@ import widgets/toasts
 import ../game
 import ../making/names
 import ../rules/career { BayNumber }
+import ./help { Help }
 
 pub view Masthead() {
+  var shows_help = false
+
   <header class="masthead">
     <h1>"Where the Jellyfish Start"</h1>
     <nav aria-label="Bays">
@@ -35,8 +38,12 @@ pub view Masthead() {
       >
         <Icon name={icons.link}/>
       </button>
+      <button class="ghost" aria-label="How to play" on.click={@shows_help = true}>
+        <Icon name={icons.circle_question_mark}/><span class="wide-only">"How to play"</span>
+      </button>
     </div>
   </header>
+  if @shows_help { <Help on.close={@shows_help = false}/> }
 }
 
 pub view BayLink(step: Int, children: view(), ...a) {

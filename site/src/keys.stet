@@ -1,0 +1,35 @@
+// The keys that work while the chart has the focus.
+import vectors { vec2 }
+import widgets/shortcuts { Command }
+import ./launch
+import ./rules/tide { hours_per_tide }
+
+pub type Order = west | east | north | south | earlier | later | drop
+
+pub const commands: List<Command<Order>> = [
+  Command { id: :west, label: "Aim west", keys: "left" },
+  Command { id: :east, label: "Aim east", keys: "right" },
+  Command { id: :north, label: "Aim north", keys: "up" },
+  Command { id: :south, label: "Aim south", keys: "down" },
+  Command { id: :earlier, label: "An hour earlier", keys: "[" },
+  Command { id: :later, label: "An hour later", keys: "]" },
+  Command { id: :drop, label: "Drop the float", keys: "enter" },
+]
+
+var listener = shortcuts.Listener()
+
+pub fn press(event: KeyEvent) {
+  order = @listener.press(event, commands) else return
+
+  // The frame round the chart would otherwise pan with the same arrows.
+  event.stop_propagation()
+  match order {
+    :west => launch.nudge(vec2(-1.0, 0.0))
+    :east => launch.nudge(vec2(1.0, 0.0))
+    :north => launch.nudge(vec2(0.0, -1.0))
+    :south => launch.nudge(vec2(0.0, 1.0))
+    :earlier => launch.set_hour((launch.hour - 1).floor_mod(hours_per_tide))
+    :later => launch.set_hour((launch.hour + 1) % hours_per_tide)
+    :drop => launch.drop_float()
+  }
+}

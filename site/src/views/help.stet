@@ -1,0 +1,40 @@
+// How to play.
+import widgets/dialog
+import widgets/shortcuts
+import ../keys
+
+pub view Help(on.close) {
+  <dialog.Dialog aria-label="How to play" on.close={on.close()}>
+    <h2 tabindex="-1" autofocus>"Eight coves, five floats"</h2>
+    <p>
+      "Jellyfish keep clogging the power station's intake at the same stage of the tide. They all come from one cove, and as harbor biologist you have to say which."
+    </p>
+    <ol>
+      <li>
+        <strong>"Read the log. "</strong>
+        "The swarm left home during tide 1, at the hour when its cove empties. The pink box shows when most of it arrived."
+      </li>
+      <li>
+        <strong>"Drop a float. "</strong>
+        "It rides the same currents as the jellyfish, but reports only at each high water. Every tide is like the last, so each float starts its own count at tide 1."
+      </li>
+      <li>
+        <strong>"Time its arrival. "</strong>
+        "From a cove's mark, at that cove's hour, a float lands in the pink box only if the cove is the nursery."
+      </li>
+      <li>
+        <strong>"Think about the coves it passed. "</strong>
+        "If it came too late, try one further along its route. If it came too early, look upstream. Reports that circle mean an eddy."
+      </li>
+      <li>
+        <strong>"Name the nursery. "</strong>
+        "The right cove earns one star, two if you have a float to spare, and three if you have three."
+      </li>
+    </ol>
+    <details>
+      <summary>"Keys for the chart"</summary>
+      <shortcuts.Sheet commands={keys.commands}/>
+    </details>
+    <footer><button class="primary" on.click={on.close()}>"To the chart"</button></footer>
+  </dialog.Dialog>
+}
