@@ -21,7 +21,9 @@ view Page() {
     if game.current is some(found) {
       <Desk found={found}/>
     } else {
-      <p class="loading" role="status"><span class="spinner"></span>"Sounding the bay…"</p>
+      <p class="loading" role="status">
+        <span class="spinner"></span>"Sounding the bay, and trying its coves…"
+      </p>
     }
     <dialog.ConfirmDialog/>
     <toasts.ToastList/>

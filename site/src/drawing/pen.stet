@@ -10,7 +10,8 @@ const sharpness = 2
 pub const canvas_width = columns * 10 * sharpness
 pub const canvas_height = rows * 10 * sharpness
 
-pub data Pen { context: CanvasRenderingContext2D }
+// `symbol_size` enlarges the floats and their reports, which would be too small to read on a phone.
+pub data Pen { context: CanvasRenderingContext2D, symbol_size: F64 }
 
 // Wipes a canvas, and gives a pen for it.
 pub fn Pen.on_blank(canvas: HTMLCanvasElement) -> Pen? {
@@ -21,7 +22,7 @@ pub fn Pen.on_blank(canvas: HTMLCanvasElement) -> Pen? {
   context.line_join = :round
   context.text_align = :center
   context.text_baseline = :middle
-  Pen { context }
+  Pen { context, symbol_size: if Window.matches_media("(max-width: 36rem)") { 1.8 } else { 1.0 } }
 }
 
 // Adds a line through some points to the shape that `fill` or `stroke` will finish.

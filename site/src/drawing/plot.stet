@@ -10,6 +10,11 @@ pub const float_colors: List<Literal> = ["#d1431d", "#1f66d0", "#17824a", "#8543
 const drawing_ticks = 22.0
 const ripple_ticks = 60.0
 
+const origin: Point = vec2(0.0, 0.0)
+
+// Digits have no tails, so they look centered when they're set a little low.
+const figure_middle: Point = vec2(0.0, 0.06)
+
 // Draws as much of a voyage as has been reported by `tick`.
 pub fn draw_voyage(pen: Pen, voyage: Voyage, index: Size, tick: F64) {
   color = float_colors[index]
@@ -18,7 +23,7 @@ pub fn draw_voyage(pen: Pen, voyage: Voyage, index: Size, tick: F64) {
     pen.line(first_part(leg.route, (tick - F64(leg.end_tick)) / drawing_ticks))
   }
 
-  pen.stroke(color, 2.0, dashes: [0.1, 4.5])
+  pen.stroke(color, 2.0 * pen.symbol_size, dashes: [0.1, 4.5 * pen.symbol_size])
   for leg in heard { draw_report(pen, leg, color, tick - F64(leg.end_tick)) }
   draw_float(pen, voyage.track.release.spot.point(), index)
 }
@@ -38,23 +43,30 @@ fn draw_report(pen: Pen, leg: Leg, color: Str, age: F64) {
     pen.faded(1.0 - age / ripple_ticks, () => pen.stroke(color, 2.0))
   }
 
-  if leg.tide is some(number) {
-    pen.disc(at, 8.2, color)
-    pen.disc(at, 6.7, "#ffffff")
-    pen.write("{number}", at + vec2(0.0, 0.06), "bold 10px system-ui, sans-serif", color)
-  } else {
-    pen.line([at - 0.4, at + 0.4])
-    pen.line([at + vec2(-0.4, 0.4), at + vec2(0.4, -0.4)])
-    pen.stroke(color, 3.0)
-  }
+  pen.placed(at, pen.symbol_size, 0.0, () => {
+    if leg.tide is some(number) { draw_ring(pen, number, color) } else { draw_cross(pen, color) }
+  })
+}
+
+fn draw_ring(pen: Pen, number: Int, color: Str) {
+  pen.disc(origin, 8.2, color)
+  pen.disc(origin, 6.7, "#ffffff")
+  pen.write("{number}", figure_middle, "bold 10px system-ui, sans-serif", color)
+}
+
+fn draw_cross(pen: Pen, color: Str) {
+  for slope in [-0.4, 0.4] { pen.line([vec2(-0.4, -slope), vec2(0.4, slope)]) }
+  pen.stroke(color, 3.0)
 }
 
 pub fn draw_float(pen: Pen, at: Point, index: Size) {
-  pen.line(diamond(at, 1.35))
-  pen.fill("#ffffff")
-  pen.line(diamond(at, 1.15))
-  pen.fill(float_colors[index])
-  pen.write("{index + 1}", at + vec2(0.0, 0.06), "bold 11px system-ui, sans-serif", "#ffffff")
+  pen.placed(at, pen.symbol_size, 0.0, () => {
+    pen.line(diamond(origin, 1.35))
+    pen.fill("#ffffff")
+    pen.line(diamond(origin, 1.15))
+    pen.fill(float_colors[index])
+    pen.write("{index + 1}", figure_middle, "bold 11px system-ui, sans-serif", "#ffffff")
+  })
 }
 
 fn diamond(at: Point, size: F64) -> List<Point> {

@@ -1,5 +1,6 @@
 .tag {
   position: absolute;
+  top: clamp(0.9rem, var(--top), 100% - 0.9rem);
   translate: -50% -50%;
   display: block;
   padding: 0.15em 0.55em;

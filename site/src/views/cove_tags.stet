@@ -18,7 +18,7 @@ pub view CoveTags(found: Puzzle) {
       aria-label={cove.name}
       aria-pressed={(if night.has_fallen { night.compared } else { launch.cove }) == index}
       style.left="{100.0 * place.x / F64(columns)}%"
-      style.top="{100.0 * place.y / F64(rows)}%"
+      style.--top="{100.0 * place.y / F64(rows)}%"
       on.click={
         if night.has_fallen { night.compare_with(index) } else { launch.aim_at_cove(index) }
       }

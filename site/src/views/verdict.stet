@@ -63,7 +63,7 @@ view Trials(kept: Bay, on.close) {
   live results = data_table.table(trial_rows(kept), row => row.cove, @columns)
 
   <dialog.Dialog aria-label="Trial releases" on.close={on.close()}>
-    <h2>"Trial releases"</h2>
+    <h2 tabindex="-1" autofocus>"Trial releases"</h2>
     <p>
       "Each cove let {trial_size} jellyfish go. Only from the nursery did more than half arrive during the clog."
     </p>
