@@ -4,6 +4,7 @@ import ./playing { drop_in, name_cove, open_bay, stock, wait_for_chart }
 with test_tabs
 
 test "the address chooses the bay, and a bad one gives the first" {
+  set_time_limit(120s)
   (address, title) = each(
     ("/?bay=2", "Chart 2 · Medusa Firth"),
     ("/?bay=-4", "Chart 1 · Moonwater Sound"),
@@ -79,4 +80,34 @@ test "the page fits a phone, by day and by night, and its help opens and closes"
   expect not tab.overflows_horizontally(css("html"))
   name_cove(tab, "Garnet Haven")
   expect not tab.overflows_horizontally(css("html"))
+}
+
+test "Back, while a cove is being named, names nothing in either bay" {
+  set_time_limit(180s)
+  tab = open_bay("/?bay=2")
+  tab.click("Previous chart")
+  wait_for_chart(tab)
+  tab.click("Echo Cove")
+  tab.click("This is the nursery")
+  expect tab.is_visible("Name it")
+  tab.back()
+  wait_for_chart(tab)
+  expect not tab.is_visible("Name it") and tab.is_visible("Cockle Cove")
+  expect stock(tab) == "5 floats left" and tab.texts(css(".total")) == ["0"]
+}
+
+test "a save that names a cove which doesn't exist is set aside" {
+  set_time_limit(120s)
+  tab = open_bay()
+  name_cove(tab, "Echo Cove")
+  saved = tab.stored(:local, "career") else panic("nothing was saved")
+  tab.store(:local, "career", saved.replace(`"answer":4`, `"answer":8`))
+  tab.reload()
+  wait_for_chart(tab)
+  expect stock(tab) == "5 floats left"
+}
+
+test "nothing panics under random clicks" {
+  set_time_limit(300s)
+  open_bay().run_random_steps(30)
 }

@@ -68,6 +68,11 @@ pub fn Chart.slide(self, from: Spot, dx: Stride, dy: Stride) -> Spot {
   proved require @is_water(from)
   claim @is_water(result) and @is_clear(from, result)
 
+  // Only land or the chart's edge can cut a move short.
+  claim every goal: Spot {
+    if goal.x == from.x + dx and goal.y == from.y + dy and @is_clear(from, goal) { result == goal }
+  }
+
   to = Spot { x: (from.x + dx).clamp(0, width - 1), y: (from.y + dy).clamp(0, height - 1) }
   across = Spot { x: to.x, y: from.y }
   down = Spot { x: from.x, y: to.y }

@@ -37,6 +37,7 @@ pub fn Waters.drift(self, release: Release) -> Track {
   proved require @chart.is_water(release.spot)
   claim result.release == release and result.path[0] == release.spot
   claim stays_afloat(result.path, @chart)
+  claim if result.fate == :caught { result.end().is_within(intake_reach, @intake) }
 
   var spot = release.spot
   var path: List<Spot> = [spot]

@@ -21,6 +21,8 @@ pub fn Clog.catches(self, track: Track) -> Bool { track.arrival() is some(time) 
 pub type IntakeLog { pub readonly arrivals: List<TideTime>, pub readonly clog: Clog }
 
 pub fn IntakeLog.of(swarm: [Track]) -> IntakeLog {
+  claim result.arrivals == swarm.filter_map(track => track.arrival())
+
   arrivals = swarm.filter_map(track => track.arrival())
   IntakeLog { clog: busiest(arrivals), arrivals }
 }
@@ -41,6 +43,13 @@ fn busiest(arrivals: [TideTime]) -> Clog {
 
 // A trial release matches the log if more than half of it reaches the intake during the clog.
 pub fn IntakeLog.matches(self, trial: [Track]) -> Bool {
+  claim result == (trial.count(track => @clog.catches(track)) > trial.size / 2)
+
+  // No cove is blamed unless its jellyfish really do reach the intake.
+  claim if result {
+    any track in trial { track.fate == :caught }
+  }
+
   2 * trial.count(track => @clog.catches(track)) > trial.size
 }
 

@@ -6,6 +6,7 @@ import ../rules/drift { Release }
 with test_tabs
 
 test "the chart is blue wherever the swarm goes, and buff on an island" {
+  set_time_limit(120s)
   tab = open_bay()
   for jellyfish in puzzle.find(1).bay.swarm[..3] {
     for step in 20..jellyfish.path.size - 20 by 20 {
@@ -20,6 +21,7 @@ test "the chart is blue wherever the swarm goes, and buff on an island" {
 }
 
 test "a float is plotted where it is at each high water, once that has come, and nowhere between" {
+  set_time_limit(120s)
   kept = puzzle.find(1).bay
   track = kept.float_track(Release { spot: kept.coves[6].mark, hour: 9 }) else panic("it's on land")
   tab = open_bay()

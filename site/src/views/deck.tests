@@ -4,6 +4,7 @@ import ../playing { click_chart, open_bay, stock }
 with test_tabs
 
 test "aiming is free, and a drop uses one float even if it's clicked twice" {
+  set_time_limit(120s)
   tab = open_bay()
   expect tab.is_disabled("Drop float")
   click_chart(tab, 55.0, 24.0)
@@ -14,6 +15,7 @@ test "aiming is free, and a drop uses one float even if it's clicked twice" {
 }
 
 test "a click on land says so, and takes away the old target" {
+  set_time_limit(120s)
   tab = open_bay()
   click_chart(tab, 55.0, 24.0)
   click_chart(tab, 28.0, 30.0)
@@ -22,6 +24,7 @@ test "a click on land says so, and takes away the old target" {
 }
 
 test "five floats can go in without waiting, and then no more" {
+  set_time_limit(120s)
   tab = open_bay()
   for left in ["4 floats", "3 floats", "2 floats", "1 float", "0 floats"] {
     click_chart(tab, 55.0, 24.0)
@@ -34,12 +37,14 @@ test "five floats can go in without waiting, and then no more" {
 }
 
 test "the dial names the stage of the tide" {
+  set_time_limit(120s)
   tab = open_bay()
   tab.type("Hour of the drop", "6")
   expect tab.texts(css(".chosen-hour")) == ["Drop at hour 6, low water"]
 }
 
 test "choosing a cove sets its hour, and another hour or a repeat gets a warning" {
+  set_time_limit(120s)
   tab = open_bay()
   tab.click("Garnet Haven")
   expect tab.value("Hour of the drop") == "4"

@@ -4,6 +4,7 @@ import ../playing { drop_in, open_bay }
 with test_tabs
 
 test "each arrival is timed, judged against the clog and marked on the log" {
+  set_time_limit(120s)
   tab = open_bay()
   for cove in ["Dunlin Cove", "Beacon Hole", "Garnet Haven", "Echo Cove"] { drop_in(tab, cove) }
   wait(10s)
@@ -21,6 +22,7 @@ test "each arrival is timed, judged against the clog and marked on the log" {
 }
 
 test "a float that never arrives says why, and isn't on the log" {
+  set_time_limit(120s)
   tab = open_bay()
   for cove in ["Abbot Hole", "Hermit Cove"] { drop_in(tab, cove) }
   wait(10s)
@@ -29,6 +31,7 @@ test "a float that never arrives says why, and isn't on the log" {
 }
 
 test "a float's fate isn't given away while it drifts" {
+  set_time_limit(120s)
   tab = open_bay()
   drop_in(tab, "Garnet Haven")
   wait(1700ms)

@@ -5,6 +5,7 @@ import ../playing { open_bay }
 with test_tabs
 
 test "the clog is put in words, and outlined on the same rows and columns" {
+  set_time_limit(120s)
   tab = open_bay()
   expect tab.texts(css(".clue strong")) == ["hours 8–10", "tides 4–6"]
   outline = ["x", "y", "width", "height"].map(name => tab.attribute(css(".clog"), name) else "")
@@ -12,6 +13,7 @@ test "the clog is put in words, and outlined on the same rows and columns" {
 }
 
 test "each hour's bubble counts the swarm's own arrivals" {
+  set_time_limit(120s)
   tab = open_bay()
   caught = puzzle.find(1).bay.swarm.filter(jellyfish => jellyfish.fate == :caught)
   hours = caught.map(jellyfish => jellyfish.end_tick() / 6)

@@ -5,6 +5,7 @@ import ../playing { drop_in, name_cove, open_bay }
 with test_tabs
 
 test "the right cove wins stars for spare floats, and ends the drops" {
+  set_time_limit(120s)
   tab = open_bay()
   for cove in ["Abbot Hole", "Flint Pool", "Echo Cove"] { drop_in(tab, cove) }
   name_cove(tab, "Echo Cove")
@@ -15,6 +16,7 @@ test "the right cove wins stars for spare floats, and ends the drops" {
 }
 
 test "the wrong cove wins nothing, and the trials show why" {
+  set_time_limit(120s)
   tab = open_bay()
   name_cove(tab, "Dunlin Cove")
   expect tab.is_visible("It was Echo Cove")
@@ -32,6 +34,7 @@ test "the wrong cove wins nothing, and the trials show why" {
 }
 
 test "second thoughts leave the survey open" {
+  set_time_limit(120s)
   tab = open_bay()
   tab.click("Flint Pool")
   tab.click("This is the nursery")
