@@ -8,6 +8,7 @@ test "a bay's number is enough to make it again, and the next one is different" 
 test "a puzzle has several suspects, and the timing picks out its nursery" {
   set_time_limit(120s)
   kept = find(each(1..=6)).bay
+  expect kept.trials.all(trial => trial.size == 20)
   arrivals = kept.coves.map(cove => (try kept.float_track(cove.release())).arrival())
   expect arrivals.size == 8 and arrivals.count(arrival => arrival is not none) >= 4
 
