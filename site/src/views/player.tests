@@ -1,6 +1,6 @@
 import test_tabs { css, wait }
 import ../making/puzzle
-import ../playing { color_at, name_cove, open_bay }
+import ../playing { color_at, drop_in, name_cove, open_bay }
 
 with test_tabs
 
@@ -41,4 +41,20 @@ test "the swarm glows where it is, beside an amber trial from the wrong cove" {
   expect tab.texts(css(".caught")) == ["{in_four_tides} of 400 at the intake"]
   tab.click("Flint Pool")
   expect tab.is_visible("The amber jellyfish are the trial release from Flint Pool.")
+}
+
+test "at night a float shows where it really is, and the log marks the hour" {
+  set_time_limit(120s)
+  kept = puzzle.find(1).bay
+  track = kept.float_track(kept.coves[6].release()) else panic("it's on land")
+  tab = open_bay()
+  drop_in(tab, "Garnet Haven")
+  name_cove(tab, "Echo Cove")
+  tab.type("Time", "180")
+
+  // It went in at tick 24, and the first float is red.
+  point = track.path[180 - 24].point()
+  color = color_at(tab, ".plot", point.x + 0.7, point.y)
+  expect (color.r, color.g, color.b) == (0xd1, 0x43, 0x1d)
+  expect ["x", "y"].map(name => tab.attribute(css(".now"), name) else "") == ["172", "52"]
 }
