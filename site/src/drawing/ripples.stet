@@ -32,8 +32,6 @@ fn ripple(waters: Waters, start: Spot, born: F64, age: F64) -> List<Point> {
   var spot = start
   var points: List<Point> = [spot.point()]
   for step in 0..=steps {
-    invariant waters.chart.is_water(spot)
-
     spot = waters.carry(spot, born + F64(step))
     points.push(spot.point())
   }

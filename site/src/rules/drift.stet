@@ -42,6 +42,7 @@ pub fn Waters.drift(self, release: Release) -> Track {
   var spot = release.spot
   var path: List<Spot> = [spot]
   for tick in release.tick()..last_tick {
+    // The path so far is afloat, and each carry adds one more clear step to its end.
     invariant path.size == tick - release.tick() + 1 and stays_afloat(path, @chart)
     invariant path[0] == release.spot and path[path.size - 1] == spot
 
