@@ -70,11 +70,7 @@ fn seed_coves(edit rng: Rng, sketch: Layout, waters: Waters) -> Bay? {
   for _ in 0..tries_per_layout {
     coves = name_coves(edit rng, sketch)
     nursery = choose_nursery(waters, coves) else continue
-    kept = Bay.keep(waters, coves, nursery) else continue
-    if kept.trials.any(trial => trial.size < trial_size) { continue }
-
-    // A small trial can be lucky, so the whole swarm has to keep to the clog as well.
-    if kept.log.matches(kept.swarm) { return kept }
+    if Bay.keep(waters, coves, nursery) is some(kept) { return kept }
   }
 
   none

@@ -26,3 +26,13 @@ test "most of the swarm clogs the intake at one stage, on more than one tide" {
   clogged = log.arrivals.filter(time => log.clog.covers(time))
   expect clogged.size > 200 and Set.of(clogged.map(time => time.tide)).size >= 2
 }
+
+// On the way to each of these, the search meets a bay that's nearly good enough. For charts 12 and
+// 45 too few of its swarm come during the clog, for 388 its swarm has only 381 jellyfish, and for
+// 897 one of its trials is short.
+test "the search passes over a bay with a thin clog, a short swarm or a short trial" {
+  set_time_limit(120s)
+  kept = find(each(12, 45, 388, 897)).bay
+  expect kept.swarm.size == 400 and kept.trials.map(trial => trial.size) == [20; 8]
+  expect kept.log.arrivals.count(time => kept.log.clog.covers(time)) > 200
+}

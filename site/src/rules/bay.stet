@@ -23,7 +23,7 @@ pub fn Cove.release(self) -> Release { Release { spot: @mark, hour: @hour } }
 
 // Lets `count` jellyfish go from a cove. Any that would start ashore are left out.
 pub fn bloom(waters: Waters, cove: Cove, count: Size) -> List<Track> {
-  claim every track in result { rides(track, waters) }
+  claim every track in result { rides(track, waters) and track.release.hour == cove.hour }
 
   var tracks = List<Track>()
   for index in 0..count {
@@ -57,9 +57,14 @@ pub type Bay {
   pub readonly trials: List<List<Track>>,
 }
   claim @nursery < @coves.size and @trials.size == @coves.size
+  // A bay has eight coves, and no jellyfish is missing from its swarm or from a trial.
+  claim @coves.size == 8 and @swarm.size == 400
+  claim every trial in @trials { trial.size == 20 }
   // The log is the record of the very swarm that the player watches.
   claim @swarm == bloom(@waters, @coves[@nursery], swarm_size) and @log == IntakeLog.of(@swarm)
   claim every jellyfish in @swarm { rides(jellyfish, @waters) }
+  // Most of the swarm comes during the clog.
+  claim @swarm.count(jellyfish => @log.clog.catches(jellyfish)) > 200
   // Every cove has been tried, and the nursery is the only one that matches.
   claim every i in 0..@coves.size { @trials[i] == bloom(@waters, @coves[i], trial_size) }
   claim every i in 0..@coves.size { @log.matches(@trials[i]) == (i == @nursery) }
@@ -68,11 +73,28 @@ pub type Bay {
 pub fn Bay.keep(waters: Waters, coves: [Cove], nursery: Size) -> Bay? {
   require nursery < coves.size
 
+  // A bay is refused only if it breaks one of the rules above.
+  spec jellyfish = bloom(waters, coves[nursery], 400)
+  spec record = IntakeLog.of(jellyfish)
+  spec has_one_match = every i in 0..coves.size {
+    tried = bloom(waters, coves[i], 20)
+    tried.size == 20 and record.matches(tried) == (i == nursery)
+  }
+
+  claim (result is not none)
+    == (coves.size == 8 and jellyfish.size == 400 and record.matches(jellyfish) and has_one_match)
+
+  if coves.size != cove_count { return none }
+
   swarm = bloom(waters, coves[nursery], swarm_size)
   log = IntakeLog.of(swarm)
+
+  // A small trial can be lucky, so the whole swarm has to keep to the clog as well.
+  if swarm.size != swarm_size or not log.matches(swarm) { return none }
+
   trials = coves.map(cove => bloom(waters, cove, trial_size))
   for index, trial in trials {
-    if log.matches(trial) != (index == nursery) { return none }
+    if trial.size != trial_size or log.matches(trial) != (index == nursery) { return none }
   }
 
   Bay { waters, coves, nursery, swarm, log, trials }
