@@ -23,10 +23,23 @@ pub type Survey {
 }
   // Every float is either on deck or in the water.
   claim @floats_left + @drops.size == float_count
+  claim every method { @follows(old self) }
 
 pub Survey is Json
 
+// No drop has been taken back or altered. If a cove had been named, that answer stands, and nothing
+// has been dropped since.
+pub spec fn Survey.follows(self, earlier: Survey) -> Bool {
+  if earlier.answer is none {
+    @drops.size >= earlier.drops.size and @drops[..earlier.drops.size] == earlier.drops
+  } else {
+    @drops == earlier.drops and @answer == earlier.answer
+  }
+}
+
 pub fn Survey.new() -> Survey {
+  claim result.floats_left == 5 and result.ruled_out.is_empty() and result.answer is none
+
   Survey { floats_left: float_count, drops: [], ruled_out: [], answer: none }
 }
 
@@ -38,7 +51,7 @@ pub fn Survey.drop_float(edit self, drop: Release, coast: Chart) {
   }
 
   claim if fails { identical(self, old self) }
-  claim @answer == old @answer
+  claim @answer == old @answer and @ruled_out == old @ruled_out
 
   if @answer is not none { fail Refusal.closed }
   if @floats_left == 0 { fail Refusal.no_floats }
@@ -52,6 +65,9 @@ pub fn Survey.is_ruled_out(self, cove: Size) -> Bool { @ruled_out.any(other => o
 // Crosses a cove off, or puts it back if it's crossed off already.
 pub fn Survey.toggle_ruled_out(edit self, cove: CoveIndex) {
   claim identical(self, Survey { ..old self, ruled_out: @ruled_out })
+  claim every other: CoveIndex {
+    @is_ruled_out(other) == ((old self).is_ruled_out(other) != (other == cove))
+  }
 
   if @ruled_out.has(cove) {
     @ruled_out.retain(other => other != cove)
@@ -69,7 +85,14 @@ pub fn Survey.name_nursery(edit self, cove: CoveIndex) {
 
 pub const most_stars = 3
 
-pub fn Survey.stars(self, nursery: Size) -> Int { stars_for(@answer == nursery, @floats_left) }
+pub fn Survey.stars(self, nursery: Size) -> Int {
+  claim 0 <= result <= 3 and (result > 0) == (@answer == nursery)
+  claim if @answer == nursery {
+    (result >= 2) == (@floats_left >= 1) and (result == 3) == (@floats_left >= 3)
+  }
+
+  stars_for(@answer == nursery, @floats_left)
+}
 
 table stars_for(is_right: Bool, floats_left: Size) -> Int {
   false | _     => 0
