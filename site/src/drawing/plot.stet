@@ -2,6 +2,7 @@
 import vectors { vec2 }
 import ../rules/chart { Point }
 import ../rules/reports { Leg, Voyage }
+import ../rules/tide { last_tick }
 import ./pen { Pen }
 
 pub const float_colors: List<Literal> = ["#d1431d", "#1f66d0", "#17824a", "#8543c9", "#a36400"]
@@ -18,7 +19,7 @@ const figure_middle: Point = vec2(0.0, 0.06)
 // Draws as much of a voyage as has been reported by `tick`.
 pub fn draw_voyage(pen: Pen, voyage: Voyage, index: Size, tick: F64) {
   color = float_colors[index]
-  heard = voyage.legs.filter(leg => F64(leg.end_tick) <= tick)
+  heard = voyage.heard(tick.to_int_clamped(0, last_tick))
   for leg in heard {
     pen.line(first_part(leg.route, (tick - F64(leg.end_tick)) / drawing_ticks))
   }

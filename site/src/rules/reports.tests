@@ -28,3 +28,10 @@ test "an arrival isn't known until it happens" {
   expect news(track, 99) == :drifting(2)
   expect news(track, 100) == :arrived(TideTime { tide: 2, hour: 4 })
 }
+
+test "a leg isn't heard of until its report comes, or the float arrives" {
+  waters = river(7.2)
+  track = waters.drift(release_at(50_000, 30_000))
+  voyage = Voyage { legs: legs(track, waters.chart), track }
+  expect [0, 71, 72, 99, 100, 720].map(tick => voyage.heard(tick).size) == [0, 0, 1, 1, 2, 2]
+}

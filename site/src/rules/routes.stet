@@ -33,6 +33,9 @@ pub fn is_one_body(coast: Chart, start: Spot) -> Bool {
 
 // A short line from one spot to another that bends round any land in the way.
 pub fn between(from: Spot, to: Spot, coast: Chart) -> List<Point> {
+  claim result.size >= 2
+  claim identical(result[0], from.point()) and identical(result[result.size - 1], to.point())
+
   if is_in_sight(from.point(), to.point(), coast) { return [from.point(), to.point()] }
 
   steps = [from.point()]
