@@ -37,7 +37,22 @@ pub fn Waters.drift(self, release: Release) -> Track {
   proved require @chart.is_water(release.spot)
   claim result.release == release and result.path[0] == release.spot
   claim stays_afloat(result.path, @chart)
-  claim if result.fate == :caught { result.end().is_within(intake_reach, @intake) }
+
+  // Each step is what the currents do at that stage of the tide.
+  claim every i in 1..result.path.size {
+    result.path[i] == @carry(result.path[i - 1], F64(6 * release.hour + i - 1))
+  }
+
+  // It ends for the reason that's given, and never drifts on past the intake or back from the sea.
+  claim match result.fate {
+    :caught => result.end().is_within(intake_reach, @intake) and result.end_tick() < 720
+    :out_to_sea => chart.is_on_edge(result.end().cell())
+    :adrift => result.end_tick() == 720
+  }
+
+  claim every passed in result.path[..result.path.size - 1] {
+    not passed.is_within(intake_reach, @intake) and not chart.is_on_edge(passed.cell())
+  }
 
   var spot = release.spot
   var path: List<Spot> = [spot]
@@ -78,6 +93,11 @@ pub fn Track.end(self) -> Spot { @path[@path.size - 1] }
 
 // When it reached the intake, if it did.
 pub fn Track.arrival(self) -> TideTime? {
+  claim (result is not none) == (@fate == :caught)
+  claim if result is some(time) {
+    (time.tide - 1) * 12 + time.hour == @release.hour + (@path.size - 1) / 6
+  }
+
   if @fate == :caught { tide.time_at(@end_tick()) } else { none }
 }
 

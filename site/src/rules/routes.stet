@@ -76,6 +76,9 @@ fn is_in_sight(from: Point, to: Point, coast: Chart) -> Bool {
 // The spot itself if it's in water, or else water that's right beside it. The drawn shore lies a
 // little beyond the last cell of water, so a click on blue may need this nudge.
 pub fn nearest_water(spot: Spot, coast: Chart) -> Spot? {
+  claim if coast.is_water(spot) { result == spot }
+  claim if result is some(found) { coast.is_water(found) }
+
   if coast.is_water(spot) { return spot }
 
   middle = chart.middle_of(spot.cell())
