@@ -8,6 +8,7 @@
 //     Chapel Pool   tide 2, hour 4    Garnet Haven  tide 8, hour 8
 //     Dunlin Cove   tide 1, hour 9    Hermit Cove   out to sea in tide 6
 import test_tabs { BrowserTab, TestColor, becomes_true, css, open_tab }
+import ./rules/chart { Point }
 
 pub fn open_bay(address: Str = "/") -> BrowserTab {
   tab = open_tab(address)
@@ -31,6 +32,11 @@ pub fn click_chart(tab: BrowserTab, x: F64, y: F64) {
 pub fn color_at(tab: BrowserTab, canvas: Str, x: F64, y: F64) -> TestColor {
   scale = tab.bounding_box(css(canvas)).width / 96.0
   tab.color_at(css(canvas), x * scale, y * scale)
+}
+
+pub fn colors_at(tab: BrowserTab, canvas: Str, points: [Point]) -> List<TestColor> {
+  scale = tab.bounding_box(css(canvas)).width / 96.0
+  points.map(point => tab.color_at(css(canvas), point.x * scale, point.y * scale))
 }
 
 pub fn stock(tab: BrowserTab) -> Text { tab.texts(css(".stock")).join("") }

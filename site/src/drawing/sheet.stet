@@ -2,7 +2,7 @@
 import browser
 import vectors { vec2 }
 import ../making/contours { Contour }
-import ../making/puzzle { Puzzle }
+import ../making/geography { Geography }
 import ../making/shapes { direction, outward }
 import ../making/terrain { Terrain }
 import ../rules/chart { Point, cell_size, columns, rows }
@@ -26,16 +26,16 @@ table Band | level: F64 | day: Str  | night: Str {
   tops     | 13.0       | "#cfb97d" | "#0b1016"
 }
 
-pub fn draw(pen: Pen, found: Puzzle, light: Light) {
-  draw_ground(pen, found.ground, light)
-  if light == :day { draw_soundings(pen, found.ground, light) }
+pub fn draw(pen: Pen, printed: Geography, light: Light) {
+  draw_ground(pen, printed.ground, light)
+  if light == :day { draw_soundings(pen, printed.ground, light) }
   draw_graticule(pen, light)
-  draw_compass(pen, emptiest_corner(found), light)
-  draw_station(pen, found, light)
-  for cove in found.bay.coves {
-    pen.circle(cove.mark.point(), 6.0)
+  draw_compass(pen, emptiest_corner(printed), light)
+  draw_station(pen, printed, light)
+  for mark in printed.marks {
+    pen.circle(mark.point(), 6.0)
     pen.stroke(light.ink, 1.0)
-    pen.disc(cove.mark.point(), 1.6, light.ink)
+    pen.disc(mark.point(), 1.6, light.ink)
   }
 }
 
@@ -83,9 +83,9 @@ fn draw_graticule(pen: Pen, light: Light) {
 }
 
 // The fourth corner has the zoom buttons.
-fn emptiest_corner(found: Puzzle) -> Point {
+fn emptiest_corner(printed: Geography) -> Point {
   corners: List<Point> = [vec2(7.0, 8.0), vec2(89.0, 8.0), vec2(7.0, 57.5)]
-  landmarks = found.bay.coves.map(cove => cove.mark.point()) + [found.sketch.station]
+  landmarks = printed.marks.map(mark => mark.point()) + [printed.station]
   corners.max_by(corner => landmarks.map(point => (point - corner).length()).min() else 0.0)
     else corners[0]
 }
@@ -111,9 +111,9 @@ fn draw_compass(pen: Pen, middle: Point, light: Light) {
   pen.write("N", middle - vec2(0.0, 4.9), "bold 12px Georgia, serif", light.ink)
 }
 
-fn draw_station(pen: Pen, found: Puzzle, light: Light) {
-  intake = found.bay.waters.intake.point()
-  site = dry_site(found.ground, found.sketch.station)
+fn draw_station(pen: Pen, printed: Geography, light: Light) {
+  intake = printed.intake.point()
+  site = dry_site(printed.ground, printed.station)
   reach = F64(intake_reach) / F64(cell_size) * cell_pixels
   pen.disc(intake, reach, "{light.station}22")
   pen.circle(intake, reach)

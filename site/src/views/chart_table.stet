@@ -12,29 +12,32 @@ import ../rules/bay { Bay }
 import ../game
 import ../keys
 import ../launch
+import ../making/geography { Geography }
 import ../making/puzzle { Puzzle }
 import ../rules/chart { columns, rows }
 import ./cove_tags { CoveTags }
 import ./float_list
 
 pub view ChartTable(found: Puzzle) {
+  live printed = Geography.of(found)
+
   <Zoomable label="Chart" class="frame">
     <div class="chart">
-      <Sheet found={found} light={:day}/>
-      if night.has_fallen { <Sheet found={found} light={:night}/> }
+      <Sheet printed={@printed} light={:day}/>
+      if night.has_fallen { <Sheet printed={@printed} light={:night}/> }
       <Plot kept={found.bay}/>
       <CoveTags found={found}/>
     </div>
   </Zoomable>
 }
 
-view Sheet(found: Puzzle, light: Light) {
+view Sheet(printed: Geography, light: Light) {
   <canvas
     class="sheet-{light.name}"
     width={canvas_width}
     height={canvas_height}
     aria-hidden="true"
-    on.mount={if Pen.on_blank(element) is some(pen) { sheet.draw(pen, found, light) }}
+    on.mount={if Pen.on_blank(element) is some(pen) { sheet.draw(pen, printed, light) }}
   ></canvas>
 }
 
