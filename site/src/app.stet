@@ -4,6 +4,10 @@ import widgets/toasts
 import widgets/tooltips
 import ./game
 import ./making/puzzle { Puzzle }
+import ./rules/career { Career }
+import ./rules/currents { Flow }
+import ./rules/drift { Track }
+import ./rules/reports { Voyage }
 import ./views/chart_table { ChartTable }
 import ./views/deck { Deck }
 import ./views/float_list { FloatList }
@@ -14,6 +18,18 @@ import ./night
 import ./views/player { Player }
 import ./views/verdict { Verdict }
 import ./launch
+
+// The currents are worked out only to make a bay, to carry a float and to paint the night. Only the
+// night follows a track between its reports, and `paint_plot` waits for an answer to paint that.
+claim never uses Flow.at except [puzzle.find, Voyage.of, chart_table.paint_night]
+claim never uses Track.point_at except [chart_table.paint_night]
+claim never uses chart_table.paint_night except [chart_table.paint_plot]
+
+// The one answer can't be taken back, so the player has to confirm it.
+claim before Career.name_nursery(_, _, _, _) { dialog.confirm returned true }
+
+// Only the drop itself spends a float, so aiming, naming and ruling out are free.
+claim never uses Career.drop_float except [launch.drop_float]
 
 view Page() {
   <div class="office dark">

@@ -1,9 +1,11 @@
 // Until a cove is named, the page shows neither the currents nor the nursery.
-import test_tabs { BrowserTab, css }
+import test_tabs { BrowserTab, css, wait }
 import ./making/puzzle
-import ./making/shapes { direction }
-import ./playing { color_at, colors_at, name_cove, open_bay }
-import ./rules/chart { Point }
+import ./making/shapes { Capsule, direction }
+import ./playing { color_at, colors_at, drop_in, name_cove, open_bay, wait_for_chart }
+import ./rules/bay { Bay }
+import ./rules/chart { Point, cell_count }
+import ./rules/reports { Voyage }
 
 with test_tabs
 
@@ -57,4 +59,84 @@ test "every cove is tagged and spoken of alike, until one is named" {
   expect tab.count(css(".nursery")) == 0
   name_cove(tab, "Flint Pool")
   expect tab.texts(css(".nursery")) == ["Echo Cove"]
+}
+
+// Where a secret would show: all over the water, round each mark and along the swarm's way.
+fn lookouts(kept: Bay) -> List<Point> {
+  water = List
+    .filled_by(cell_count, cell => cell)
+    .filter(cell => kept.waters.chart.is_wet[cell])
+    .map(cell => chart.middle_of(cell))
+  marks = kept.coves.map(cove => cove.mark.point())
+  rings = marks.flat_map(mark => ring(mark, 0.6))
+  water + marks + rings + kept.swarm[0].path.map(spot => spot.point())
+}
+
+// How many of the points have anything drawn over the sheet.
+fn plotted(tab: BrowserTab, points: [Point]) -> Int {
+  colors_at(tab, ".plot", points).count(color => color.a > 0)
+}
+
+test "nothing is drawn over a new chart, and the currents show once a cove is named" {
+  set_time_limit(180s)
+  kept = puzzle.find(1).bay
+  tab = open_bay()
+  wait(2s)
+  expect plotted(tab, lookouts(kept)) == 0 and tab.count(css("canvas")) == 2
+
+  // The swarm hasn't left home yet, so all that's drawn away from there is currents.
+  name_cove(tab, "Echo Cove")
+  tab.type("Time", "0")
+  home = kept.coves[kept.nursery].mark.point()
+  expect plotted(tab, lookouts(kept).filter(point => (point - home).length() > 6.0)) > 20
+  expect tab.count(css("canvas")) == 3
+}
+
+test "with every float out and an answer pending, only the floats' legs and the aim are drawn" {
+  set_time_limit(180s)
+  kept = puzzle.find(1).bay
+  tab = open_bay()
+  var drawn = List<Capsule>()
+  for cove in [0, 1, 2, 3, 7].map(index => kept.coves[index]) {
+    drop_in(tab, cove.name)
+    voyage = Voyage.of(cove.release(), kept) else panic("it's on land")
+    for leg in voyage.legs {
+      for index in 1..leg.route.size {
+        drawn.push(Capsule { from: leg.route[index - 1], to: leg.route[index], radius: 1.6 })
+      }
+    }
+  }
+
+  wait(10s)
+  tab.click("Flint Pool")
+  tab.click("Rule it out")
+  tab.click("This is the nursery")
+  aim = kept.coves[5].mark.point()
+  bare = lookouts(kept).filter(point => {
+    (point - aim).length() > 2.5 and not drawn.any(line => line.distance(point) < 0.0)
+  })
+
+  expect bare.size > 1500 and bare.has(kept.coves[kept.nursery].mark.point())
+  expect plotted(tab, bare) == 0 and plotted(tab, [aim]) == 1
+  expect tab.count(css("canvas")) == 2 and tab.count(css(".nursery, .verdict")) == 0
+}
+
+test "one bay's night never falls on the next, even for a moment" {
+  set_time_limit(180s)
+  tab = open_bay()
+  name_cove(tab, "Echo Cove")
+  wait(1s)
+  always(
+    () => tab.count(css(".tag", text: "Cockle Cove")) == 0
+      or tab.count(css(".sheet-night, .nursery, .verdict")) == 0,
+    () => {
+      tab.click("Next bay")
+      wait_for_chart(tab)
+      tab.back()
+      wait_for_chart(tab)
+      tab.forward()
+      wait_for_chart(tab)
+    },
+  )
+  expect tab.is_visible("Cockle Cove") and plotted(tab, lookouts(puzzle.find(2).bay)) == 0
 }

@@ -15,6 +15,7 @@ import ../launch
 import ../making/geography { Geography }
 import ../making/puzzle { Puzzle }
 import ../rules/chart { columns, rows }
+import ../rules/survey { Survey }
 import ./cove_tags { CoveTags }
 import ./float_list
 
@@ -54,7 +55,7 @@ view Plot(kept: Bay) {
       night.compared
 
     pen = Pen.on_blank(@canvas else return) else return
-    if night.has_fallen { paint_night(pen, kept) } else { paint_day(pen) }
+    paint_plot(pen, kept, game.notes)
   }
 
   <canvas
@@ -70,6 +71,12 @@ view Plot(kept: Bay) {
       vec2(event.x / event.width * F64(columns), event.y / event.height * F64(rows))
     )}
   ></canvas>
+}
+
+fn paint_plot(pen: Pen, kept: Bay, notes: Survey) {
+  claim before paint_night(_, _) { notes.answer is not none }
+
+  if notes.answer is none { paint_day(pen) } else { paint_night(pen, kept) }
 }
 
 fn paint_day(pen: Pen) {
