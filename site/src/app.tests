@@ -107,6 +107,45 @@ test "a save that names a cove which doesn't exist is set aside" {
   expect stock(tab) == "5 floats left"
 }
 
+test "a save from the first release is read, and a drop that's now on land stays spent" {
+  set_time_limit(120s)
+  drops = `[{"spot":{"x":28000,"y":30000},"hour":1},{"spot":{"x":55000,"y":24000},"hour":7}]`
+  notes = `{"floats_left":3,"drops":` + drops + `,"ruled_out":[5]}`
+  tab = open_bay()
+  tab.store(:local, "career", `{"visits":[[1,{"notes":` + notes + `,"stars":0}]]}`)
+  tab.reload()
+  wait_for_chart(tab)
+  expect stock(tab) == "3 floats left" and tab.texts(css(".from")) == ["Open water, hour 7"]
+  expect tab.texts(css(".ruled-out")) == ["Flint Pool"]
+}
+
+test "each drop uses a float, even while the browser can't save" {
+  set_time_limit(120s)
+  tab = open_bay()
+  drop_in(tab, "Abbot Hole")
+  tab.set_storage_full(true)
+  for cove in ["Beacon Hole", "Chapel Pool"] { drop_in(tab, cove) }
+  expect stock(tab) == "2 floats left"
+
+  tab.set_storage_full(false)
+  drop_in(tab, "Dunlin Cove")
+  tab.reload()
+  wait_for_chart(tab)
+  expect stock(tab) == "1 float left" and tab.count(css(".news")) == 4
+}
+
+test "a tab that missed another's answer can't drop a float, or answer again" {
+  set_time_limit(120s)
+  notes = `{"floats_left":5,"drops":[],"ruled_out":[],"answer":5}`
+  tab = open_bay()
+  tab.store(:local, "career", `{"visits":[[1,{"notes":` + notes + `,"stars":0}]]}`, is_heard: false)
+  if each(true, false) { drop_in(tab, "Echo Cove") } else { name_cove(tab, "Echo Cove") }
+  tab.reload()
+  wait_for_chart(tab)
+  expect tab.has_text(css(".verdict"), "You named Flint Pool")
+  expect tab.count(css(".news")) == 0 and tab.texts(css(".total")) == ["0"]
+}
+
 test "nothing panics under random clicks" {
   set_time_limit(300s)
   open_bay().run_random_steps(30)

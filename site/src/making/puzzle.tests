@@ -36,3 +36,23 @@ test "the search passes over a bay with a thin clog, a short swarm or a short tr
   expect kept.swarm.size == 400 and kept.trials.map(trial => trial.size) == [20; 8]
   expect kept.log.arrivals.count(time => kept.log.clog.covers(time)) > 200
 }
+
+// A save holds only a bay's number. If this fails, players' surveys now lie over other bays.
+test "the numbered bays are the ones that were first released" {
+  set_time_limit(120s)
+  (number, nursery, clogged, cove_checksum) = each(
+    (1, 4, 329, 370_905),
+    (2, 2, 233, 362_639),
+    (3, 1, 253, 361_031),
+    (4, 0, 286, 365_667),
+    (5, 1, 367, 369_577),
+    (6, 6, 325, 362_849),
+    (12, 3, 221, 411_748),
+    (45, 5, 214, 338_225),
+    (897, 1, 281, 326_660),
+  )
+  kept = find(number).bay
+  expect kept.nursery == nursery
+  expect kept.swarm.count(jellyfish => kept.log.clog.catches(jellyfish)) == clogged
+  expect kept.coves.sum(cove => cove.mark.x + cove.hour) == cove_checksum
+}
