@@ -16,29 +16,32 @@ It's written in Stet, whose pages are experimental, and it has been tried only i
 
 ## The rules, and what's proved
 
-- **Floats and jellyfish ride exactly the same currents.** It's proved that every track, whether of a float, the swarm or a trial, is what one function makes of its starting place and hour. A float that starts with one of the swarm stays with it to the end. That this function follows the currents accurately is only tested.
+- **Floats and jellyfish ride exactly the same currents.** It's proved that every track, whether of a float, the swarm or a trial, is what one function makes of its starting place and hour. A float that starts with one of the swarm stays with it to the end, and a track ends just when it reaches the intake, the chart's edge or the end of the tenth tide. That each step follows the currents accurately is only tested.
 - **They never cross land.** It's proved that every position on a track is in water, and so is everything between one position and the next, whatever the currents are. That the drawn shore keeps out of that water is only tested. A symbol or a glow can overlap the shore, and the dotted line between two reports is a guess and not a track.
-- **A bay is kept only if a single cove matches the log.** A cove *matches* if more than half of its trial release reaches the intake during the clog. It's proved that every bay has a trial from each cove, that the nursery's is the only one that matches, and that the log holds the arrivals of the swarm that you watch. Finding the log's busiest hours is only tested.
-- **Each drop uses exactly one float.** It's proved that a drop takes one float from its own bay and none from another, and that a refused drop takes none. A drop is refused just when it's on land, no float is left, or a cove has been named. That one click makes one drop, and that a reload or a second tab gives none back, are only tested.
+- **A bay is kept only if a single cove matches the log.** A cove *matches* if more than half of its trial release reaches the intake during the clog. It's proved that every bay has eight coves and a trial of 20 jellyfish from each, and that the nursery's is the only one that matches. That the jellyfish start round their cove's mark is only tested.
+- **Most of the swarm comes during the clog.** It's proved that the swarm has 400 jellyfish, that the log holds and counts their arrivals, that over 200 come during the clog, and that no other three hours of three tides on the log are busier.
+- **A float doesn't mislead.** It's proved that one that's dropped on a cove's mark, at that cove's hour, arrives during the clog if and only if the cove is the nursery.
+- **A float reports once a tide.** It's proved that it has one report for each high water that it lasts to, and that's where it really was. Its dotted line has a leg to each report, and one to the intake if it gets there, each made from just its two ends and the chart. No leg or fate is told before its time, and the fate that's told is the track's. The page's clock, and how it draws and words these, are only tested.
+- **Each drop uses exactly one float.** It's proved that a drop takes one of its own bay's five floats, is recorded with its spot and hour, and changes no other bay. It's refused just when it's on land, no float is left, or a cove has been named, and then it takes none. Nothing else that's done to a survey spends a float or gives one back. That one click makes one drop, where it was aimed, and that a reload or a second tab gives none back, are only tested.
+- **The first answer stands.** It's proved that the page names a cove only after you confirm, that no later change to a survey alters its answer, and that naming or ruling out a cove changes no other bay. Only a right answer earns stars: one, two with a float to spare, and three with three. That the page passes on the bay and cove that you chose, and adds up the stars, is only tested.
+- **The chart shows no currents until a cove is named.** The compiler checks that the page works out a current only to make a bay, carry a float or paint the night, and it's proved that the night is painted only for a survey that has an answer. That wouldn't stop new code from drawing a flow's or a track's raw numbers, so tests read a pixel in each cell of water, and expect nothing over the sheet but the floats' legs and the aim.
+- **Nothing gives the nursery away until a cove is named.** The sheet is drawn from the land, the marks and the station alone, and it's proved that two bays which share those give it the same input, whatever their currents and nurseries. That the nursery's mark, tag and sentences are like the other coves' is only tested, on chart 1.
 
-Three more things are proved.
+The rules about coves, the clog and the honest float hold because each random bay is checked as it's made, and thrown away if it fails. It's proved that `Bay.keep` refuses no bay that keeps its rules. That the search ever finds one is only tested. So are the shapes of bays, the flow of their water, and the rest of what the page draws and says.
 
-- A float has one report for each high water that it lasts to, and that's where it really was.
-- A float that's dropped on a cove's mark, at that cove's hour, arrives during the clog if and only if the cove is the nursery.
-- A survey keeps the first cove that's named.
-
-The single match and the honest float hold because each random bay is checked, and thrown away if it fails. That the search ever finds one is only tested. So are the shapes of bays, the flow of their water, the stars, and all that the page draws and says.
+The proofs are about calls that return, and don't rule out a panic. A save is checked as it's read, and set aside if its floats don't add up to five or it names a cove that doesn't exist. Clearing the browser's storage starts every bay afresh.
 
 ## The code
 
 | In site/src | What it has |
 |-|-|
 | rules/ | The chart, the tide, drifting, the log, the bay and the survey, with their claims |
-| making/ | Random coasts, the solver that steers water round them, and the search for a fair puzzle |
+| making/ | Random coasts, the solver that steers water round them, the search for a fair puzzle, and what of it may be printed |
+| app | The page, and the claims about all its handlers |
 | game, launch, night, keys | The page's state, and what changes it |
 | drawing/ | The canvas, by day and by night |
 | views/, wording | The markup and its sentences |
 
-A save holds a bay's number and not the bay. So a change to making/ or to the physics puts new bays under old saves, and changes the figures that the page tests expect of charts 1 and 2.
+A save holds a bay's number and not the bay. So a change to making/ or to the physics puts new bays under old saves, and changes the figures that the page tests expect of charts 1 and 2. A test pins nine bays, so that such a change is noticed.
 
 The page uses Stet's look, icons, dialog, toasts, tooltips, shortcuts, zoomable and data_table. Two things that look like tables don't use data_table. The intake's log is a plot with marks laid over it, so it's SVG. The floats are a short list that doubles as the chart's key, and has to stay in the order of the drops.
