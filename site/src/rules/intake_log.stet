@@ -51,13 +51,10 @@ fn busiest(arrivals: [TideTime]) -> Clog {
 
   var best = Clog { first_tide: 1, first_hour: 0 }, most = 0
   for first_tide in 1..=tide_count - clog_tides + 1 {
-    // None of the clogs that have been tried is busier than the best.
     invariant best.is_on_log() and most <= best.share_of(arrivals)
-    invariant every other: Clog {
-      if other.is_on_log() and other.first_tide < first_tide { other.share_of(arrivals) <= most }
-    }
 
     for first_hour in 0..=hours_per_tide - clog_hours {
+      // None of the clogs that have been tried is busier than the best.
       invariant best.is_on_log() and most <= best.share_of(arrivals)
       invariant every other: Clog {
         is_tried = (other.first_tide, other.first_hour) < (first_tide, first_hour)
