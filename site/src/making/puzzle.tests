@@ -20,9 +20,11 @@ test "a puzzle has several suspects, and the timing picks out its nursery" {
   }
 }
 
+// On the way to charts 1058, 1523 and 1550, the search meets a bay whose trial clogs the intake on
+// two tides, but whose swarm does so on just one.
 test "most of the swarm clogs the intake at one stage, on more than one tide" {
   set_time_limit(120s)
-  log = find(each(1..=6)).bay.log
+  log = find(each(1, 2, 3, 4, 5, 6, 1058, 1523, 1550)).bay.log
   clogged = log.arrivals.filter(time => log.clog.covers(time))
   expect clogged.size > 200 and Set.of(clogged.map(time => time.tide)).size >= 2
 }
