@@ -25,6 +25,15 @@ pub data Puzzle { sketch: Layout, ground: Terrain, bay: Bay }
 pub fn find(number: Size) -> Puzzle {
   claim is_fair(result.bay)
 
+  // The jellyfish keep coming, so the clog has some on at least two of its tides.
+  claim any one in result.bay.log.arrivals {
+    any other in result.bay.log.arrivals {
+      one.tide != other.tide
+        and result.bay.log.clog.covers(one)
+        and result.bay.log.clog.covers(other)
+    }
+  }
+
   var attempt = 0
   loop {
     var rng = random.stream(number, attempt)
