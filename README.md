@@ -19,7 +19,7 @@ It's written in Stet, whose pages are experimental, and it has been tried only i
 - **Floats and jellyfish ride exactly the same currents.** It's proved that every track, whether of a float, the swarm or a trial, is what one function makes of its starting place and hour. A float that starts with one of the swarm stays with it to the end, and a track ends just when it reaches the intake, the chart's edge or the end of the tenth tide. That each step follows the currents accurately is only tested.
 - **They never cross land.** It's proved that every position on a track is in water, and so is everything between one position and the next, whatever the currents are. That the drawn shore keeps out of that water is only tested. A symbol or a glow can overlap the shore, and the dotted line between two reports is a guess and not a track.
 - **A bay is kept only if a single cove matches the log.** A cove *matches* if more than half of its trial release reaches the intake during the clog. It's proved that every bay has eight coves and a trial of 20 jellyfish from each, and that the nursery's is the only one that matches. That the jellyfish start round their cove's mark is only tested.
-- **Most of the swarm comes during the clog.** It's proved that the swarm has 400 jellyfish, that the log holds and counts their arrivals, that over 200 come during the clog, and that no other three hours of three tides on the log are busier.
+- **Most of the swarm comes during the clog.** It's proved that the swarm has 400 jellyfish, that the log holds and counts their arrivals, that over 200 come during the clog, on at least two of its tides, and that no other three hours of three tides on the log are busier.
 - **A float doesn't mislead.** It's proved that one that's dropped on a cove's mark, at that cove's hour, arrives during the clog if and only if the cove is the nursery.
 - **A float reports once a tide.** It's proved that it has one report for each high water that it lasts to, and that's where it really was. Its dotted line has a leg to each report, and one to the intake if it gets there, each made from just its two ends and the chart. No leg or fate is told before its time, and the fate that's told is the track's. The page's clock, and how it draws and words these, are only tested.
 - **Each drop uses exactly one float.** It's proved that a drop takes one of its own bay's five floats, is recorded with its spot and hour, and changes no other bay. It's refused just when it's on land, no float is left, or a cove has been named, and then it takes none. Nothing else that's done to a survey spends a float or gives one back. That one click makes one drop, where it was aimed, and that a reload or a second tab gives none back, are only tested.

@@ -37,7 +37,10 @@ pub fn find(number: Size) -> Puzzle {
   var attempt = 0
   loop {
     var rng = random.stream(number, attempt)
-    if propose(edit rng) is some(found) and is_fair(found.bay) { return found }
+    if propose(edit rng) is some(found) and is_fair(found.bay) and clog_repeats(found.bay.log) {
+      return found
+    }
+
     attempt += 1
   }
 }
@@ -57,6 +60,12 @@ fn is_fair(kept: Bay) -> Bool {
 
 fn float_matches(kept: Bay, cove: Cove) -> Bool {
   kept.float_track(cove.release()) is some(track) and kept.log.clog.catches(track)
+}
+
+// A nursery is chosen by its trial, whose busiest hours needn't be those of the whole swarm.
+fn clog_repeats(log: IntakeLog) -> Bool {
+  first = log.arrivals.first_where(time => log.clog.covers(time)) else return false
+  log.arrivals.any(time => log.clog.covers(time) and time.tide != first.tide)
 }
 
 fn propose(edit rng: Rng) -> Puzzle? {
