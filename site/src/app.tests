@@ -107,7 +107,7 @@ test "a save that names a cove which doesn't exist is set aside" {
   expect stock(tab) == "5 floats left"
 }
 
-test "a save from the first release is read, and a drop that's now on land stays spent" {
+test "a save from the first release is read, and a drop that's now on land stays spent and listed" {
   set_time_limit(120s)
   drops = `[{"spot":{"x":28000,"y":30000},"hour":1},{"spot":{"x":55000,"y":24000},"hour":7}]`
   notes = `{"floats_left":3,"drops":` + drops + `,"ruled_out":[5]}`
@@ -115,7 +115,8 @@ test "a save from the first release is read, and a drop that's now on land stays
   tab.store(:local, "career", `{"visits":[[1,{"notes":` + notes + `,"stars":0}]]}`)
   tab.reload()
   wait_for_chart(tab)
-  expect stock(tab) == "3 floats left" and tab.texts(css(".from")) == ["Open water, hour 7"]
+  expect stock(tab) == "3 floats left" and tab.texts(css(".floats .buoy")) == ["1", "2"]
+  expect tab.texts(css(".from")) == ["Aground", "Open water, hour 7"]
   expect tab.texts(css(".ruled-out")) == ["Flint Pool"]
 }
 
