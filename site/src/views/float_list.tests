@@ -1,5 +1,8 @@
-import test_tabs { css, wait }
-import ../playing { drop_in, open_bay }
+import json
+import test_tabs { css, open_blank_tab, wait }
+import ../playing { color_at, drop_in, open_bay, wait_for_chart }
+import ../rules/career { Career }
+import ../rules/fixtures { release_at, river }
 
 with test_tabs
 
@@ -36,4 +39,33 @@ test "a float's fate isn't given away while it drifts" {
   drop_in(tab, "Garnet Haven")
   wait(1700ms)
   expect tab.texts(css(".news")) == ["Drifting, tide 3…"] and tab.count(css(".arrival")) == 0
+}
+
+test "every saved float keeps its number and color, whichever of them are now on land" {
+  set_time_limit(180s)
+  is_afloat = [each(true, false), each(true, false), each(true, false)]
+
+  // The survey is made in open water, but on chart 1 there's an island at (28, 30).
+  var saved = Career()
+  for index, floats in is_afloat {
+    drop = if floats {
+      release_at(50_000 + 5000 * index, 24_000)
+    } else {
+      release_at(28_000, 30_000)
+    }
+
+    saved.drop_float(1, drop, river(0.0).chart)
+  }
+
+  tab = open_blank_tab()
+  tab.store(:local, "career", json.encode(saved))
+  tab.visit("/")
+  wait_for_chart(tab)
+  expect tab.texts(css(".buoy")) == ["1", "2", "3", "4", "5"]
+  expect tab.texts(css(".from")).map(place => place != "Aground") == is_afloat
+  for index, floats in is_afloat {
+    if not floats { continue }
+    color = color_at(tab, ".plot", 50.7 + 5.0 * F64(index), 24.0)
+    expect "#{color.r.hex(2)}{color.g.hex(2)}{color.b.hex(2)}" == float_colors[index]
+  }
 }
