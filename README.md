@@ -42,6 +42,6 @@ The proofs are about calls that return, and don't rule out a panic. A save is ch
 | drawing/ | The canvas, by day and by night |
 | views/, wording | The markup and its sentences |
 
-A save holds a bay's number and not the bay. So a change to making/ or to the physics puts new bays under old saves, and changes the figures that the page tests expect of charts 1 and 2. A test pins nine bays, so that such a change is noticed.
+A save holds a bay's number and not the bay. So a change to making/ or to the physics puts new bays under old saves, and changes the figures that the page tests expect of charts 1 and 2. A test pins nine bays, so that such a change is noticed. A saved float that it leaves on land stays spent, and is listed as aground.
 
 The page uses Stet's look, icons, dialog, toasts, tooltips, shortcuts, zoomable and data_table. Two things that look like tables don't use data_table. The intake's log is a plot with marks laid over it, so it's SVG. The floats are a short list that doubles as the chart's key, and has to stay in the order of the drops.

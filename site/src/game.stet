@@ -20,8 +20,9 @@ pub live stars = @saved.value.stars()
 // This is none while the bay is being made.
 pub var current: Puzzle? = none
 
-pub live floats: List<Voyage> = match @current {
-  some(found) => @notes.drops.filter_map(drop => Voyage.of(drop, found.bay))
+// There's one for each drop. It's none if the bay has changed since, and that spot is now land.
+pub live floats: List<Voyage?> = match @current {
+  some(found) => @notes.drops.map(drop => Voyage.of(drop, found.bay))
   none => []
 }
 

@@ -28,8 +28,9 @@ var newest_tick = all_heard
 
 pub live planned: Release? = @target.map(spot => Release { spot, hour: @hour })
 
-pub live news: List<News> = List.filled_by(game.floats.size, index => {
-  reports.news(game.floats[index].track, tick_of(index).to_int_clamped(0, last_tick))
+pub live news: List<News?> = List.filled_by(game.floats.size, index => {
+  voyage = try game.floats[index]
+  reports.news(voyage.track, tick_of(index).to_int_clamped(0, last_tick))
 })
 
 task start_afresh {

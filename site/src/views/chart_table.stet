@@ -80,7 +80,8 @@ fn paint_plot(pen: Pen, kept: Bay, notes: Survey) {
 }
 
 fn paint_day(pen: Pen) {
-  for index, voyage in game.floats {
+  for index, float in game.floats {
+    voyage = float else continue
     pen.faded(
       float_opacity(index),
       () => plot.draw_voyage(pen, voyage, index, launch.tick_of(index)),
@@ -93,7 +94,8 @@ fn paint_day(pen: Pen) {
 fn paint_night(pen: Pen, kept: Bay) {
   ripples.draw(pen, kept.waters, night.tick)
   glow.draw_alarm(pen, kept, night.tick)
-  for index, voyage in game.floats {
+  for index, float in game.floats {
+    voyage = float else continue
     pen.faded(
       float_opacity(index),
       () => glow.draw_true_voyage(pen, voyage.track, index, night.tick),

@@ -23,12 +23,15 @@ pub view FloatList(kept: Bay) {
         <li on.pointerenter={@singled_out = index} on.pointerleave={@singled_out = none}>
           <Buoy index={index}/>
           <div>
-            <span class="from">
-              {wording.drop_text(game.floats[index].track.release, kept.coves)}
-            </span>
-            <small class="news">{wording.news_text(news)}</small>
+            if news is some(heard) {
+              <span class="from">{wording.drop_text(game.notes.drops[index], kept.coves)}</span>
+              <small class="news">{wording.news_text(heard)}</small>
+            } else {
+              <span class="from">"Aground"</span>
+              <small class="news">"This bay has changed since the drop"</small>
+            }
           </div>
-          if news is :arrived(time) {
+          if news is some(:arrived(time)) {
             <span class="timing" class.fits={kept.log.clog.covers(time)}>
               {wording.timing(time, kept.log.clog)}
             </span>

@@ -12,7 +12,7 @@ const tide_height = 17
 fn x_of(hour: Int) -> Int { left + hour * hour_width }
 fn y_of(tide_number: Int) -> Int { top + (tide_number - 1) * tide_height }
 
-pub view LogPanel(log: IntakeLog, floats: [News], now: TideTime?) {
+pub view LogPanel(log: IntakeLog, floats: [News?], now: TideTime?) {
   clog = log.clog
 
   <section class="panel">
@@ -44,7 +44,7 @@ pub view LogPanel(log: IntakeLog, floats: [News], now: TideTime?) {
         </InCell>
       }
       for index, news in floats key index {
-        if news is :arrived(time) { <InCell time={time}><Arrival index={index}/></InCell> }
+        if news is some(:arrived(time)) { <InCell time={time}><Arrival index={index}/></InCell> }
       }
       if now is some(time) {
         <rect
