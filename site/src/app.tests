@@ -96,7 +96,7 @@ test "Back, while a cove is being named, names nothing in either bay" {
   expect stock(tab) == "5 floats left" and tab.texts(css(".total")) == ["0"]
 }
 
-test "a save that names a cove which doesn't exist is set aside" {
+test "a save that names a cove which doesn't exist is set aside, and the player is told" {
   set_time_limit(120s)
   tab = open_bay()
   name_cove(tab, "Echo Cove")
@@ -105,6 +105,7 @@ test "a save that names a cove which doesn't exist is set aside" {
   tab.reload()
   wait_for_chart(tab)
   expect stock(tab) == "5 floats left"
+  expect tab.has_text(css("body"), "Your saved surveys couldn't be read")
 }
 
 test "a save from the first release is read, and a drop that's now on land stays spent and listed" {
