@@ -108,6 +108,30 @@ test "a save that names a cove which doesn't exist is set aside, and the player 
   expect tab.has_text(css("body"), "Your saved surveys couldn't be read")
 }
 
+test "however a save is damaged, the player is told, and playing on keeps a copy of it" {
+  set_time_limit(180s)
+  tab = open_bay()
+  drop_in(tab, "Echo Cove")
+  expect tab.count(css(".alert")) == 0
+
+  saved = tab.stored(:local, "career") else panic("nothing was saved")
+  damaged: Text = each(
+    Text(saved.first_bytes(saved.size / 2)),
+    saved.replace(`"floats_left":4`, `"floats_left":5`),
+    saved.replace(`"hour":3`, `"hour":12`),
+    saved.replace(`"stars":0`, `"stars":4`),
+    saved.replace("visits", "bays"),
+  )
+  tab.store(:local, "career", damaged)
+  tab.reload()
+  wait_for_chart(tab)
+  expect tab.has_text(css(".alert"), "Your saved surveys couldn't be read")
+
+  drop_in(tab, "Flint Pool")
+  expect stock(tab) == "4 floats left" and tab.count(css(".alert")) == 0
+  expect tab.stored(:local, "career.unread") == damaged
+}
+
 test "a save from the first release is read, and a drop that's now on land stays spent and listed" {
   set_time_limit(120s)
   drops = `[{"spot":{"x":28000,"y":30000},"hour":1},{"spot":{"x":55000,"y":24000},"hour":7}]`
