@@ -29,7 +29,7 @@ It's written in Stet, whose pages are experimental, and it has been tried only i
 
 The rules about coves, the clog and the honest float hold because each random bay is checked as it's made, and thrown away if it fails. It's proved that `Bay.keep` refuses no bay that keeps its rules. That the search ever finds one is only tested. So are the shapes of bays, the flow of their water, and the rest of what the page draws and says.
 
-The proofs are about calls that return, and don't rule out a panic. A save is checked as it's read, and set aside if its floats don't add up to five or it names a cove that doesn't exist. Clearing the browser's storage starts every bay afresh.
+The proofs are about calls that return, and don't rule out a panic. A save is checked as it's read. If any of it is damaged, as when a bay's floats don't add up to five, the page says so and sets all of it aside. Clearing the browser's storage starts every bay afresh.
 
 ## The code
 

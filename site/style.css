@@ -32,6 +32,7 @@
 .panel > :is(h2, p), .office header :is(h1, h2, p) { margin: 0 }
 .panel h2 { font: 500 1.2rem / 1.2 var(--font-heading); letter-spacing: 0 }
 
+.office > .alert { margin-block: 0 0.75rem }
 .loading { display: flex; gap: 0.75rem; align-items: center; justify-content: center; min-height: 70dvh }
 
 @media (max-width: 58rem) {

@@ -34,6 +34,11 @@ claim never uses Career.drop_float except [launch.drop_float]
 view Page() {
   <div class="office dark">
     <Masthead/>
+    if game.is_save_unreadable {
+      <p class="alert warning" role="alert">
+        "Your saved surveys couldn't be read. If you play on, they're set aside and every bay starts afresh."
+      </p>
+    }
     if game.current is some(found) {
       <Desk found={found}/>
     } else {

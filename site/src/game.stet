@@ -16,6 +16,7 @@ var starting_bay: BayNumber = @saved.value.first_open_bay()
 pub live bay_number: BayNumber = requested_bay() else @starting_bay
 pub live notes: Survey = @saved.value.notes(@bay_number)
 pub live stars = @saved.value.stars()
+pub live is_save_unreadable = @saved.is_unreadable
 
 // This is none while the bay is being made.
 pub var current: Puzzle? = none
