@@ -101,3 +101,10 @@ test "stars add up over bays, and a second answer earns none" {
   career.name_nursery(4, 1, 1)
   expect career.stars() == 6 and career.first_open_bay() == 3
 }
+
+test "a second answer takes no stars away, even if the bay has changed since the first" {
+  var career = Career()
+  career.name_nursery(1058, 4, 4)
+  career.name_nursery(1058, 3, 3)
+  expect career.stars() == 3
+}
