@@ -16,6 +16,14 @@ pub type Career { visits: Map<BayNumber, Visit> }
   claim every method except [visit] {
     every number: BayNumber { @notes(number).follows((old self).notes(number)) }
   }
+  // Once a bay has its answer, nothing changes its stars.
+  claim every method except [visit] {
+    every number: BayNumber {
+      if (old self).notes(number).answer is not none {
+        @stars_in(number) == (old self).stars_in(number)
+      }
+    }
+  }
 
 pub Career is Json
 
@@ -74,7 +82,8 @@ pub fn Career.name_nursery(edit self, number: BayNumber, cove: CoveIndex, nurser
   spec was = (old self).notes(number)
   claim @notes(number).answer == some(was.answer else cove)
   claim @notes(number).drops == was.drops and @notes(number).ruled_out == was.ruled_out
-  claim @stars_in(number) == @notes(number).stars(nursery) and @differs_only_in(number, old self)
+  claim if was.answer is none { @stars_in(number) == @notes(number).stars(nursery) }
+  claim @differs_only_in(number, old self)
 
   edit visit = @visit(number)
   visit.notes.name_nursery(cove)
