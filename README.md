@@ -23,7 +23,7 @@ It's written in Stet, whose pages are experimental, and it has been tried only i
 - **A float doesn't mislead.** It's proved that one that's dropped on a cove's mark, at that cove's hour, arrives during the clog if and only if the cove is the nursery.
 - **A float reports once a tide.** It's proved that it has one report for each high water that it lasts to, and that's where it really was. Its dotted line has a leg to each report, and one to the intake if it gets there, each made from just its two ends and the chart. No leg or fate is told before its time, and the fate that's told is the track's. The page's clock, and how it draws and words these, are only tested.
 - **Each drop uses exactly one float.** It's proved that a drop takes one of its own bay's five floats, is recorded with its spot and hour, and changes no other bay. It's refused just when it's on land, no float is left, or a cove has been named, and then it takes none. Nothing else that's done to a survey spends a float or gives one back. That one click makes one drop, where it was aimed, and that a reload or a second tab gives none back, are only tested.
-- **The first answer stands.** It's proved that the page names a cove only after you confirm, that no later change to a survey alters its answer, and that naming or ruling out a cove changes no other bay. Only a right answer earns stars: one, two with a float to spare, and three with three. That the page passes on the bay and cove that you chose, and adds up the stars, is only tested.
+- **The first answer stands.** It's proved that the page names a cove only after you confirm, that no later change to a survey alters its answer or its stars, and that naming or ruling out a cove changes no other bay. Only a right answer earns stars: one, two with a float to spare, and three with three. That the page passes on the bay and cove that you chose, and adds up the stars, is only tested.
 - **The chart shows no currents until a cove is named.** The compiler checks that the page works out a current only to make a bay, carry a float or paint the night, and it's proved that the night is painted only for a survey that has an answer. That wouldn't stop new code from drawing a flow's or a track's raw numbers, so tests read a pixel in each cell of water, and expect nothing over the sheet but the floats' legs and the aim.
 - **Nothing gives the nursery away until a cove is named.** The sheet is drawn from the land, the marks and the station alone, and it's proved that two bays which share those give it the same input, whatever their currents and nurseries. That the nursery's mark, tag and sentences are like the other coves' is only tested, on chart 1.
 

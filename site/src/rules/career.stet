@@ -86,6 +86,7 @@ pub fn Career.name_nursery(edit self, number: BayNumber, cove: CoveIndex, nurser
   claim @differs_only_in(number, old self)
 
   edit visit = @visit(number)
+  if visit.notes.answer is not none { return }
   visit.notes.name_nursery(cove)
   visit.stars = visit.notes.stars(nursery)
 }
