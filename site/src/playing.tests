@@ -39,6 +39,16 @@ pub fn colors_at(tab: BrowserTab, canvas: Str, points: [Point]) -> List<TestColo
   points.map(point => tab.color_at(css(canvas), point.x * scale, point.y * scale))
 }
 
+// Presses Tab until the target has the focus, as someone with no mouse would.
+pub fn tab_to(tab: BrowserTab, target: Str) {
+  for _ in 0..80 {
+    if tab.is_focused(target) { break }
+    tab.press("tab")
+  }
+
+  expect tab.is_focused(target)
+}
+
 pub fn stock(tab: BrowserTab) -> Text { tab.texts(css(".stock")).join("") }
 
 pub fn drop_in(tab: BrowserTab, cove: Str) {

@@ -1,6 +1,6 @@
 import json
 import test_tabs { css, open_blank_tab, wait }
-import ../playing { color_at, drop_in, open_bay, wait_for_chart }
+import ../playing { click_chart, color_at, drop_in, open_bay, tab_to, wait_for_chart }
 import ../rules/career { Career }
 import ../rules/fixtures { release_at, river }
 
@@ -68,4 +68,21 @@ test "every saved float keeps its number and color, whichever of them are now on
     color = color_at(tab, ".plot", 50.7 + 5.0 * F64(index), 24.0)
     expect "#{color.r.hex(2)}{color.g.hex(2)}{color.b.hex(2)}" == float_colors[index]
   }
+}
+
+test "a float can be singled out by keys or by pointer, and then let go" {
+  set_time_limit(120s)
+  is_by_keys = each(false, true)
+  tab = open_bay()
+  click_chart(tab, 55.0, 24.0)
+  tab.click("Drop float")
+  drop_in(tab, "Dunlin Cove")
+  wait(10s)
+
+  second = css(".floats li:nth-child(2)")
+  if is_by_keys { tab_to(tab, second) } else { tab.hover(second) }
+  expect 0 < color_at(tab, ".plot", 55.7, 24.0).a < 160
+
+  if is_by_keys { tab.focus("How to play") } else { tab.hover("How to play") }
+  expect color_at(tab, ".plot", 55.7, 24.0).a == 255
 }

@@ -1,6 +1,6 @@
-import test_tabs { css }
+import test_tabs { css, role, wait }
 import ../making/puzzle
-import ../playing { open_bay }
+import ../playing { drop_in, open_bay, tab_to }
 
 with test_tabs
 
@@ -24,4 +24,20 @@ test "each hour's bubble counts the swarm's own arrivals" {
     expect tab.attribute(css("{cell} .jellyfish"), "data-tip")
       == "Tide {hour / 12 + 1}, hour {hour % 12}: {count} jellyfish"
   }
+}
+
+test "an hour's count can be read by keys or by pointer, even under a float's arrival" {
+  set_time_limit(120s)
+  count = puzzle.find(1).bay.log.arrivals.count(time => time.tide == 4 and time.hour == 9)
+  tab = open_bay()
+  drop_in(tab, "Echo Cove")
+  wait(10s)
+  if each(true, false) {
+    tab_to(tab, css("g[transform='translate(249 77.5)'] .jellyfish"))
+  } else {
+    tab.point_at(css("svg:has(.clog)"), 249.0, 77.5)
+  }
+
+  wait(1s)
+  expect tab.texts(role(:tooltip)) == ["Tide 4, hour 9: {count} jellyfish"]
 }
