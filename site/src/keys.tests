@@ -1,5 +1,5 @@
 import test_tabs { css }
-import ./playing { open_bay, stock }
+import ./playing { drop_in, name_cove, open_bay, stock }
 
 with test_tabs
 
@@ -13,4 +13,22 @@ test "a float can be aimed, timed and dropped by keys, and the aim stops at the 
   tab.focus(css(".plot"))
   for key in ["up", "up", "up", "up", "up", "]", "]", "[", "enter", "enter"] { tab.press(key) }
   expect tab.texts(css(".from")) == ["Open water, hour 5"] and stock(tab) == "4 floats left"
+}
+
+test "Tab reaches every tip, every float and every cove, by day and by night" {
+  set_time_limit(180s)
+  tab = open_bay()
+  drop_in(tab, "Echo Cove")
+  if each(false, true) { name_cove(tab, "Flint Pool") }
+
+  pointable = ":is([data-tip], .floats li, .tag)"
+  tab.focus("Next chart")
+  var reached = 0
+  for _ in 0..100 {
+    tab.press("tab")
+    if tab.is_focused("Next chart") { break }
+    reached += tab.count(css("{pointable}:focus"))
+  }
+
+  expect reached == tab.count(css(pointable))
 }
