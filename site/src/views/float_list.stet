@@ -6,7 +6,7 @@ import ../rules/survey { float_count }
 import ../game
 import ../wording
 
-// The float whose line the pointer is on. The others fade on the chart meanwhile.
+// The float whose line has the pointer or the focus. The others fade on the chart meanwhile.
 pub var singled_out: Size? = none
 
 task show_all {
@@ -20,7 +20,13 @@ pub view FloatList(kept: Bay) {
     <h2>"Your floats"</h2>
     <ol class="floats">
       for index, news in launch.news key index {
-        <li on.pointerenter={@singled_out = index} on.pointerleave={@singled_out = none}>
+        <li
+          tabindex="0"
+          on.pointerenter={@singled_out = index}
+          on.pointerleave={@singled_out = none}
+          on.focus={@singled_out = index}
+          on.blur={@singled_out = none}
+        >
           <Buoy index={index}/>
           <div>
             if news is some(heard) {

@@ -7,7 +7,8 @@ line { stroke: var(--border) }
 .clog { fill: #ff7ab81c; stroke: var(--intake); stroke-width: 1.5 }
 .now { fill: none; stroke: var(--gold); stroke-width: 1.5 }
 .jellyfish { fill: var(--glow); opacity: 0.85 }
-.arrival { animation: land 0.5s ease-out }
+.jellyfish:focus-visible { outline: 2px solid var(--gold); outline-offset: 2px }
+.arrival { animation: land 0.5s ease-out; pointer-events: none }
 .arrival path { stroke: #fff }
 .arrival text { fill: #fff; font-weight: 700 }
 

@@ -14,6 +14,7 @@ fn y_of(tide_number: Int) -> Int { top + (tide_number - 1) * tide_height }
 
 pub view LogPanel(log: IntakeLog, floats: [News?], now: TideTime?) {
   clog = log.clog
+  counts = log.tally().map((time, count) => (time, count))
 
   <section class="panel">
     <h2>"The intake's log"</h2>
@@ -24,8 +25,8 @@ pub view LogPanel(log: IntakeLog, floats: [News?], now: TideTime?) {
       <strong>"tides {clog.first_tide}–{clog.last_tide()}"</strong>
       ". Which cove's water gets there then?"
     </p>
-    <svg viewBox="0 0 308 204" role="img" aria-label="Jellyfish at the intake, by tide and hour">
-      <Ruling/>
+    <svg viewBox="0 0 308 204" role="group" aria-label="Jellyfish at the intake, by tide and hour">
+      <g aria-hidden="true"><Ruling/></g>
       <rect
         class="clog"
         x={x_of(clog.first_hour)}
@@ -34,14 +35,9 @@ pub view LogPanel(log: IntakeLog, floats: [News?], now: TideTime?) {
         height={clog_tides * tide_height}
         rx="4"
       />
-      for time, count in log.tally() {
-        <InCell time={time}>
-          <circle
-            class="jellyfish"
-            r={bubble_radius(count)}
-            data-tip="Tide {time.tide}, hour {time.hour}: {count} jellyfish"
-          />
-        </InCell>
+      // Tab goes through the bubbles in this order.
+      for (time, count) in counts.sorted_by(((time, _)) => (time.tide, time.hour)) key time {
+        <InCell time={time}><Bubble time={time} count={count}/></InCell>
       }
       for index, news in floats key index {
         if news is some(:arrived(time)) { <InCell time={time}><Arrival index={index}/></InCell> }
@@ -60,6 +56,19 @@ pub view LogPanel(log: IntakeLog, floats: [News?], now: TideTime?) {
   </section>
 }
 
+view Bubble(time: TideTime, count: Int) {
+  words = "Tide {time.tide}, hour {time.hour}: {count} jellyfish"
+
+  <circle
+    class="jellyfish"
+    r={bubble_radius(count)}
+    role="img"
+    tabindex="0"
+    aria-label={words}
+    data-tip={words}
+  />
+}
+
 fn bubble_radius(count: Int) -> F64 { 0.6 + 0.75 * F64(count).sqrt() }
 
 view InCell(time: TideTime, children: view()) {
@@ -69,7 +78,7 @@ view InCell(time: TideTime, children: view()) {
 }
 
 view Arrival(index: Size) {
-  <g class="arrival">
+  <g class="arrival" aria-hidden="true">
     <path d="M0 -10 10 0 0 10 -10 0Z" style.fill={float_colors[index]}/>
     <text y="3.7" text-anchor="middle">"{index + 1}"</text>
   </g>

@@ -25,6 +25,7 @@ pub view Masthead() {
       <span
         class="total"
         role="img"
+        tabindex="0"
         aria-label="{game.stars.with_noun("star", "stars")} in all"
         data-tip="Stars from all your bays"
       >
