@@ -36,7 +36,7 @@ view Page() {
     <Masthead/>
     if game.is_save_unreadable {
       <p class="alert warning" role="alert">
-        "Your saved surveys couldn't be read. If you play on, they're set aside and every bay starts afresh."
+        "Your saved surveys couldn't be read. If you play on, they'll be set aside."
       </p>
     }
     if game.current is some(found) {
