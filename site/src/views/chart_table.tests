@@ -1,6 +1,6 @@
 import test_tabs { css, wait }
 import ../making/puzzle
-import ../playing { click_chart, color_at, open_bay }
+import ../playing { click_chart, color_at, name_cove, open_bay }
 import ../rules/drift { Release }
 
 with test_tabs
@@ -60,4 +60,14 @@ test "a click still lands in the right place once the chart is zoomed in" {
   click_chart(tab, 55.0, 24.0)
   tab.click("Drop float")
   expect color_at(tab, ".plot", 55.0, 24.0).a == 255
+}
+
+test "on a phone, a cove in the chart's bottom right corner can be tapped" {
+  set_time_limit(120s)
+  tab = open_bay("/?bay=12")
+  coves = tab.texts(css(".tag"))
+  tab.resize(360, 740)
+  name_cove(tab, coves[0])
+  tab.tap(coves[3])
+  expect tab.is_visible("The amber jellyfish are the trial release from {coves[3]}.")
 }
