@@ -26,6 +26,7 @@
 }
 
 .office > main { display: grid; grid-template-columns: minmax(0, 1fr) var(--side); gap: 1rem; align-items: start }
+.table { container-type: inline-size }
 .table, .office aside { display: grid; gap: 0.75rem; grid-template-columns: minmax(0, 1fr) }
 
 .panel { display: grid; gap: 0.5rem; padding: 0.8rem 1rem; border: 1px solid var(--border); border-radius: 0.5rem; background: var(--card) }

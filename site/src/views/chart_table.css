@@ -4,6 +4,12 @@
 .frame :global(button:is(:disabled, [aria-disabled="true"])) { display: none }
 .frame :global(:has(> [aria-label="Zoom in"])) { flex-direction: row-reverse }
 
+/* On a small chart they'd cover a cove, so they go below it. */
+@container (max-width: 42rem) {
+  .frame { padding-bottom: 2.25rem }
+  .frame :global(:has(> [aria-label="Zoom in"])) { inset: auto 0 0 auto }
+}
+
 .chart { position: relative; width: 100cqw; aspect-ratio: 3 / 2; overflow: hidden; border-radius: 0.5rem }
 canvas { position: absolute; inset: 0; width: 100%; height: 100% }
 .plot { cursor: crosshair }

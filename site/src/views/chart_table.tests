@@ -69,16 +69,17 @@ test "on a phone, a cove in the chart's bottom right corner can be tapped" {
   tab.resize(360, 740)
   name_cove(tab, coves[0])
   tab.tap(coves[3])
-  expect tab.is_visible("The amber jellyfish are the trial release from {coves[3]}.")
+  expect tab.attribute(coves[3], "aria-pressed") == "true"
 }
 
 // These bays each have a cove deep in the corner that has the zoom buttons.
-test "the zoom button covers no part of a cove's tag, in a window of any width" {
+test "the zoom button covers no part of a cove's tag or the deck, in a window of any width" {
   set_time_limit(180s)
   tab = open_bay("/?bay={each(12, 20, 109, 112)}")
   for width in [320, 360, 430, 576, 577, 768, 928, 929, 1024, 1120, 1121, 1280, 1920] {
     tab.resize(width, 800)
     button = tab.bounding_box("Zoom in")
     expect not tab.bounding_boxes(css(".tag")).any(tag => tag.overlaps(button))
+    expect not tab.bounding_box(css(".deck")).overlaps(button)
   }
 }
