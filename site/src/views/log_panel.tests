@@ -12,6 +12,13 @@ test "the clog is put in words, and outlined on the same rows and columns" {
   expect outline == ["216", "69", "66", "51"]
 }
 
+test "the clue says only what's true of a clog whose first tide is empty" {
+  set_time_limit(120s)
+  expect not puzzle.find(4).bay.log.arrivals.any(time => time.tide == 3)
+  expect open_bay("/?bay=4")
+    .has_text(css(".clue"), "Most of the swarm hit the screens within hours 8–10 of tides 3–5.")
+}
+
 test "each hour's bubble counts the swarm's own arrivals" {
   set_time_limit(120s)
   tab = open_bay()
