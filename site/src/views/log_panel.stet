@@ -19,7 +19,7 @@ pub view LogPanel(log: IntakeLog, floats: [News?], now: TideTime?) {
   <section class="panel">
     <h2>"The intake's log"</h2>
     <p class="clue">
-      "Jellyfish clogged the screens in "
+      "Most of the swarm hit the screens within "
       <strong>"hours {clog.first_hour}–{clog.last_hour()}"</strong>
       " of "
       <strong>"tides {clog.first_tide}–{clog.last_tide()}"</strong>
