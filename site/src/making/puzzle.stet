@@ -25,6 +25,9 @@ pub data Puzzle { sketch: Layout, ground: Terrain, bay: Bay }
 pub fn find(number: Size) -> Puzzle {
   claim is_fair(result.bay)
 
+  // The land that things drift round is made from the very ground that's drawn.
+  claim result.bay.waters.chart == result.ground.chart()
+
   // The jellyfish keep coming, so the clog has some on at least two of its tides.
   claim any one in result.bay.log.arrivals {
     any other in result.bay.log.arrivals {

@@ -84,6 +84,10 @@ pub fn Bay.keep(waters: Waters, coves: [Cove], nursery: Size) -> Bay? {
   claim (result is not none)
     == (coves.size == 8 and jellyfish.size == 400 and record.matches(jellyfish) and has_one_match)
 
+  claim if result is some(kept) {
+    identical(kept.waters, waters) and kept.coves == coves and kept.nursery == nursery
+  }
+
   if coves.size != cove_count { return none }
 
   swarm = bloom(waters, coves[nursery], swarm_size)
