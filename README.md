@@ -16,8 +16,8 @@ It's written in Stet, whose pages are experimental, and it has been tried only i
 
 ## The rules, and what's proved
 
-- **Floats and jellyfish ride exactly the same currents.** It's proved that every track, whether of a float, the swarm or a trial, is what one function makes of its starting place and hour. A float that starts with one of the swarm stays with it to the end, and a track ends just when it reaches the intake, the chart's edge or the end of the tenth tide. That each step follows the currents accurately is only tested.
-- **They never cross land.** It's proved that every position on a track is in water, and so is everything between one position and the next, whatever the currents are. That the drawn shore keeps out of that water is only tested. A symbol or a glow can overlap the shore, and the dotted line between two reports is a guess and not a track.
+- **Floats and jellyfish ride exactly the same currents.** It's proved that every track, whether of a float, the swarm or a trial, is what one function makes of its starting place and hour. A float that starts with one of the swarm stays with it to the end, and a track ends just when it reaches the intake, the chart's edge or the end of the tenth tide. That each step follows the currents accurately is only tested, and the fastest water carries things at most a cell each way in a step.
+- **They never cross land.** It's proved that every position on a track is in water, and so is everything between one position and the next, whatever the currents are. It's proved that the water is worked out from the ground that's drawn, and only tested that the drawn shore keeps out of it. A symbol or a glow can overlap the shore, and the dotted line between two reports is a guess and not a track.
 - **A bay is kept only if a single cove matches the log.** A cove *matches* if more than half of its trial release reaches the intake during the clog. It's proved that every bay has eight coves and a trial of 20 jellyfish from each, and that the nursery's is the only one that matches. That the jellyfish start round their cove's mark is only tested.
 - **Most of the swarm comes during the clog.** It's proved that the swarm has 400 jellyfish, that the log holds and counts their arrivals, that over 200 come during the clog, on at least two of its tides, and that no other three hours of three tides on the log are busier.
 - **A float doesn't mislead.** It's proved that one that's dropped on a cove's mark, at that cove's hour, arrives during the clog if and only if the cove is the nursery.
@@ -29,7 +29,18 @@ It's written in Stet, whose pages are experimental, and it has been tried only i
 
 The rules about coves, the clog and the honest float hold because each random bay is checked as it's made, and thrown away if it fails. It's proved that `Bay.keep` refuses no bay that keeps its rules. That the search ever finds one is only tested. So are the shapes of bays, the flow of their water, and the rest of what the page draws and says.
 
-The proofs are about calls that return, and don't rule out a panic. A save is checked as it's read. If any of it is damaged, as when a bay's floats don't add up to five, the page says so and sets all of it aside. Clearing the browser's storage starts every bay afresh.
+The proofs are about calls that return, and don't rule out a panic. They cover each change to a survey, but that the page never replaces the whole save is only tested. A save is checked as it's read. If any of it is damaged, as when a bay's floats don't add up to five, the page says so and sets all of it aside. Clearing the browser's storage starts every bay afresh.
+
+## Questions for the owner
+
+The figures are for charts 1 to 1,000. A yes to any of the second, third and fourth changes some bays, so settle the first before them.
+
+1. **Should a save remember which bay it was made in?** It holds only the number. If that bay changes, a right answer can be shown as wrong, though its stars stay in the total. Keeping the old bay would mean keeping the code that made it.
+2. **Should a cove be kept off the chart's edge?** In 14 bays one opens onto it. On chart 38, a float from Garnet Cove is lost at sea without leaving the cove.
+3. **Should the clog have to fill its box?** In 200 bays a row or a column of it is empty, and in 12 fewer than 20 of its jellyfish come outside its busiest tide.
+4. **Should the nursery have to win by a margin?** On charts 72 and 337, 11 of its 20 trial jellyfish fit the log, and so do 10 of another cove's.
+5. **Should a drop inside the intake's ring get a warning?** The float is caught at once and tells nothing. The first arrow key aims there.
+6. **Should saves be harder to lose?** One damaged survey sets all of them aside, under a key that the page never reads. Stet's guide also says that a browser that's killed can lose a minute of play, and that two tabs which save within milliseconds can lose one change.
 
 ## The code
 
