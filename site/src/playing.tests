@@ -7,7 +7,7 @@
 //     Beacon Hole   tide 4, hour 4    Flint Pool    out to sea in tide 8
 //     Chapel Pool   tide 2, hour 4    Garnet Haven  tide 8, hour 8
 //     Dunlin Cove   tide 1, hour 9    Hermit Cove   out to sea in tide 6
-import test_tabs { BrowserTab, TestColor, becomes_true, css, open_tab }
+import test_tabs { BrowserTab, TestColor, becomes_true, css, open_blank_tab, open_tab }
 import ./rules/chart { Point }
 
 pub fn open_bay(address: Str = "/") -> BrowserTab {
@@ -15,6 +15,21 @@ pub fn open_bay(address: Str = "/") -> BrowserTab {
   tab.set_frame_rate(5)
   wait_for_chart(tab)
   tab
+}
+
+// Opens the page in a browser that already has this save.
+pub fn open_saved(save: Str, address: Str) -> BrowserTab {
+  tab = open_blank_tab()
+  tab.store(:local, "career", save)
+  tab.visit(address)
+  tab.set_frame_rate(5)
+  wait_for_chart(tab)
+  tab
+}
+
+pub fn reload(tab: BrowserTab) {
+  tab.reload()
+  wait_for_chart(tab)
 }
 
 pub fn wait_for_chart(tab: BrowserTab) {
@@ -50,6 +65,8 @@ pub fn tab_to(tab: BrowserTab, target: Str) {
 }
 
 pub fn stock(tab: BrowserTab) -> Text { tab.texts(css(".stock")).join("") }
+
+pub fn total(tab: BrowserTab) -> Text { tab.texts(css(".total")).join("") }
 
 pub fn drop_in(tab: BrowserTab, cove: Str) {
   tab.click(cove)
