@@ -1,5 +1,5 @@
 import test_tabs { BrowserTab, css }
-import ./playing { drop_in, name_cove, open_saved, reload, stock, total }
+import ./playing { drop_in, name_cove, open_bay, open_saved, reload, stock, total }
 
 with test_tabs
 
@@ -28,4 +28,17 @@ test "a right answer on the old chart 388 keeps its stars, and the new bay earns
   expect total(tab) == "6"
   reload(tab)
   expect total(tab) == "6" and tab.is_visible("Yes, it's Dunlin Pool!")
+}
+
+test "a saved answer is shown just if this bay would give it the stars that it has" {
+  set_time_limit(180s)
+  tab = open_bay()
+  for cove in 0..8 {
+    for earned in 0..=3 {
+      tab.store(:local, "career", early_save([answered(1, cove, earned)]))
+      is_of_this_bay = earned == (if cove == 4 { 3 } else { 0 })
+      expect tab.is_visible(css(".verdict")) == is_of_this_bay and total(tab) == "{earned}"
+      if is_of_this_bay { expect tab.count(css(".won")) == earned }
+    }
+  }
 }
