@@ -22,25 +22,25 @@ It's written in Stet, whose pages are experimental, and it has been tried only i
 - **Most of the swarm comes during the clog.** It's proved that the swarm has 400 jellyfish, that the log holds and counts their arrivals, that over 200 come during the clog, on at least two of its tides, and that no other three hours of three tides on the log are busier.
 - **A float doesn't mislead.** It's proved that one that's dropped on a cove's mark, at that cove's hour, arrives during the clog if and only if the cove is the nursery.
 - **A float reports once a tide.** It's proved that it has one report for each high water that it lasts to, and that's where it really was. Its dotted line has a leg to each report, and one to the intake if it gets there, each made from just its two ends and the chart. No leg or fate is told before its time, and the fate that's told is the track's. The page's clock, and how it draws and words these, are only tested.
-- **Each drop uses exactly one float.** It's proved that a drop takes one of its own bay's five floats, is recorded with its spot and hour, and changes no other bay. It's refused just when it's on land, no float is left, or a cove has been named, and then it takes none. Nothing else that's done to a survey spends a float or gives one back. That one click makes one drop, where it was aimed, and that a reload or a second tab gives none back, are only tested.
-- **The first answer stands.** It's proved that the page names a cove only after you confirm, that no later change to a survey alters its answer or its stars, and that naming or ruling out a cove changes no other bay. Only a right answer earns stars: one, two with a float to spare, and three with three. That the page passes on the bay and cove that you chose, and adds up the stars, is only tested.
+- **Each drop uses exactly one float.** It's proved that a drop takes one of its own bay's five floats, is recorded with its spot and hour, and changes no other bay. It's refused just when it's on land, no float is left, or a cove has been named, and then it takes none. Nothing else that's done to a survey spends a float. That one click makes one drop, where it was aimed, and that a reload or a second tab gives none back, are only tested.
+- **The first answer stands.** It's proved that the page names a cove only after you confirm, that nothing but a redrawing alters its answer or its stars, and that naming or ruling out a cove changes no other bay. Only a right answer earns stars: one, two with a float to spare, and three with three. That the page passes on the bay and cove that you chose, and shows the total, is only tested.
+- **A survey that remembers its bay is never shown over another.** It's proved that a drop, a ruling out or an answer records its bay's *stamp*, and that the survey is then given out or added to only for that stamp. The stamp is a hash of the water, the landmarks, the nursery and where the trials end up. That another bay gets another stamp, and that the page asks for the bay that it shows, are only tested.
+- **A redrawn chart starts afresh, and its stars stay.** It's proved that no change to a survey lowers the total, and that only a redrawing gives a float back or takes an answer away. It's proved that only a survey of another bay is redrawn, and that this leaves five floats, no answer, nothing ruled out, the new stamp, the same total and every other chart as it was. That the page does so as the chart opens, says so, and doesn't repeat it after a reload or in another tab, is only tested.
 - **The chart shows no currents until a cove is named.** The compiler checks that the page works out a current only to make a bay, carry a float or paint the night, and it's proved that the night is painted only for a survey that has an answer. That wouldn't stop new code from drawing a flow's or a track's raw numbers, so tests read a pixel in each cell of water, and expect nothing over the sheet but the floats' legs and the aim.
 - **Nothing gives the nursery away until a cove is named.** The sheet is drawn from the land, the marks and the station alone, and it's proved that two bays which share those give it the same input, whatever their currents and nurseries. That the nursery's mark, tag and sentences are like the other coves' is only tested, on chart 1.
 
 The rules about coves, the clog and the honest float hold because each random bay is checked as it's made, and thrown away if it fails. It's proved that `Bay.keep` refuses no bay that keeps its rules. That the search ever finds one is only tested. So are the shapes of bays, the flow of their water, and the rest of what the page draws and says.
 
-The proofs are about calls that return, and don't rule out a panic. They cover each change to a survey, but that the page never replaces the whole save is only tested. A save is checked as it's read. If any of it is damaged, as when a bay's floats don't add up to five, the page says so and sets all of it aside. Clearing the browser's storage starts every bay afresh.
+The proofs are about calls that return, and don't rule out a panic. They cover each change to a survey, but that the page never replaces the whole save is only tested.
 
-## Questions for the owner
+## Saves
 
-The figures are for charts 1 to 1,000. A yes to any of the second, third and fourth changes some bays, so settle the first before them.
-
-1. **Should a save remember which bay it was made in?** It holds only the number. If that bay changes, a right answer can be shown as wrong, though its stars stay in the total. Keeping the old bay would mean keeping the code that made it.
-2. **Should a cove be kept off the chart's edge?** In 14 bays one opens onto it. On chart 38, a float from Garnet Cove is lost at sea without leaving the cove.
-3. **Should the clog have to fill its box?** In 200 bays a row or a column of it is empty, and in 12 fewer than 20 of its jellyfish come outside its busiest tide.
-4. **Should the nursery have to win by a margin?** On charts 72 and 337, 11 of its 20 trial jellyfish fit the log, and so do 10 of another cove's.
-5. **Should a drop inside the intake's ring get a warning?** The float is caught at once and tells nothing. The first arrow key aims there.
-6. **Should saves be harder to lose?** One damaged survey sets all of them aside, under a key that the page never reads. Stet's guide also says that a browser that's killed can lose a minute of play, and that two tabs which save within milliseconds can lose one change.
+- **A survey from before there were stamps can't say which bay it's from.** It's taken as redrawn only if its stars aren't what its answer would earn in the bay that's there now. So one with no answer, or with an answer that scores the same in both bays, is shown over the new bay. A float of its that's now on land stays spent, and is listed as aground. It gets a stamp when it's next changed.
+- **A chart is found to be redrawn only when it's opened.** Until then it counts as answered, when the page picks a chart to start on.
+- **If another tab saves a survey of a different bay, this tab hides that chart and asks for a reload.** It can't tell which of the two bays is newer.
+- **A tab that's still running the release before stamps drops them when it saves,** along with the stars from redrawn charts.
+- **A damaged save is set aside whole.** If any of it is damaged, as when a bay's floats don't add up to five, the page says so and starts every bay afresh. So does clearing the browser's storage, with no word.
+- A browser that's killed can lose a minute of play, and two tabs that save within milliseconds can lose one change.
 
 ## The code
 
@@ -53,6 +53,6 @@ The figures are for charts 1 to 1,000. A yes to any of the second, third and fou
 | drawing/ | The canvas, by day and by night |
 | views/, wording | The markup and its sentences |
 
-A save holds a bay's number and not the bay. So a change to making/ or to the physics puts new bays under old saves, and changes the figures that the page tests expect of charts 1 and 2. A test pins nine bays, so that such a change is noticed. A saved float that it leaves on land stays spent, and is listed as aground.
+A save holds a bay's number and stamp, and not the bay. So a change to making/ or to the physics redraws charts, and may change the figures that the page tests expect of charts 1 and 2. A test pins nine bays, so that such a change is noticed.
 
 The page uses Stet's look, icons, dialog, toasts, tooltips, shortcuts, zoomable and data_table. Two things that look like tables don't use data_table. The intake's log is a plot with marks laid over it, so it's SVG. The floats are a short list that doubles as the chart's key, and has to stay in the order of the drops.

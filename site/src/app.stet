@@ -8,6 +8,7 @@ import ./rules/career { Career }
 import ./rules/currents { Flow }
 import ./rules/drift { Track }
 import ./rules/reports { Voyage }
+import ./rules/survey { Refusal }
 import ./views/chart_table { ChartTable }
 import ./views/deck { Deck }
 import ./views/float_list { FloatList }
@@ -39,7 +40,14 @@ view Page() {
         "Your saved surveys couldn't be read. If you play on, they'll be set aside."
       </p>
     }
-    if game.current is some(found) {
+    if game.is_other_bay {
+      <p class="alert warning" role="alert">{Refusal.other_bay.message}</p>
+    } else if game.current is some(found) {
+      if game.was_redrawn {
+        <p class="alert" role="alert">
+          "This chart has been redrawn since your survey, so it starts afresh. Any stars that you earned stay in your total."
+        </p>
+      }
       <Desk found={found}/>
     } else {
       <p class="loading" role="status">

@@ -5,23 +5,39 @@ import worker
 import ./making/puzzle { Puzzle }
 import ./rules/career { BayNumber, Career }
 import ./rules/drift { Release }
+import ./rules/edition { Edition }
 import ./rules/reports { Voyage }
 import ./rules/survey { CoveIndex, Survey }
 
 live saved = storage.slot("career", Career())
 
-// This is settled as the page opens, so that naming a cove doesn't move the player on.
-var starting_bay: BayNumber = @saved.value.first_open_bay()
+// The save as it was when the page opened.
+var as_opened: Career = @saved.value
 
-pub live bay_number: BayNumber = requested_bay() else @starting_bay
-pub live notes: Survey = @saved.value.notes(@bay_number)
+// Naming a cove doesn't move the player on.
+pub live bay_number: BayNumber = requested_bay() else @as_opened.first_open_bay()
 pub live stars = @saved.value.stars()
 pub live is_save_unreadable = @saved.is_unreadable
 
 // This is none while the bay is being made.
 pub var current: Puzzle? = none
+live current_edition: Edition? = @current.map(found => Edition.of(found.bay))
 
-// There's one for each drop. It's none if the bay has changed since, and that spot is now land.
+live saved_notes: Survey? = match @current_edition {
+  some(shown) => @saved.value.notes_on(@bay_number, shown)
+  none => none
+}
+
+pub live notes: Survey = @saved_notes else Survey()
+
+// Since the page opened, another tab has saved a survey of some other bay under this number.
+pub live is_other_bay = @current is not none and @saved_notes is none
+
+// This chart's survey was started afresh as the chart opened.
+pub var was_redrawn = false
+
+// There's one for each drop. It's none if that spot is now land, which can happen to a survey that
+// doesn't remember its bay.
 pub live floats: List<Voyage?> = match @current {
   some(found) => @notes.drops.map(drop => Voyage.of(drop, found.bay))
   none => []
@@ -32,25 +48,32 @@ fn requested_bay() -> BayNumber? { BayNumber.of(try (try router.query("bay")).to
 task make_bay {
   restart on @bay_number
 
-  @current = none
+  (@current, @was_redrawn) = (none, false)
   number = @bay_number
   if requested_bay() is none { router.replace("?bay={number}") }
 
   // If the worker can't be loaded, it's better to pause the page than to have no bay.
   @current = (await worker.run(() => puzzle.find(number))) else puzzle.find(number)
+  if @is_other_bay { @was_redrawn = redraw() }
+}
+
+fn redraw() -> Bool {
+  (number, shown, earlier) = (@bay_number, @current_edition else return false, @as_opened)
+  @saved.change(it => it.redraw(number, shown, earlier))
 }
 
 pub fn drop_float(drop: Release) {
   (number, coast) = (@bay_number, (@current else return).bay.waters.chart)
-  @saved.change(it => it.drop_float(number, drop, coast))
+  shown = @current_edition else return
+  @saved.change(it => it.drop_float(number, shown, drop, coast))
 }
 
 pub fn toggle_ruled_out(cove: CoveIndex) {
-  number = @bay_number
-  @saved.change(it => it.toggle_ruled_out(number, cove))
+  (number, shown) = (@bay_number, @current_edition else return)
+  @saved.change(it => it.toggle_ruled_out(number, shown, cove))
 }
 
 pub fn name_nursery(cove: CoveIndex) {
-  (number, nursery) = (@bay_number, (@current else return).bay.nursery)
-  @saved.change(it => it.name_nursery(number, cove, nursery))
+  (number, shown) = (@bay_number, @current_edition else return)
+  @saved.change(it => it.name_nursery(number, shown, cove))
 }

@@ -1,5 +1,6 @@
-import test_tabs { BrowserTab, css }
-import ./playing { drop_in, name_cove, open_bay, open_saved, reload, stock, total }
+import json
+import test_tabs { BrowserTab, becomes_true, css }
+import ./playing { drop_in, name_cove, open_bay, open_saved, reload, stock, total, wait_for_chart }
 
 with test_tabs
 
@@ -41,4 +42,82 @@ test "a saved answer is shown just if this bay would give it the stars that it h
       if is_of_this_bay { expect tab.count(css(".won")) == earned }
     }
   }
+}
+
+fn stored(tab: BrowserTab) -> Text { tab.stored(:local, "career") else panic("nothing was saved") }
+
+test "an early save's surveys open as they were, if their stars fit, and opening saves nothing" {
+  set_time_limit(180s)
+  ember = puzzle.find(7).bay.coves[4]
+  drop = json.encode(Release { spot: ember.mark, hour: 2 })
+  begun = `[7,{"notes":{"floats_left":4,"drops":[` + drop + `],"ruled_out":[]},"stars":0}]`
+  save = early_save([answered(1, 4, 3), begun])
+  tab = open_saved(save, "/?bay=1")
+  expect tab.is_visible("Yes, it's Echo Cove!") and not says_redrawn(tab)
+
+  tab.visit("/?bay=7")
+  wait_for_chart(tab)
+  expect stock(tab) == "4 floats left" and tab.texts(css(".from")) == ["Ember Cove, hour 2"]
+  expect tab.texts(css(".news")) == ["Intake in tide 7, hour 9"] and not says_redrawn(tab)
+  expect stored(tab) == save
+}
+
+// Chart 1 has two drops and a cove ruled out, in some other bay. Chart 2 has one drop and its
+// answer, in the bay that it is.
+fn save_from_another_bay() -> Text {
+  (kept, another) = (puzzle.find(2).bay, Edition { stamp: "another", nursery: 4 })
+  var made = Career()
+  for cove in kept.coves[..2] {
+    made.drop_float(1, another, cove.release(), kept.waters.chart)
+  }
+
+  made.toggle_ruled_out(1, another, 5)
+  made.drop_float(2, Edition.of(kept), kept.coves[2].release(), kept.waters.chart)
+  made.name_nursery(2, Edition.of(kept), 2)
+  json.encode(made)
+}
+
+test "a survey that remembers another bay starts afresh, and the other charts' are kept" {
+  set_time_limit(180s)
+  tab = open_saved(save_from_another_bay(), "/?bay=1")
+  expect says_redrawn(tab) and stock(tab) == "5 floats left" and total(tab) == "3"
+  expect tab.count(css(".ruled-out, .news")) == 0
+
+  tab.click("Next chart")
+  wait_for_chart(tab)
+  expect tab.is_visible("Yes, it's Cockle Cove!") and tab.count(css(".news")) == 1
+  expect not says_redrawn(tab)
+}
+
+test "a tab that missed a redrawing doesn't do it again" {
+  set_time_limit(180s)
+  save = save_from_another_bay()
+  one = open_saved(save, "/?bay=1")
+  drop_in(one, "Abbot Hole")
+  redrawn = stored(one)
+  one.close()
+
+  other = open_saved(save, "/?bay=2")
+  other.store(:local, "career", redrawn, is_heard: false)
+  other.click("Previous chart")
+  wait_for_chart(other)
+  expect stock(other) == "4 floats left" and not says_redrawn(other) and stored(other) == redrawn
+}
+
+test "a tab leaves alone a survey that another tab has since made in another bay" {
+  set_time_limit(240s)
+  (save, is_heard) = (save_from_another_bay(), each(true, false))
+  tab = open_bay()
+  tab.store(:local, "career", save, is_heard: is_heard)
+  if not is_heard { drop_in(tab, "Abbot Hole") }
+  expect tab.has_text(css(".alert"), "Reload the page") and tab.count(css(".chart, .news")) == 0
+
+  tab.click("Next chart")
+  wait_for_chart(tab)
+  tab.click("Previous chart")
+  expect becomes_true(10s, () => tab.has_text(css(".alert"), "Reload the page"))
+  expect tab.count(css(".chart, .news")) == 0 and stored(tab) == save
+
+  reload(tab)
+  expect says_redrawn(tab) and stock(tab) == "5 floats left"
 }

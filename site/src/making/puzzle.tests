@@ -39,7 +39,7 @@ test "the search passes over a bay with a thin clog, a short swarm or a short tr
   expect kept.log.arrivals.count(time => kept.log.clog.covers(time)) > 200
 }
 
-// A save holds only a bay's number. If this fails, players' surveys now lie over other bays.
+// If this fails, these charts have been redrawn, and players' surveys of them will start afresh.
 test "the numbered bays are the ones that were first released" {
   set_time_limit(120s)
   (number, nursery, clogged, cove_checksum) = each(

@@ -1,27 +1,41 @@
-// What's remembered between visits: the survey of each bay, and the stars that it earned.
+// What's remembered between visits: the survey of each chart, the bay that it was made in, and the
+// stars that it earned.
 import json { Json }
 import ./chart { Chart }
 import ./drift { Release }
-import ./survey { CoveIndex, Survey, most_stars }
+import ./edition { Edition }
+import ./survey { CoveIndex, Refusal, Survey, most_stars }
 
 pub type BayNumber = Int where 1 <= it <= 999_999_999
 type Stars = Int where 0 <= it <= most_stars
 
-data Visit { notes: Survey, stars: Stars = 0 }
+// `stamp` is that of the bay that was surveyed. The first releases saved none. Stars with no
+// answer would be lost to the first one, so a save that has them is damaged, or else redrawn.
+data Visit { notes: Survey, stars: Stars = 0, stamp: Text? = none }
+  where stamp is none or stars == 0 or notes.answer is not none
+
 Visit is Json
 
-pub type Career { visits: Map<BayNumber, Visit> }
-  // Nothing gives a float back or changes an answer, in any bay. `visit` only lends a survey to the
-  // other methods.
-  claim every method except [visit] {
+// `earlier_stars` were earned on charts that have been redrawn since.
+pub type Career { visits: Map<BayNumber, Visit>, earlier_stars: Size = 0 }
+  // A star that's been earned stays in the total.
+  claim every method { @stars() >= (old self).stars() }
+  // Only a redrawing gives a float back or changes an answer, in any bay.
+  claim every method except [redraw] {
     every number: BayNumber { @notes(number).follows((old self).notes(number)) }
   }
-  // Once a bay has its answer, nothing changes its stars.
-  claim every method except [visit] {
+  // Once a bay has its answer, nothing else changes its stars.
+  claim every method except [redraw] {
     every number: BayNumber {
       if (old self).notes(number).answer is not none {
         @stars_in(number) == (old self).stars_in(number)
       }
+    }
+  }
+  // Nor does anything else make a survey forget its bay, or move it to another.
+  claim every method except [redraw] {
+    every number: BayNumber {
+      if (old self).stamp(number) is some(remembered) { @stamp(number) == remembered }
     }
   }
 
@@ -30,68 +44,127 @@ pub Career is Json
 pub fn Career.new() -> Career {
   claim every number: BayNumber { result.notes(number) == Survey() }
 
-  Career { visits: Map() }
+  Career { visits: Map(), earlier_stars: 0 }
 }
 
-pub fn Career.notes(self, number: BayNumber) -> Survey { @visits.get(number)?.notes else Survey() }
+fn Career.notes(self, number: BayNumber) -> Survey { @visits.get(number)?.notes else Survey() }
 
-fn Career.visit(edit self, number: BayNumber) -> edit Visit {
-  @visits.get_or_insert(number, Visit { notes: Survey() })
-}
+fn Career.stars_in(self, number: BayNumber) -> Stars { @visits.get(number)?.stars else 0 }
 
-spec fn Career.stars_in(self, number: BayNumber) -> Int { @visits.get(number)?.stars else 0 }
+fn Career.stamp(self, number: BayNumber) -> Text? { (try @visits.get(number)).stamp }
 
-// Every bay but this one has the survey and the stars that it had.
-spec fn Career.differs_only_in(self, number: BayNumber, earlier: Career) -> Bool {
-  every other: BayNumber {
-    if other != number {
-      @notes(other) == earlier.notes(other) and @stars_in(other) == earlier.stars_in(other)
-    }
+// Whether a chart's survey is taken to be of this bay. With no stamp, only its stars can tell.
+fn Career.is_of(self, number: BayNumber, shown: Edition) -> Bool {
+  match @stamp(number) {
+    some(remembered) => remembered == shown.stamp
+    none => @stars_in(number) == @notes(number).stars(shown.nursery)
   }
 }
 
+// The survey to show over a bay. It's the only way to get one out of a Career.
+pub fn Career.notes_on(self, number: BayNumber, shown: Edition) -> Survey? {
+  claim if result is some(found) { found == @notes(number) }
+  claim (result is none) == match @visits.get(number) {
+    some(Visit { stamp: some(remembered), .. }) => remembered != shown.stamp
+    some(visit) => visit.stars != visit.notes.stars(shown.nursery)
+    none => false
+  }
+
+  if @is_of(number, shown) { @notes(number) } else { none }
+}
+
+// Every chart but this one has the survey, the stars and the stamp that it had.
+spec fn Career.differs_only_in(self, number: BayNumber, earlier: Career) -> Bool {
+  every other: BayNumber {
+    if other != number { @visits.get(other) == earlier.visits.get(other) }
+  }
+}
+
+// Starts a chart afresh if its survey is of another bay, and says whether it did.
+//
+// `as_opened` is the save as this tab found it. A stamp that has come since is left alone, since
+// its tab may have the newer bay. Otherwise the two could go on redrawing each other's surveys.
+pub fn Career.redraw(edit self, number: BayNumber, shown: Edition, as_opened: Career) -> Bool {
+  spec is_of_another = (old self).notes_on(number, shown) is none
+  claim result == (is_of_another and (old self).stamp(number) == as_opened.stamp(number))
+  claim if not result { identical(self, old self) }
+  claim if result {
+    @notes_on(number, shown) == Survey() and @stamp(number) == shown.stamp
+  }
+
+  claim if result { @stars_in(number) == 0 }
+  claim @stars() == (old self).stars() and @differs_only_in(number, old self)
+
+  if @is_of(number, shown) or @stamp(number) != as_opened.stamp(number) { return false }
+  @earlier_stars += @stars_in(number)
+  @visits[number] = Visit { notes: Survey(), stars: 0, stamp: shown.stamp }
+  true
+}
+
 // A drop takes one float from its own bay, and none from any other.
-pub fn Career.drop_float(edit self, number: BayNumber, drop: Release, coast: Chart) {
+pub fn Career.drop_float(
+  edit self,
+  number: BayNumber,
+  shown: Edition,
+  drop: Release,
+  coast: Chart,
+) {
   spec was = (old self).notes(number)
-  claim succeeds == (was.answer is none and was.floats_left > 0 and coast.is_water(drop.spot))
+  spec is_open = (old self).is_of(number, shown) and was.answer is none and was.floats_left > 0
+  claim succeeds == (is_open and coast.is_water(drop.spot))
+  claim if succeeds { @stamp(number) == shown.stamp } else { identical(self, old self) }
   claim @notes(number).drops == (if succeeds { was.drops + [drop] } else { was.drops })
   claim @notes(number).answer == was.answer and @notes(number).ruled_out == was.ruled_out
   claim @stars_in(number) == (old self).stars_in(number) and @differs_only_in(number, old self)
+  claim @stars() == (old self).stars()
   claim every other: BayNumber {
     used = if succeeds and other == number { 1 } else { 0 }
     @notes(other).floats_left == (old self).notes(other).floats_left - used
   }
 
-  @visit(number).notes.drop_float(drop, coast)
+  if not @is_of(number, shown) { fail Refusal.other_bay }
+  var notes = @notes(number)
+  notes.drop_float(drop, coast)
+  @visits[number] = Visit { notes, stars: @stars_in(number), stamp: shown.stamp }
 }
 
-pub fn Career.toggle_ruled_out(edit self, number: BayNumber, cove: CoveIndex) {
+pub fn Career.toggle_ruled_out(edit self, number: BayNumber, shown: Edition, cove: CoveIndex) {
   spec was = (old self).notes(number)
+  spec counts = (old self).is_of(number, shown)
+  claim if counts { @stamp(number) == shown.stamp } else { identical(self, old self) }
   claim every other: CoveIndex {
-    @notes(number).is_ruled_out(other) == (was.is_ruled_out(other) != (other == cove))
+    @notes(number).is_ruled_out(other) == (was.is_ruled_out(other) != (counts and other == cove))
   }
 
   claim @notes(number).answer == was.answer and @notes(number).drops == was.drops
   claim @stars_in(number) == (old self).stars_in(number) and @differs_only_in(number, old self)
+  claim @stars() == (old self).stars()
 
-  @visit(number).notes.toggle_ruled_out(cove)
+  var notes = @notes_on(number, shown) else return
+  notes.toggle_ruled_out(cove)
+  @visits[number] = Visit { notes, stars: @stars_in(number), stamp: shown.stamp }
 }
 
 // Only the first answer in a bay counts, and it's the one that earns the stars.
-pub fn Career.name_nursery(edit self, number: BayNumber, cove: CoveIndex, nursery: Size) {
+pub fn Career.name_nursery(edit self, number: BayNumber, shown: Edition, cove: CoveIndex) {
   spec was = (old self).notes(number)
-  claim @notes(number).answer == some(was.answer else cove)
+  spec counts = (old self).is_of(number, shown) and was.answer is none
+  claim if counts { @stamp(number) == shown.stamp } else { identical(self, old self) }
+  claim if counts { @notes(number).answer == cove }
   claim @notes(number).drops == was.drops and @notes(number).ruled_out == was.ruled_out
-  claim if was.answer is none { @stars_in(number) == @notes(number).stars(nursery) }
+  claim if counts { @stars_in(number) == @notes(number).stars(shown.nursery) }
+  claim if counts { @stars() == (old self).stars() + @stars_in(number) }
   claim @differs_only_in(number, old self)
 
-  edit visit = @visit(number)
-  if visit.notes.answer is not none { return }
-  visit.notes.name_nursery(cove)
-  visit.stars = visit.notes.stars(nursery)
+  var notes = @notes_on(number, shown) else return
+  if notes.answer is not none { return }
+  notes.name_nursery(cove)
+  @visits[number] = Visit { stars: notes.stars(shown.nursery), notes, stamp: shown.stamp }
 }
 
-pub fn Career.stars(self) -> Int { @visits.values().sum(visit => Int(visit.stars)) }
+pub fn Career.stars(self) -> Int {
+  @earlier_stars + @visits.values().sum(visit => Int(visit.stars))
+}
 
 // The lowest numbered bay in which no cove has been named.
 pub fn Career.first_open_bay(self) -> BayNumber {
@@ -101,20 +174,4 @@ pub fn Career.first_open_bay(self) -> BayNumber {
   var number: BayNumber = 1
   while @notes(number).answer is not none { number += 1 }
   number
-}
-
-test "stars add up over bays, and a second answer earns none" {
-  var career = Career()
-  career.name_nursery(1, 4, 4)
-  career.name_nursery(2, 0, 2)
-  career.name_nursery(2, 2, 2)
-  career.name_nursery(4, 1, 1)
-  expect career.stars() == 6 and career.first_open_bay() == 3
-}
-
-test "a second answer takes no stars away, even if the bay has changed since the first" {
-  var career = Career()
-  career.name_nursery(1058, 4, 4)
-  career.name_nursery(1058, 3, 3)
-  expect career.stars() == 3
 }

@@ -1,3 +1,4 @@
+import ../making/puzzle
 import ./bay { Cove }
 import ./drift { Waters }
 import ./fixtures { river }
@@ -31,4 +32,11 @@ test "renaming a cove doesn't make another bay" {
   var renamed = coves()
   renamed[0].name = "Auk Hole"
   expect stamp_of(river(18.0), renamed, 0) == stamp_of(river(18.0), coves(), 0)
+}
+
+// If this fails, players' surveys will start afresh, whether or not their bays have changed.
+test "a bay has the stamp that's in players' saves" {
+  set_time_limit(120s)
+  (number, stamp) = each((1, "87b784042ad7b554"), (2, "e00401f76deb67e4"))
+  expect Edition.of(puzzle.find(number).bay).stamp == stamp
 }

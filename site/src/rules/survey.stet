@@ -13,6 +13,7 @@ pub table Refusal | message: Str {
   on_land         | "That's dry land. Pick a spot in the water."
   no_floats       | "All your floats are out. It's time to name a cove."
   closed          | "You've already named a cove in this bay."
+  other_bay       | "Another tab has drawn this chart differently. Reload the page to go on."
 }
 
 pub type Survey {

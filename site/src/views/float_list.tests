@@ -1,8 +1,8 @@
 import json
-import test_tabs { css, open_blank_tab, wait }
-import ../playing { click_chart, color_at, drop_in, open_bay, tab_to, wait_for_chart }
-import ../rules/career { Career }
+import test_tabs { css, wait }
+import ../playing { click_chart, color_at, drop_in, open_bay, open_saved, tab_to }
 import ../rules/fixtures { release_at, river }
+import ../rules/survey { Survey }
 
 with test_tabs
 
@@ -46,7 +46,7 @@ test "every saved float keeps its number and color, whichever of them are now on
   is_afloat = [each(true, false), each(true, false), each(true, false)]
 
   // The survey is made in open water, but on chart 1 there's an island at (28, 30).
-  var saved = Career()
+  var notes = Survey()
   for index, floats in is_afloat {
     drop = if floats {
       release_at(50_000 + 5000 * index, 24_000)
@@ -54,13 +54,10 @@ test "every saved float keeps its number and color, whichever of them are now on
       release_at(28_000, 30_000)
     }
 
-    saved.drop_float(1, drop, river(0.0).chart)
+    notes.drop_float(drop, river(0.0).chart)
   }
 
-  tab = open_blank_tab()
-  tab.store(:local, "career", json.encode(saved))
-  tab.visit("/")
-  wait_for_chart(tab)
+  tab = open_saved(`{"visits":[[1,{"notes":` + json.encode(notes) + `,"stars":0}]]}`, "/")
   expect tab.texts(css(".buoy")) == ["1", "2", "3", "4", "5"]
   expect tab.texts(css(".from")).map(place => place != "Aground") == is_afloat
   for index, floats in is_afloat {

@@ -1,0 +1,75 @@
+import ./fixtures { release_at, river }
+
+const first = Edition { stamp: "first", nursery: 4 }
+const second = Edition { stamp: "second", nursery: 3 }
+
+fn drop_one(edit career: Career, number: BayNumber, shown: Edition) {
+  career.drop_float(number, shown, release_at(20_000, 500), river(0.0).chart)
+}
+
+test "stars add up over bays, and a second answer earns none" {
+  var career = Career()
+  career.name_nursery(1, first, 4)
+  career.name_nursery(2, second, 0)
+  career.name_nursery(2, second, 3)
+  career.name_nursery(4, second, 3)
+  expect career.stars() == 6 and career.first_open_bay() == 3
+}
+
+test "a second answer takes no stars away, even if the bay has changed since the first" {
+  var career = Career()
+  career.name_nursery(1058, first, 4)
+  career.name_nursery(1058, second, 3)
+  expect career.stars() == 3
+}
+
+test "each redrawing keeps the stars, even one that goes back to an earlier bay" {
+  var career = Career()
+  for index, shown in [first, second, first] {
+    as_opened = json.decode<Career>(json.encode(career))
+    expect as_opened == career and career.redraw(1, shown, as_opened) == (index > 0)
+    expect career.notes_on(1, shown) == Survey() and career.stars() == 3 * index
+    career.name_nursery(1, shown, shown.nursery)
+  }
+}
+
+test "a survey with no stamp takes one with its next change" {
+  early = `{"visits":[[1,{"notes":{"floats_left":5,"drops":[],"ruled_out":[2]},"stars":0}]]}`
+  var career = json.decode<Career>(early)
+  expect career.notes_on(1, second) is not none
+  match each(0..3) {
+    0 => drop_one(edit career, 1, first)
+    1 => career.toggle_ruled_out(1, first, 0)
+    else => career.name_nursery(1, first, 0)
+  }
+
+  expect career.notes_on(1, first) is some(notes) and notes.is_ruled_out(2)
+  expect career.notes_on(1, second) is none
+}
+
+type Move = open | drop | rule_out(CoveIndex) | name(CoveIndex)
+
+test "however an old tab and a new one take turns, a chart is redrawn at most once" (
+  moves: List<(Bool, Move)>,
+) {
+  var career = Career()
+  drop_one(edit career, 1, first)
+  (old_tab_opened, coast) = (copy career, river(0.0).chart)
+  var redrawings = 0, floats_used = 1
+  for (is_old_tab, move) in moves {
+    // The new tab may have been reloaded at any time.
+    (shown, as_opened) = if is_old_tab { (first, old_tab_opened) } else { (second, copy career) }
+    match move {
+      :open => if career.redraw(1, shown, as_opened) { redrawings += 1 }
+      :drop => {
+        career.drop_float(1, shown, release_at(20_000, 500), coast) catch _ { continue }
+        floats_used += 1
+      }
+      :rule_out(cove) => career.toggle_ruled_out(1, shown, cove)
+      :name(cove) => career.name_nursery(1, shown, cove)
+    }
+  }
+
+  expect redrawings == (if moves.has((false, :open)) { 1 } else { 0 })
+  expect floats_used <= 5 * (redrawings + 1) and career.stars() <= 3 * (redrawings + 1)
+}
