@@ -58,3 +58,26 @@ test "the numbered bays are the ones that were first released" {
   expect kept.swarm.count(jellyfish => kept.log.clog.catches(jellyfish)) == clogged
   expect kept.coves.sum(cove => cove.mark.x + cove.hour) == cove_checksum
 }
+
+test "no float from a cove of chart 38 is lost at sea without leaving it" {
+  set_time_limit(120s)
+  kept = find(38).bay
+  for cove in kept.coves {
+    track = kept.float_track(cove.release()) else panic("it's on land")
+    expect track.fate != :out_to_sea or not track.end().is_within(6000, cove.mark)
+  }
+}
+
+test "the nursery of chart 72 leads the next cove by at least four" {
+  set_time_limit(120s)
+  kept = find(72).bay
+  fitting = kept.trials.map(trial => trial.count(track => kept.log.clog.catches(track))).sorted()
+  expect fitting[7] - fitting[6] >= 4
+}
+
+test "the biggest bubble on the log of chart 185 is in the clog" {
+  set_time_limit(120s)
+  log = find(185).bay.log
+  biggest = log.arrivals.max_by(time => log.arrivals.count(other => other == time))
+  expect biggest is some(time) and log.clog.covers(time)
+}
