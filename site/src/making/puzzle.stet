@@ -37,6 +37,30 @@ pub fn find(number: Size) -> Puzzle {
     }
   }
 
+  // No mark is within six cells of any water where a float is lost at sea.
+  claim every cove in result.bay.coves {
+    every spot: Spot {
+      is_sea = result.bay.waters.chart.is_water(spot) and chart.is_on_edge(spot.cell())
+      if is_sea { not spot.is_within(6000, cove.mark) }
+    }
+  }
+
+  // At least four more of the nursery's trial fit the log than of any other cove's.
+  claim every i in 0..result.bay.trials.size {
+    (trials, clog) = (result.bay.trials, result.bay.log.clog)
+    lead = trials[result.bay.nursery].count(track => clog.catches(track))
+      - trials[i].count(track => clog.catches(track))
+    i == result.bay.nursery or lead >= 4
+  }
+
+  // Some hour of the clog is as busy as any on the log.
+  claim any peak in result.bay.log.arrivals {
+    arrivals = result.bay.log.arrivals
+    result.bay.log.clog.covers(peak) and every time in arrivals {
+      arrivals.count(other => other == time) <= arrivals.count(other => other == peak)
+    }
+  }
+
   var attempt = 0
   loop {
     var rng = random.stream(number, attempt)
