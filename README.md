@@ -17,9 +17,12 @@ It's written in Stet, whose pages are experimental, and it has been tried only i
 ## The rules, and what's proved
 
 - **Floats and jellyfish ride exactly the same currents.** It's proved that every track, whether of a float, the swarm or a trial, is what one function makes of its starting place and hour. A float that starts with one of the swarm stays with it to the end, and a track ends just when it reaches the intake, the chart's edge or the end of the tenth tide. That each step follows the currents accurately is only tested, and the fastest water carries things at most a cell each way in a step.
-- **They never cross land.** It's proved that every position on a track is in water, and so is everything between one position and the next, whatever the currents are. It's proved that the water is worked out from the ground that's drawn, and only tested that the drawn shore keeps out of it. A symbol or a glow can overlap the shore, and the dotted line between two reports is a guess and not a track.
+- **They never cross land.** It's proved that every position on a track is in water, and so is everything between one position and the next, whatever the currents are. It's proved that the water is worked out from the ground that's drawn, and only tested that the drawn shore keeps out of it. A symbol or a glow can overlap the shore, and the dotted line between two reports is a guess and not a track. A pond that's too small to hold a whole cell is drawn blue, but counts as land.
 - **A bay is kept only if a single cove matches the log.** A cove *matches* if more than half of its trial release reaches the intake during the clog. It's proved that every bay has eight coves and a trial of 20 jellyfish from each, and that the nursery's is the only one that matches. That the jellyfish start round their cove's mark is only tested.
 - **Most of the swarm comes during the clog.** It's proved that the swarm has 400 jellyfish, that the log holds and counts their arrivals, that over 200 come during the clog, on at least two of its tides, and that no other three hours of three tides on the log are busier.
+- **The nursery wins clearly.** It's proved that at least four more of its trial fit the log than of any other cove's.
+- **The log's biggest bubble is in the clog.** It's proved that no hour outside the clog is busier than the busiest inside it. A tie is fine, and the clog needn't fill its box.
+- **No cove opens onto the sea.** It's proved that no mark is within six cells of water where a float is lost at sea. That's measured in a straight line, over land or water, to the nearest spot of it.
 - **A float doesn't mislead.** It's proved that one that's dropped on a cove's mark, at that cove's hour, arrives during the clog if and only if the cove is the nursery.
 - **A float reports once a tide.** It's proved that it has one report for each high water that it lasts to, and that's where it really was. Its dotted line has a leg to each report, and one to the intake if it gets there, each made from just its two ends and the chart. No leg or fate is told before its time, and the fate that's told is the track's. The page's clock, and how it draws and words these, are only tested.
 - **Each drop uses exactly one float.** It's proved that a drop takes one of its own bay's five floats, is recorded with its spot and hour, and changes no other bay. It's refused just when it's on land, no float is left, or a cove has been named, and then it takes none. Nothing else that's done to a survey spends a float. That one click makes one drop, where it was aimed, and that a reload or a second tab gives none back, are only tested.
@@ -29,7 +32,7 @@ It's written in Stet, whose pages are experimental, and it has been tried only i
 - **The chart shows no currents until a cove is named.** The compiler checks that the page works out a current only to make a bay, carry a float or paint the night, and it's proved that the night is painted only for a survey that has an answer. That wouldn't stop new code from drawing a flow's or a track's raw numbers, so tests read a pixel in each cell of water, and expect nothing over the sheet but the floats' legs and the aim.
 - **Nothing gives the nursery away until a cove is named.** The sheet is drawn from the land, the marks and the station alone, and it's proved that two bays which share those give it the same input, whatever their currents and nurseries. That the nursery's mark, tag and sentences are like the other coves' is only tested, on chart 1.
 
-The rules about coves, the clog and the honest float hold because each random bay is checked as it's made, and thrown away if it fails. It's proved that `Bay.keep` refuses no bay that keeps its rules. That the search ever finds one is only tested. So are the shapes of bays, the flow of their water, and the rest of what the page draws and says.
+The rules about coves, the clog and the honest float hold because each random bay is checked as it's made, and thrown away if it fails. It's proved that `Bay.keep`, and the checks of the lead, the bubble and the sea, refuse no bay that keeps their rules. That the search ever finds one is only tested. So are the shapes of bays, the flow of their water, and the rest of what the page draws and says.
 
 The proofs are about calls that return, and don't rule out a panic. They cover each change to a survey, but that the page never replaces the whole save is only tested.
 

@@ -1,7 +1,7 @@
 // Makes random bays until one of them is a fair puzzle, and an interesting one.
 import random { Rng }
 import ../rules/bay { Bay, Cove, bloom, trial_size }
-import ../rules/chart { Spot }
+import ../rules/chart { Spot, cell_size }
 import ../rules/drift { Track, Waters }
 import ../rules/intake_log { IntakeLog }
 import ../rules/routes
@@ -17,6 +17,12 @@ const fewest_tides = 4
 // With this many coves sending floats to the intake, it's the timing that tells them apart.
 const fewest_suspects = 4
 
+// A float from a mark that's this near the sea can be lost without leaving its cove.
+const sea_room = 6 * cell_size
+
+// A nursery whose trial wins by fewer jellyfish than this convinces nobody.
+const least_lead = 4
+
 const tries_per_layout = 8
 
 pub data Puzzle { sketch: Layout, ground: Terrain, bay: Bay }
@@ -24,6 +30,7 @@ pub data Puzzle { sketch: Layout, ground: Terrain, bay: Bay }
 // The same number always gives the same puzzle.
 pub fn find(number: Size) -> Puzzle {
   claim is_fair(result.bay)
+  claim is_sheltered(result.bay) and has_clear_winner(result.bay) and peaks_in_clog(result.bay.log)
 
   // The land that things drift round is made from the very ground that's drawn.
   claim result.bay.waters.chart == result.ground.chart()
@@ -37,39 +44,22 @@ pub fn find(number: Size) -> Puzzle {
     }
   }
 
-  // No mark is within six cells of any water where a float is lost at sea.
-  claim every cove in result.bay.coves {
-    every spot: Spot {
-      is_sea = result.bay.waters.chart.is_water(spot) and chart.is_on_edge(spot.cell())
-      if is_sea { not spot.is_within(6000, cove.mark) }
-    }
-  }
-
-  // At least four more of the nursery's trial fit the log than of any other cove's.
-  claim every i in 0..result.bay.trials.size {
-    (trials, clog) = (result.bay.trials, result.bay.log.clog)
-    lead = trials[result.bay.nursery].count(track => clog.catches(track))
-      - trials[i].count(track => clog.catches(track))
-    i == result.bay.nursery or lead >= 4
-  }
-
-  // Some hour of the clog is as busy as any on the log.
-  claim any peak in result.bay.log.arrivals {
-    arrivals = result.bay.log.arrivals
-    result.bay.log.clog.covers(peak) and every time in arrivals {
-      arrivals.count(other => other == time) <= arrivals.count(other => other == peak)
-    }
-  }
-
   var attempt = 0
   loop {
     var rng = random.stream(number, attempt)
-    if propose(edit rng) is some(found) and is_fair(found.bay) and clog_repeats(found.bay.log) {
-      return found
-    }
-
+    if propose(edit rng) is some(found) and is_worth_playing(found.bay) { return found }
     attempt += 1
   }
+}
+
+// A new rule goes here. In `Bay.keep` it would alter the tries that lead to good bays, and so
+// redraw charts that keep it.
+fn is_worth_playing(kept: Bay) -> Bool {
+  is_fair(kept)
+    and clog_repeats(kept.log)
+    and is_sheltered(kept)
+    and has_clear_winner(kept)
+    and peaks_in_clog(kept.log)
 }
 
 // A float never misleads a player who drops it on a cove's mark at that cove's hour. It arrives
@@ -93,6 +83,40 @@ fn float_matches(kept: Bay, cove: Cove) -> Bool {
 fn clog_repeats(log: IntakeLog) -> Bool {
   first = log.arrivals.first_where(time => log.clog.covers(time)) else return false
   log.arrivals.any(time => log.clog.covers(time) and time.tide != first.tide)
+}
+
+// No cove's mark is within six cells of any water where a float is lost at sea.
+fn is_sheltered(kept: Bay) -> Bool {
+  claim result == every cove in kept.coves { not kept.waters.chart.has_sea_within(6000, cove.mark) }
+
+  not kept.coves.any(cove => kept.waters.chart.has_sea_within(sea_room, cove.mark))
+}
+
+// At least four more of the nursery's trial fit the log than of any other cove's.
+fn has_clear_winner(kept: Bay) -> Bool {
+  spec best = kept.trials[kept.nursery].count(track => kept.log.clog.catches(track))
+  claim result == every i in 0..kept.trials.size {
+    i == kept.nursery or kept.trials[i].count(track => kept.log.clog.catches(track)) <= best - 4
+  }
+
+  for cove in 0..kept.coves.size {
+    lead = kept.on_time(kept.nursery) - kept.on_time(cove)
+    if cove != kept.nursery and lead < least_lead { return false }
+  }
+
+  true
+}
+
+// Some hour of the clog is as busy as any on the log.
+fn peaks_in_clog(log: IntakeLog) -> Bool {
+  claim result == any peak in log.arrivals {
+    log.clog.covers(peak) and every time in log.arrivals {
+      log.arrivals.count(other => other == time) <= log.arrivals.count(other => other == peak)
+    }
+  }
+
+  counts = log.tally()
+  counts.any((peak, most) => log.clog.covers(peak) and counts.all((_, count) => count <= most))
 }
 
 fn propose(edit rng: Rng) -> Puzzle? {

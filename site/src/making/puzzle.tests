@@ -1,3 +1,5 @@
+import ../rules/edition { Edition }
+
 test "a bay's number is enough to make it again, and the next one is different" {
   set_time_limit(120s)
   first = find(1)
@@ -80,4 +82,30 @@ test "the biggest bubble on the log of chart 185 is in the clog" {
   log = find(185).bay.log
   biggest = log.arrivals.max_by(time => log.arrivals.count(other => other == time))
   expect biggest is some(time) and log.clog.covers(time)
+}
+
+test "the twelve poor bays among the first 300 charts are passed over" {
+  set_time_limit(180s)
+  (number, poor_stamp) = each(
+    (38, "a4695a99f696a993"),
+    (85, "0582a07a4c9dc0c5"),
+    (106, "f75a05b15c3dbd8d"),
+    (114, "f0b3a8e83581f3e9"),
+    (131, "1b70106e8780d59e"),
+    (72, "cabc95c482dfe6de"),
+    (190, "753aea1d8dd20293"),
+    (192, "700fc30c5489e5ec"),
+    (247, "115d59773a919875"),
+    (98, "d779f35dd7c8d9e4"),
+    (185, "66fb56e2a8c41f77"),
+    (242, "806afe22d77812fa"),
+  )
+  expect Edition.of(find(number).bay).stamp != poor_stamp
+}
+
+test "a bay stays with a lead of just four, a tied busiest hour, or a mark just clear of the sea" {
+  set_time_limit(120s)
+  (number, stamp) =
+    each((149, "efe96072ee8dda9e"), (245, "4b3a7177c3c0bbc4"), (219, "56a957fe4fb0262a"))
+  expect Edition.of(find(number).bay).stamp == stamp
 }

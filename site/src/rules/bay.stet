@@ -104,6 +104,9 @@ pub fn Bay.keep(waters: Waters, coves: [Cove], nursery: Size) -> Bay? {
   Bay { waters, coves, nursery, swarm, log, trials }
 }
 
+// How many of a cove's trial jellyfish fit the log.
+pub fn Bay.on_time(self, cove: Size) -> Int { @trials[cove].count(track => @log.clog.catches(track)) }
+
 // Where a float goes, or none if it would start on land.
 pub fn Bay.float_track(self, drop: Release) -> Track? {
   claim (result is not none) == @waters.chart.is_water(drop.spot)

@@ -52,6 +52,34 @@ pub data Chart { is_wet: List<Bool> } where is_wet.size == cell_count
 
 pub fn Chart.is_water(self, spot: Spot) -> Bool { @is_wet[spot.cell()] }
 
+// Whether any of the open sea is this near, as the gull flies.
+pub fn Chart.has_sea_within(self, distance: Across, from: Spot) -> Bool {
+  claim result == any sea: Spot {
+    @is_water(sea) and is_on_edge(sea.cell()) and sea.is_within(distance, from)
+  }
+
+  for cell in 0..cell_count {
+    if @is_wet[cell] and is_on_edge(cell) and nearest_in(cell, from).is_within(distance, from) {
+      return true
+    }
+  }
+
+  false
+}
+
+fn nearest_in(cell: Size, from: Spot) -> Spot {
+  require cell < cell_count
+  claim result.cell() == cell
+  claim every other: Spot {
+    every distance: Across {
+      if other.cell() == cell and other.is_within(distance, from) { result.is_within(distance, from) }
+    }
+  }
+
+  (left, top) = (cell % columns * cell_size, cell / columns * cell_size)
+  Spot { x: from.x.clamp(left, left + cell_size - 1), y: from.y.clamp(top, top + cell_size - 1) }
+}
+
 // The whole rectangle between two spots is water, and so the straight line between them is too.
 pub spec fn Chart.is_clear(self, from: Spot, to: Spot) -> Bool {
   every spot: Spot {

@@ -32,3 +32,9 @@ test "distance is measured in a straight line" {
   other = Spot { x: 6200, y: 6300 }
   expect start.is_within(500, other) and not start.is_within(499, other)
 }
+
+test "the sea is as near as its nearest spot, and land on the chart's edge isn't sea" {
+  expect with_land([]).has_sea_within(6000, Spot { x: 6999, y: 30_500 })
+  expect not with_land([]).has_sea_within(6000, Spot { x: 7000, y: 30_500 })
+  expect not with_land([(0, 30)]).has_sea_within(6000, Spot { x: 6999, y: 30_500 })
+}

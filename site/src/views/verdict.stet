@@ -29,7 +29,7 @@ pub view Verdict(kept: Bay, answer: Size) {
       if answer == kept.nursery {
         "You traced the swarm with {game.notes.floats_left.with_noun("float", "floats")} to spare."
       } else {
-        "You named {kept.coves[answer].name}, where {on_time(kept, answer)} of {kept.trials[answer].size} trial jellyfish fit the log."
+        "You named {kept.coves[answer].name}, where {kept.on_time(answer)} of {kept.trials[answer].size} trial jellyfish fit the log."
       }
     </p>
     <div class="row">
@@ -40,17 +40,13 @@ pub view Verdict(kept: Bay, answer: Size) {
   </section>
 }
 
-fn on_time(kept: Bay, cove: Size) -> Int {
-  kept.trials[cove].count(track => kept.log.clog.catches(track))
-}
-
 pub data TrialRow { cove: Text, caught: Int, on_time: Int }
 pub TrialRow is fields.Fields
 
 fn trial_rows(kept: Bay) -> List<TrialRow> {
   List.filled_by(kept.coves.size, index => {
     caught = kept.trials[index].count(track => track.fate == :caught)
-    TrialRow { cove: kept.coves[index].name, caught, on_time: on_time(kept, index) }
+    TrialRow { cove: kept.coves[index].name, caught, on_time: kept.on_time(index) }
   })
 }
 
