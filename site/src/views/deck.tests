@@ -1,4 +1,5 @@
 import test_tabs { css, wait }
+import ../making/puzzle
 import ../playing { click_chart, open_bay, stock }
 
 with test_tabs
@@ -57,4 +58,19 @@ test "choosing a cove sets its hour, and another hour or a repeat gets a warning
   expect tab.has_text(css(".advice"), "rides out as its jellyfish would")
   tab.type("Hour of the drop", "9")
   expect tab.has_text(css(".advice"), "Float 1 went in just here")
+}
+
+test "a drop in the intake's ring is refused and says why, and one just outside it is taken" {
+  set_time_limit(120s)
+  intake = puzzle.find(1).bay.waters.intake.point()
+  tab = open_bay()
+  click_chart(tab, intake.x, intake.y)
+  tab.click("Drop float")
+  expect stock(tab) == "5 floats left" and tab.count(css(".news")) == 0
+  expect tab.has_text(css("[data-kind]"), "would catch it at once")
+  expect tab.has_text(css(".advice"), "would catch it at once")
+
+  click_chart(tab, intake.x, intake.y - 3.0)
+  tab.click("Drop float")
+  expect stock(tab) == "4 floats left" and tab.count(css(".news")) == 1
 }
