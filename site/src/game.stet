@@ -63,9 +63,9 @@ fn redraw() -> Bool {
 }
 
 pub fn drop_float(drop: Release) {
-  (number, coast) = (@bay_number, (@current else return).bay.waters.chart)
+  (number, waters) = (@bay_number, (@current else return).bay.waters)
   shown = @current_edition else return
-  @saved.change(it => it.drop_float(number, shown, drop, coast))
+  @saved.change(it => it.drop_float(number, shown, drop, waters))
 }
 
 pub fn toggle_ruled_out(cove: CoveIndex) {

@@ -68,11 +68,11 @@ fn save_from_another_bay() -> Text {
   (kept, another) = (puzzle.find(2).bay, Edition { stamp: "another", nursery: 4 })
   var made = Career()
   for cove in kept.coves[..2] {
-    made.drop_float(1, another, cove.release(), kept.waters.chart)
+    made.drop_float(1, another, cove.release(), kept.waters)
   }
 
   made.toggle_ruled_out(1, another, 5)
-  made.drop_float(2, Edition.of(kept), kept.coves[2].release(), kept.waters.chart)
+  made.drop_float(2, Edition.of(kept), kept.coves[2].release(), kept.waters)
   made.name_nursery(2, Edition.of(kept), 2)
   json.encode(made)
 }

@@ -1,8 +1,7 @@
 // What's remembered between visits: the survey of each chart, the bay that it was made in, and the
 // stars that it earned.
 import json { Json }
-import ./chart { Chart }
-import ./drift { Release }
+import ./drift { Release, Waters }
 import ./edition { Edition }
 import ./survey { CoveIndex, Refusal, Survey, most_stars }
 
@@ -107,11 +106,11 @@ pub fn Career.drop_float(
   number: BayNumber,
   shown: Edition,
   drop: Release,
-  coast: Chart,
+  waters: Waters,
 ) {
   spec was = (old self).notes(number)
   spec is_open = (old self).is_of(number, shown) and was.answer is none and was.floats_left > 0
-  claim succeeds == (is_open and coast.is_water(drop.spot))
+  claim succeeds == (is_open and survey.is_worth_a_float(drop, waters))
   claim if succeeds { @stamp(number) == shown.stamp } else { identical(self, old self) }
   claim @notes(number).drops == (if succeeds { was.drops + [drop] } else { was.drops })
   claim @notes(number).answer == was.answer and @notes(number).ruled_out == was.ruled_out
@@ -124,7 +123,7 @@ pub fn Career.drop_float(
 
   if not @is_of(number, shown) { fail Refusal.other_bay }
   var notes = @notes(number)
-  notes.drop_float(drop, coast)
+  notes.drop_float(drop, waters)
   @visits[number] = Visit { notes, stars: @stars_in(number), stamp: shown.stamp }
 }
 

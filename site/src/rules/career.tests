@@ -4,7 +4,7 @@ const first = Edition { stamp: "first", nursery: 4 }
 const second = Edition { stamp: "second", nursery: 3 }
 
 fn drop_one(edit career: Career, number: BayNumber, shown: Edition) {
-  career.drop_float(number, shown, release_at(20_000, 500), river(0.0).chart)
+  career.drop_float(number, shown, release_at(20_000, 500), river(0.0))
 }
 
 test "stars add up over bays, and a second answer earns none" {
@@ -54,7 +54,7 @@ test "however an old tab and a new one take turns, a chart is redrawn at most on
 ) {
   var career = Career()
   drop_one(edit career, 1, first)
-  (old_tab_opened, coast) = (copy career, river(0.0).chart)
+  (old_tab_opened, waters) = (copy career, river(0.0))
   var redrawings = 0, floats_used = 1
   for (is_old_tab, move) in moves {
     // The new tab may have been reloaded at any time.
@@ -62,7 +62,7 @@ test "however an old tab and a new one take turns, a chart is redrawn at most on
     match move {
       :open => if career.redraw(1, shown, as_opened) { redrawings += 1 }
       :drop => {
-        career.drop_float(1, shown, release_at(20_000, 500), coast) catch _ { continue }
+        career.drop_float(1, shown, release_at(20_000, 500), waters) catch _ { continue }
         floats_used += 1
       }
       :rule_out(cove) => career.toggle_ruled_out(1, shown, cove)

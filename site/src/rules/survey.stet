@@ -1,8 +1,7 @@
 // All that the player has done in one bay.
 import json { Json }
 import ./bay { cove_count }
-import ./chart { Chart }
-import ./drift { Release }
+import ./drift { Release, Waters }
 
 pub const float_count = 5
 
@@ -44,9 +43,16 @@ pub fn Survey.new() -> Survey {
   Survey { floats_left: float_count, drops: [], ruled_out: [], answer: none }
 }
 
+// The float would be in water, and wouldn't be caught before it had moved.
+pub spec fn is_worth_a_float(drop: Release, waters: Waters) -> Bool {
+  waters.chart.is_water(drop.spot)
+    and (waters.drift(drop).fate != :caught or waters.drift(drop).path.size > 1)
+}
+
 // A drop uses exactly one float, and one that's refused uses none.
-pub fn Survey.drop_float(edit self, drop: Release, coast: Chart) {
-  claim succeeds == (old @answer is none and old @floats_left > 0 and coast.is_water(drop.spot))
+pub fn Survey.drop_float(edit self, drop: Release, waters: Waters) {
+  claim succeeds
+    == (old @answer is none and old @floats_left > 0 and is_worth_a_float(drop, waters))
   claim if succeeds {
     @floats_left == old @floats_left - 1 and @drops == old @drops + [drop]
   }
@@ -56,7 +62,7 @@ pub fn Survey.drop_float(edit self, drop: Release, coast: Chart) {
 
   if @answer is not none { fail Refusal.closed }
   if @floats_left == 0 { fail Refusal.no_floats }
-  if not coast.is_water(drop.spot) { fail Refusal.on_land }
+  if not waters.chart.is_water(drop.spot) { fail Refusal.on_land }
   @floats_left -= 1
   @drops.push(drop)
 }

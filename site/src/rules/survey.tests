@@ -1,24 +1,25 @@
-import ./chart { cell_count, columns }
-import ./fixtures { release_at }
+import ./chart { Chart, cell_count, columns }
+import ./fixtures { release_at, river }
 
 // The ten westernmost columns are land.
 const coast = Chart { is_wet: List.filled_by(cell_count, cell => cell % columns >= 10) }
+const waters = Waters { ..river(0.0), chart: coast }
 
 fn after_drops(count: Int) -> Survey {
   var survey = Survey()
-  for _ in 0..count { survey.drop_float(release_at(10_000, 500), coast) }
+  for _ in 0..count { survey.drop_float(release_at(10_000, 500), waters) }
   survey
 }
 
 test "there are five floats and no sixth" {
   var survey = after_drops(5)
   expect survey.floats_left == 0 and survey.drops.size == 5
-  expect survey.drop_float(release_at(20_000, 500), coast) fails Refusal.no_floats
+  expect survey.drop_float(release_at(20_000, 500), waters) fails Refusal.no_floats
 }
 
 test "a drop on land costs nothing" {
   var survey = Survey()
-  expect survey.drop_float(release_at(9_999, 500), coast) fails Refusal.on_land
+  expect survey.drop_float(release_at(9_999, 500), waters) fails Refusal.on_land
   expect survey == Survey()
 }
 
@@ -27,7 +28,7 @@ test "naming a cove ends the survey" {
   survey.name_nursery(2)
   survey.name_nursery(3)
   expect survey.answer == 2
-  expect survey.drop_float(release_at(20_000, 500), coast) fails Refusal.closed
+  expect survey.drop_float(release_at(20_000, 500), waters) fails Refusal.closed
 }
 
 test "a cove can be ruled out and put back" {

@@ -54,7 +54,7 @@ test "every saved float keeps its number and color, whichever of them are now on
       release_at(28_000, 30_000)
     }
 
-    notes.drop_float(drop, river(0.0).chart)
+    notes.drop_float(drop, river(0.0))
   }
 
   tab = open_saved(`{"visits":[[1,{"notes":` + json.encode(notes) + `,"stars":0}]]}`, "/")
