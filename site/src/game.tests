@@ -67,9 +67,7 @@ test "an early save's surveys open as they were, if their stars fit, and opening
 fn save_from_another_bay() -> Text {
   (kept, another) = (puzzle.find(2).bay, Edition { stamp: "another", nursery: 4 })
   var made = Career()
-  for cove in kept.coves[..2] {
-    made.drop_float(1, another, cove.release(), kept.waters)
-  }
+  for cove in kept.coves[..2] { made.drop_float(1, another, cove.release(), kept.waters) }
 
   made.toggle_ruled_out(1, another, 5)
   made.drop_float(2, Edition.of(kept), kept.coves[2].release(), kept.waters)

@@ -15,6 +15,17 @@ test "a float can be aimed, timed and dropped by keys, and the aim stops at the 
   expect tab.texts(css(".from")) == ["Open water, hour 5"] and stock(tab) == "4 floats left"
 }
 
+test "the arrows cross the intake's ring, though Enter drops nothing inside it" {
+  set_time_limit(120s)
+  tab = open_bay()
+  tab.focus(css(".plot"))
+  for key in ["up", "enter"] { tab.press(key) }
+  expect stock(tab) == "5 floats left"
+
+  for key in ["up", "down", "down", "enter", "up", "up", "enter"] { tab.press(key) }
+  expect stock(tab) == "4 floats left"
+}
+
 test "Tab reaches every tip, every float and every cove, by day and by night" {
   set_time_limit(180s)
   tab = open_bay()

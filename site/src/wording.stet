@@ -1,14 +1,14 @@
 // The sentences that tell the player what a drop will do, and what came of it.
-import ./rules/bay { Cove }
+import ./rules/bay { Bay, Cove }
 import ./rules/drift { Release }
 import ./rules/intake_log { Clog }
 import ./rules/reports { News }
-import ./rules/survey { Survey }
+import ./rules/survey { Refusal, Survey }
 import ./rules/tide { TideTime }
 
-pub fn advice(notes: Survey, planned: Release?, coves: [Cove]) -> Text {
+pub fn advice(notes: Survey, planned: Release?, kept: Bay) -> Text {
   if notes.floats_left == 0 { return "All your floats are out. Choose a cove and name it." }
-  if planned is some(drop) { return advice_on_drop(drop, notes, coves) }
+  if planned is some(drop) { return advice_on_drop(drop, notes, kept) }
   if notes.drops.is_empty() {
     return "You're the harbor biologist, and one of these coves is the nursery. Choose a cove, or any spot of water, to aim your first float."
   }
@@ -16,12 +16,13 @@ pub fn advice(notes: Survey, planned: Release?, coves: [Cove]) -> Text {
   "A float reports at each high water, and the dotted line only joins its reports. Aim another, or name a cove."
 }
 
-fn advice_on_drop(drop: Release, notes: Survey, coves: [Cove]) -> Text {
+fn advice_on_drop(drop: Release, notes: Survey, kept: Bay) -> Text {
+  if kept.waters.is_at_intake(drop.spot) { return Refusal.at_intake.message }
   if notes.drops.find(drop) is some(index) {
     return "Float {index + 1} went in just here at this hour. Another would go the same way."
   }
 
-  match coves.first_where(cove => cove.mark == drop.spot) {
+  match kept.coves.first_where(cove => cove.mark == drop.spot) {
     some(cove) if cove.hour == drop.hour => "{cove.name} empties at hour {cove.hour}. A float dropped then rides out as its jellyfish would."
     some(cove) => "{cove.name} empties at hour {cove.hour}, not hour {drop.hour}, so this float may not go where its jellyfish would."
     none => "Open water. One float here can test a route that several coves share, and the hour can change which way it goes."

@@ -105,7 +105,9 @@ pub fn Bay.keep(waters: Waters, coves: [Cove], nursery: Size) -> Bay? {
 }
 
 // How many of a cove's trial jellyfish fit the log.
-pub fn Bay.on_time(self, cove: Size) -> Int { @trials[cove].count(track => @log.clog.catches(track)) }
+pub fn Bay.on_time(self, cove: Size) -> Int {
+  @trials[cove].count(track => @log.clog.catches(track))
+}
 
 // Where a float goes, or none if it would start on land.
 pub fn Bay.float_track(self, drop: Release) -> Track? {

@@ -72,7 +72,9 @@ fn nearest_in(cell: Size, from: Spot) -> Spot {
   claim result.cell() == cell
   claim every other: Spot {
     every distance: Across {
-      if other.cell() == cell and other.is_within(distance, from) { result.is_within(distance, from) }
+      if other.cell() == cell and other.is_within(distance, from) {
+        result.is_within(distance, from)
+      }
     }
   }
 

@@ -10,6 +10,8 @@ pub const intake_reach = 2500
 
 pub data Waters { chart: Chart, currents: Currents, intake: Spot }
 
+pub fn Waters.is_at_intake(self, spot: Spot) -> Bool { spot.is_within(intake_reach, @intake) }
+
 // Something that's put in the water, at an hour of the first tide.
 pub data Release { spot: Spot, hour: Hour }
 pub Release is Json
@@ -50,6 +52,7 @@ pub fn Waters.drift(self, release: Release) -> Track {
     :adrift => result.end_tick() == 720
   }
 
+  claim if release.spot.is_within(intake_reach, @intake) { result.fate == :caught }
   claim every passed in result.path[..result.path.size - 1] {
     not passed.is_within(intake_reach, @intake) and not chart.is_on_edge(passed.cell())
   }
@@ -61,7 +64,7 @@ pub fn Waters.drift(self, release: Release) -> Track {
     invariant path.size == tick - release.tick() + 1 and stays_afloat(path, @chart)
     invariant path[0] == release.spot and path[path.size - 1] == spot
 
-    if spot.is_within(intake_reach, @intake) { return Track { release, path, fate: :caught } }
+    if @is_at_intake(spot) { return Track { release, path, fate: :caught } }
     if chart.is_on_edge(spot.cell()) { return Track { release, path, fate: :out_to_sea } }
     spot = @carry(spot, F64(tick))
     path.push(spot)

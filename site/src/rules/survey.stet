@@ -10,6 +10,7 @@ pub type CoveIndex = Int where 0 <= it < cove_count
 
 pub table Refusal | message: Str {
   on_land         | "That's dry land. Pick a spot in the water."
+  at_intake       | "The intake would catch it at once. Drop the float outside the ring."
   no_floats       | "All your floats are out. It's time to name a cove."
   closed          | "You've already named a cove in this bay."
   other_bay       | "Another tab has drawn this chart differently. Reload the page to go on."
@@ -63,6 +64,7 @@ pub fn Survey.drop_float(edit self, drop: Release, waters: Waters) {
   if @answer is not none { fail Refusal.closed }
   if @floats_left == 0 { fail Refusal.no_floats }
   if not waters.chart.is_water(drop.spot) { fail Refusal.on_land }
+  if waters.is_at_intake(drop.spot) { fail Refusal.at_intake }
   @floats_left -= 1
   @drops.push(drop)
 }

@@ -23,6 +23,14 @@ test "a drop on land costs nothing" {
   expect survey == Survey()
 }
 
+test "a drop on the very rim of the intake's ring costs nothing, and the next spot out is taken" {
+  var survey = Survey()
+  expect survey.drop_float(release_at(60_000, 30_000), waters) fails Refusal.at_intake
+  expect survey == Survey()
+  survey.drop_float(release_at(59_999, 30_000), waters)
+  expect survey.floats_left == 4
+}
+
 test "naming a cove ends the survey" {
   var survey = Survey()
   survey.name_nursery(2)

@@ -8,7 +8,7 @@ import ../rules/tide { hours_per_tide, ticks_per_hour }
 
 pub view Deck(kept: Bay) {
   <section class="panel deck" aria-label="Drop a float">
-    <p class="advice" role="status">{wording.advice(game.notes, launch.planned, kept.coves)}</p>
+    <p class="advice" role="status">{wording.advice(game.notes, launch.planned, kept)}</p>
     <HourDial/>
     <div class="drop">
       <button

@@ -1,6 +1,7 @@
 import json
-import test_tabs { css, wait }
-import ../playing { click_chart, color_at, drop_in, open_bay, open_saved, tab_to }
+import test_tabs { BrowserTab, css, wait }
+import ../making/puzzle
+import ../playing { click_chart, color_at, drop_in, open_bay, open_saved, stock, tab_to }
 import ../rules/fixtures { release_at, river }
 import ../rules/survey { Survey }
 
@@ -41,6 +42,11 @@ test "a float's fate isn't given away while it drifts" {
   expect tab.texts(css(".news")) == ["Drifting, tide 3…"] and tab.count(css(".arrival")) == 0
 }
 
+// Opens chart 1 with a survey that doesn't remember its bay.
+fn open_survey(notes: Survey) -> BrowserTab {
+  open_saved(`{"visits":[[1,{"notes":` + json.encode(notes) + `,"stars":0}]]}`, "/")
+}
+
 test "every saved float keeps its number and color, whichever of them are now on land" {
   set_time_limit(180s)
   is_afloat = [each(true, false), each(true, false), each(true, false)]
@@ -57,7 +63,7 @@ test "every saved float keeps its number and color, whichever of them are now on
     notes.drop_float(drop, river(0.0))
   }
 
-  tab = open_saved(`{"visits":[[1,{"notes":` + json.encode(notes) + `,"stars":0}]]}`, "/")
+  tab = open_survey(notes)
   expect tab.texts(css(".buoy")) == ["1", "2", "3", "4", "5"]
   expect tab.texts(css(".from")).map(place => place != "Aground") == is_afloat
   for index, floats in is_afloat {
@@ -65,6 +71,15 @@ test "every saved float keeps its number and color, whichever of them are now on
     color = color_at(tab, ".plot", 50.7 + 5.0 * F64(index), 24.0)
     expect "#{color.r.hex(2)}{color.g.hex(2)}{color.b.hex(2)}" == float_colors[index]
   }
+}
+
+test "a float that was saved inside the intake's ring stays spent and listed" {
+  set_time_limit(120s)
+  intake = puzzle.find(1).bay.waters.intake
+  var notes = Survey()
+  notes.drop_float(release_at(intake.x, intake.y, hour: 2), river(0.0))
+  tab = open_survey(notes)
+  expect stock(tab) == "4 floats left" and tab.texts(css(".news")) == ["Intake in tide 1, hour 2"]
 }
 
 test "a float can be singled out by keys or by pointer, and then let go" {
