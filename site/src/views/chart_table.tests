@@ -1,4 +1,4 @@
-import test_tabs { css, wait }
+import test_tabs { BrowserTab, css, wait }
 import ../making/puzzle
 import ../playing { click_chart, color_at, name_cove, open_bay }
 import ../rules/drift { Release }
@@ -82,4 +82,23 @@ test "the zoom button covers no part of a cove's tag or the deck, in a window of
     expect not tab.bounding_boxes(css(".tag")).any(tag => tag.overlaps(button))
     expect not tab.bounding_box(css(".deck")).overlaps(button)
   }
+}
+
+fn expect_whole_chart(tab: BrowserTab, width: Int, height: Int) {
+  box = tab.bounding_box(css(".sheet-night"))
+  expect box.x >= 0.0 and box.x + box.width <= F64(width)
+  expect box.y >= 0.0 and box.y + box.height <= F64(height)
+
+  // A chart that's zoomed in is cut off by its frame.
+  expect box.width <= tab.bounding_box(css(".frame")).width
+}
+
+test "on a phone held either way, the whole chart is on the screen as the night begins" {
+  set_time_limit(120s)
+  (width, height) = each((844, 390), (360, 740))
+  tab = open_bay()
+  tab.resize(width, height)
+  name_cove(tab, "Echo Cove")
+  expect_whole_chart(tab, width, height)
+  expect tab.is_focused(css(".verdict h2"))
 }
