@@ -1,6 +1,6 @@
 import test_tabs { BrowserTab, css, wait }
 import ../making/puzzle
-import ../playing { click_chart, color_at, name_cove, open_bay }
+import ../playing { click_chart, color_at, name_cove, open_bay, reload }
 import ../rules/drift { Release }
 
 with test_tabs
@@ -101,4 +101,28 @@ test "on a phone held either way, the whole chart is on the screen as the night 
   name_cove(tab, "Echo Cove")
   expect_whole_chart(tab, width, height)
   expect tab.is_focused(css(".verdict h2"))
+}
+
+test "the night begins with the whole chart in view, in any window, even if it was zoomed in" {
+  set_time_limit(240s)
+  width = each(320, 577, 928, 929, 1920)
+  tab = open_bay()
+  for height in [320, 391, 700] {
+    tab.store(:local, "career", none)
+    tab.resize(width, height)
+    tab.click("Flint Pool")
+    if height != 391 { tab.click("Zoom in") }
+    tab.click("This is the nursery")
+    tab.click("Name it")
+    expect_whole_chart(tab, width, height)
+  }
+}
+
+test "the whole chart is in view when an answered chart's night begins again" {
+  set_time_limit(180s)
+  tab = open_bay()
+  tab.resize(568, 320)
+  name_cove(tab, "Echo Cove")
+  reload(tab)
+  expect_whole_chart(tab, 568, 320)
 }
