@@ -31,6 +31,7 @@ It's written in Stet, whose pages are experimental, and it has been tried only i
 - **A redrawn chart starts afresh, and its stars stay.** It's proved that no change to a survey lowers the total, and that only a redrawing gives a float back or takes an answer away. It's proved that only a survey of another bay is redrawn, and that this leaves five floats, no answer, nothing ruled out, the new stamp, the same total and every other chart as it was. That the page does so as the chart opens, says so, and doesn't repeat it after a reload or in another tab, is only tested.
 - **The chart shows no currents until a cove is named.** The compiler checks that the page works out a current only to make a bay, carry a float or paint the night, and it's proved that the night is painted only for a survey that has an answer. That wouldn't stop new code from drawing a flow's or a track's raw numbers, so tests read a pixel in each cell of water, and expect nothing over the sheet but the floats' legs and the aim.
 - **Nothing gives the nursery away until a cove is named.** The sheet is drawn from the land, the marks and the station alone, and it's proved that two bays which share those give it the same input, whatever their currents and nurseries. That the nursery's mark, tag and sentences are like the other coves' is only tested, on chart 1.
+- **The night begins with the whole chart in view,** in any window of at least 320 pixels each way. The chart zooms out, shrinks to fit a short window, and is scrolled to. That's only tested.
 
 The rules about coves, the clog and the honest float hold because each random bay is checked as it's made, and thrown away if it fails. It's proved that `Bay.keep`, and the checks of the lead, the bubble and the sea, refuse no bay that keeps their rules. That the search ever finds one is only tested. So are the shapes of bays, the flow of their water, and the rest of what the page draws and says.
 

@@ -1,7 +1,7 @@
 // The chart, and all that's plotted on it.
 import browser
 import vectors { vec2 }
-import extra/zoomable { Zoomable }
+import extra/zoomable { Zoom, Zoomable }
 import ../drawing/pen { Pen, canvas_height, canvas_width }
 import ../drawing/plot
 import ../drawing/ripples
@@ -20,16 +20,26 @@ import ./cove_tags { CoveTags }
 import ./float_list
 
 pub view ChartTable(found: Puzzle) {
+  var zoom = Zoom.new()
   live printed = Geography.of(found)
 
-  <Zoomable label="Chart" class="frame">
-    <div class="chart">
-      <Sheet printed={@printed} light={:day}/>
-      if night.has_fallen { <Sheet printed={@printed} light={:night}/> }
-      <Plot kept={found.bay}/>
-      <CoveTags found={found}/>
-    </div>
-  </Zoomable>
+  task show_whole_night {
+    run while night.has_fallen
+
+    @zoom = Zoom.new()
+    Window.scroll_into_view("chart-table")
+  }
+
+  <div id="chart-table" class.by-night={night.has_fallen}>
+    <Zoomable label="Chart" class="frame" zoom={edit @zoom}>
+      <div class="chart">
+        <Sheet printed={@printed} light={:day}/>
+        if night.has_fallen { <Sheet printed={@printed} light={:night}/> }
+        <Plot kept={found.bay}/>
+        <CoveTags found={found}/>
+      </div>
+    </Zoomable>
+  </div>
 }
 
 view Sheet(printed: Geography, light: Light) {

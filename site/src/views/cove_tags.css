@@ -22,7 +22,7 @@
 .tag.night.nursery { color: #04222a; background: var(--glow); box-shadow: 0 0 1.5rem #5af0e180; opacity: 1 }
 
 /* A small chart has room only for each cove's initial. */
-@media (max-width: 36rem) {
+@container (max-width: 32rem) {
   .tag { width: 1.6rem; padding: 0; line-height: 1.6rem; text-align: center }
   .tag span { display: none }
 }
