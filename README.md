@@ -13,6 +13,7 @@ It's written in Stet, whose pages are experimental, and it has been tried only i
     stet run --watch    # serves it at http://127.0.0.1:8080
     stet test           # needs Node 22.15 or later, and Chromium
     stet prove
+    slow/charts.sh      # checks that no chart up to 300 has been redrawn by mistake
 
 ## The rules, and what's proved
 
