@@ -1,0 +1,30 @@
+import test_tabs { BoundingBox, BrowserTab, css }
+import ../playing { open_bay }
+import ../rules/bay { Cove }
+
+with test_tabs
+
+// The coves whose marks are under any part of a tag. A mark's ring is 1.3 cells across.
+fn covered(tab: BrowserTab, coves: [Cove]) -> List<Text> {
+  (sheet, boxes) = (tab.bounding_box(css(".chart")), tab.bounding_boxes(css(".tag")))
+  scale = sheet.width / 96.0
+  coves.filter_map(cove => {
+    (corner, side) = ((cove.mark.point() - 0.65) * scale, 1.3 * scale)
+    mark = BoundingBox { x: sheet.x + corner.x, y: sheet.y + corner.y, width: side, height: side }
+    if boxes.any(box => box.overlaps(mark)) { some(cove.name) } else { none }
+  })
+}
+
+test "on a phone, every mark of chart 12 can be seen, and every tag tapped" {
+  set_time_limit(180s)
+  coves = puzzle.find(12).bay.coves
+  tab = open_bay("/?bay=12")
+  for (width, height) in [(360, 740), (320, 568)] {
+    tab.resize(width, height)
+    expect covered(tab, coves) == []
+    for cove in coves {
+      tab.tap(cove.name)
+      expect tab.attribute(cove.name, "aria-pressed") == "true"
+    }
+  }
+}
