@@ -1,5 +1,5 @@
 import test_tabs { BoundingBox, BrowserTab, css }
-import ../playing { open_bay }
+import ../playing { name_cove, open_bay }
 import ../rules/bay { Cove }
 
 with test_tabs
@@ -26,5 +26,28 @@ test "on a phone, every mark of chart 12 can be seen, and every tag tapped" {
       tab.tap(cove.name)
       expect tab.attribute(cove.name, "aria-pressed") == "true"
     }
+  }
+}
+
+fn expect_clear_tags(tab: BrowserTab, coves: [Cove]) {
+  expect covered(tab, coves) == []
+  boxes = tab.bounding_boxes(css(".tag"))
+  for box in boxes { expect boxes.count(other => other.overlaps(box)) == 1 }
+}
+
+test "no tag covers a mark or another tag, in a window of any size, by day or by night" {
+  set_time_limit(240s)
+  number = each(8, 2, 3, 13, 94, 219)
+  coves = puzzle.find(number).bay.coves
+  tab = open_bay("/?bay={number}")
+  for width in [2560, 1280, 1024, 929, 928, 768, 577, 529, 528, 430, 360, 320] {
+    tab.resize(width, 800)
+    expect_clear_tags(tab, coves)
+  }
+
+  name_cove(tab, coves[0].name)
+  for height in [320, 385, 386, 430] {
+    tab.resize(844, height)
+    expect_clear_tags(tab, coves)
   }
 }
