@@ -33,6 +33,7 @@ It's written in Stet, whose pages are experimental, and it has been tried only i
 - **The chart shows no currents until a cove is named.** The compiler checks that the page works out a current only to make a bay, carry a float or paint the night, and it's proved that the night is painted only for a survey that has an answer. That wouldn't stop new code from drawing a flow's or a track's raw numbers, so tests read a pixel in each cell of water, and expect nothing over the sheet but the floats' legs and the aim.
 - **Nothing gives the nursery away until a cove is named.** The sheet is drawn from the land, the marks and the station alone, and it's proved that two bays which share those give it the same input, whatever their currents and nurseries. That the nursery's mark, tag and sentences are like the other coves' is only tested, on chart 1.
 - **The night begins with the whole chart in view,** in any window of at least 320 pixels each way. The chart zooms out, shrinks to fit a short window, and is scrolled to. That's only tested.
+- **No tag covers a mark,** from 320 pixels wide up. It's proved that the room left for each tag is over a cell from every mark, and meets no other tag's. That there's always room, that a tag stays within it, and that its nearest mark is its own, are only tested.
 
 The rules about coves, the clog and the honest float hold because each random bay is checked as it's made, and thrown away if it fails. It's proved that `Bay.keep`, and the checks of the lead, the bubble and the sea, refuse no bay that keeps their rules. That the search ever finds one is only tested. So are the shapes of bays, the flow of their water, and the rest of what the page draws and says.
 
@@ -55,7 +56,7 @@ The proofs are about calls that return, and don't rule out a panic. They cover e
 | making/ | Random coasts, the solver that steers water round them, the search for a fair puzzle, and what of it may be printed |
 | app | The page, and the claims about all its handlers |
 | game, launch, night, keys | The page's state, and what changes it |
-| drawing/ | The canvas, by day and by night |
+| drawing/ | The canvas, by day and by night, and where the tags go |
 | views/, wording | The markup and its sentences |
 
 A save holds a bay's number and stamp, and not the bay. So a change to making/ or to the physics redraws charts, and may change the figures that the page tests expect of charts 1 and 2. A test pins nine bays, so that such a change is noticed.

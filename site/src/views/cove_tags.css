@@ -1,11 +1,17 @@
+/* Whatever the font, a tag has to stay within the room that drawing/tags.stet leaves for it. */
 .tag {
+  --cell: calc(100cqw / 96);
   position: absolute;
-  top: clamp(0.9rem, var(--top), 100% - 0.9rem);
+  left: calc(var(--whole-x) * var(--cell));
+  top: calc(var(--whole-y) * var(--cell));
+  max-width: calc(22 * var(--cell));
+  overflow: hidden;
+  text-overflow: ellipsis;
   translate: -50% -50%;
   display: block;
   padding: 0.15em 0.55em;
   border-radius: 1em;
-  font: italic 600 max(0.8rem, 1.7cqw) / 1.25 var(--font-heading);
+  font: italic 600 clamp(1.7cqw, 0.8rem, 2.4 * var(--cell)) / 1.25 var(--font-heading);
   white-space: nowrap;
   color: #2b3840;
   background: #fffaeab0;
@@ -23,6 +29,15 @@
 
 /* A small chart has room only for each cove's initial. */
 @container (max-width: 32rem) {
-  .tag { width: 1.6rem; padding: 0; line-height: 1.6rem; text-align: center }
+  .tag {
+    --diameter: min(1.6rem, 8.2 * var(--cell));
+    left: calc(var(--initial-x) * var(--cell));
+    top: calc(var(--initial-y) * var(--cell));
+    width: var(--diameter);
+    padding: 0;
+    font-size: calc(var(--diameter) / 2);
+    line-height: var(--diameter);
+    text-align: center;
+  }
   .tag span { display: none }
 }

@@ -1,15 +1,17 @@
 // Each cove's name, as a button on the chart.
-import vectors { vec2 }
+import ../drawing/tags
 import ../game
 import ../launch
-import ../making/layout { Inlet }
 import ../making/puzzle { Puzzle }
 import ../night
-import ../rules/chart { Point, columns, rows }
 
 pub view CoveTags(found: Puzzle) {
+  live marks = found.bay.coves.map(cove => cove.mark)
+  live whole_places = tags.places(found.sketch.inlets, @marks, :whole)
+  live initial_places = tags.places(found.sketch.inlets, @marks, :initial)
+
   for index, cove in found.bay.coves key index {
-    place = tag_place(found.sketch.inlets[index])
+    (whole, initial) = (@whole_places[index].point(), @initial_places[index].point())
     <button
       class="plain tag"
       class.ruled-out={game.notes.is_ruled_out(index)}
@@ -17,8 +19,10 @@ pub view CoveTags(found: Puzzle) {
       class.nursery={night.has_fallen and index == found.bay.nursery}
       aria-label={cove.name}
       aria-pressed={(if night.has_fallen { night.compared } else { launch.cove }) == index}
-      style.left="{100.0 * place.x / F64(columns)}%"
-      style.--top="{100.0 * place.y / F64(rows)}%"
+      style.--whole-x="{whole.x}"
+      style.--whole-y="{whole.y}"
+      style.--initial-x="{initial.x}"
+      style.--initial-y="{initial.y}"
       on.click={
         if night.has_fallen { night.compare_with(index) } else { launch.aim_at_cove(index) }
       }
@@ -26,11 +30,4 @@ pub view CoveTags(found: Puzzle) {
       {cove.name.first_bytes(1)}<span>{cove.name[1..]}</span>
     </button>
   }
-}
-
-// A tag goes on the land behind its cove. It's wide, so it sits above or below the pool.
-fn tag_place(inlet: Inlet) -> Point {
-  side = if inlet.pool.middle.y < F64(rows) / 2.0 { -1.0 } else { 1.0 }
-  place = inlet.pool.middle + vec2(inlet.heading().x * 4.0, side * (inlet.pool.radius + 2.2))
-  vec2(place.x.clamp(6.5, F64(columns) - 6.5), place.y.clamp(2.0, F64(rows) - 2.0))
 }
