@@ -119,3 +119,14 @@ test "a tab leaves alone a survey that another tab has since made in another bay
   reload(tab)
   expect says_redrawn(tab) and stock(tab) == "5 floats left"
 }
+
+test "copying the link leaves the stars, the answer and the floats as they were" {
+  set_time_limit(180s)
+  tab = open_bay()
+  drop_in(tab, "Echo Cove")
+  name_cove(tab, "Echo Cove")
+  tab.click("Copy a link to this bay")
+  reload(tab)
+  expect total(tab) == "3" and tab.is_visible("Yes, it's Echo Cove!")
+  expect tab.texts(css(".from")) == ["Echo Cove, hour 3"]
+}
