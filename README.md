@@ -30,6 +30,7 @@ It's written in Stet, whose pages are experimental, and it has been tried only i
 - **The first answer stands.** It's proved that the page names a cove only after you confirm, that nothing but a redrawing alters its answer or its stars, and that naming or ruling out a cove changes no other bay. Only a right answer earns stars: one, two with a float to spare, and three with three. That the page passes on the bay and cove that you chose, and shows the total, is only tested.
 - **A survey that remembers its bay is never shown over another.** It's proved that a drop, a ruling out or an answer records its bay's *stamp*, and that the survey is then given out or added to only for that stamp. The stamp is a hash of the water, the landmarks, the nursery and where the trials end up. That another bay gets another stamp, and that the page asks for the bay that it shows, are only tested.
 - **A redrawn chart starts afresh, and its stars stay.** It's proved that no change to a survey lowers the total, and that only a redrawing gives a float back or takes an answer away. It's proved that only a survey of another bay is redrawn, and that this leaves five floats, no answer, nothing ruled out, the new stamp, the same total and every other chart as it was. That the page does so as the chart opens, says so, and doesn't repeat it after a reload or in another tab, is only tested.
+- **Only dropping, ruling out, naming or a redrawing changes the save.** The compiler checks that one function writes to storage, and that only those four call it. It checks that only the deck and the chart's keys drop a float, only the naming panel names or rules out a cove, and only opening a chart redraws it. That each of the four saves its own change and no more is only tested.
 - **The chart shows no currents until a cove is named.** The compiler checks that the page works out a current only to make a bay, carry a float or paint the night, and it's proved that the night is painted only for a survey that has an answer. That wouldn't stop new code from drawing a flow's or a track's raw numbers, so tests read a pixel in each cell of water, and expect nothing over the sheet but the floats' legs and the aim.
 - **Nothing gives the nursery away until a cove is named.** The sheet is drawn from the land, the marks and the station alone, and it's proved that two bays which share those give it the same input, whatever their currents and nurseries. That the nursery's mark, tag and sentences are like the other coves' is only tested, on chart 1.
 - **The night begins with the whole chart in view,** in any window of at least 320 pixels each way. The chart zooms out, shrinks to fit a short window, and is scrolled to. That's only tested.
@@ -37,7 +38,7 @@ It's written in Stet, whose pages are experimental, and it has been tried only i
 
 The rules about coves, the clog and the honest float hold because each random bay is checked as it's made, and thrown away if it fails. It's proved that `Bay.keep`, and the checks of the lead, the bubble and the sea, refuse no bay that keeps their rules. That the search ever finds one is only tested. So are the shapes of bays, the flow of their water, and the rest of what the page draws and says.
 
-The proofs are about calls that return, and don't rule out a panic. They cover each change to a survey, but that the page never replaces the whole save is only tested.
+The proofs are about calls that return, and don't rule out a panic.
 
 ## Saves
 

@@ -3,6 +3,7 @@ import widgets/dialog
 import widgets/toasts
 import widgets/tooltips
 import ./game
+import ./keys
 import ./making/puzzle { Puzzle }
 import ./rules/career { Career }
 import ./rules/currents { Flow }
@@ -31,6 +32,22 @@ claim before Career.name_nursery(_, _, _, _) { dialog.confirm returned true }
 
 // Only the drop itself spends a float, so aiming, naming and ruling out are free.
 claim never uses Career.drop_float except [launch.drop_float]
+
+// Only dropping, ruling out, naming or a redrawing changes the save, and no other control does
+// those.
+claim never uses Storage.set except [game.change_save]
+
+claim never uses game.change_save except [
+  game.drop_float,
+  game.toggle_ruled_out,
+  game.name_nursery,
+  game.redraw,
+]
+
+claim never uses launch.drop_float except [Deck, keys.press]
+claim never uses Career.toggle_ruled_out except [Naming]
+claim never uses Career.name_nursery except [Naming]
+claim never uses Career.redraw except [game.make_bay]
 
 view Page() {
   <div class="office dark">

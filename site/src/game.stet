@@ -57,23 +57,28 @@ task make_bay {
   if @is_other_bay { @was_redrawn = redraw() }
 }
 
+// app.stet's claims make this the only way to write the save.
+fn change_save<R: Owned, E>(make_change: pure fn(edit Career) -> R fails E) -> R fails E {
+  @saved.change(make_change)
+}
+
 fn redraw() -> Bool {
   (number, shown, earlier) = (@bay_number, @current_edition else return false, @as_opened)
-  @saved.change(it => it.redraw(number, shown, earlier))
+  change_save(it => it.redraw(number, shown, earlier))
 }
 
 pub fn drop_float(drop: Release) {
   (number, waters) = (@bay_number, (@current else return).bay.waters)
   shown = @current_edition else return
-  @saved.change(it => it.drop_float(number, shown, drop, waters))
+  change_save(it => it.drop_float(number, shown, drop, waters))
 }
 
 pub fn toggle_ruled_out(cove: CoveIndex) {
   (number, shown) = (@bay_number, @current_edition else return)
-  @saved.change(it => it.toggle_ruled_out(number, shown, cove))
+  change_save(it => it.toggle_ruled_out(number, shown, cove))
 }
 
 pub fn name_nursery(cove: CoveIndex) {
   (number, shown) = (@bay_number, @current_edition else return)
-  @saved.change(it => it.name_nursery(number, shown, cove))
+  change_save(it => it.name_nursery(number, shown, cove))
 }

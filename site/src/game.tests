@@ -130,3 +130,26 @@ test "copying the link leaves the stars, the answer and the floats as they were"
   expect total(tab) == "3" and tab.is_visible("Yes, it's Echo Cove!")
   expect tab.texts(css(".from")) == ["Echo Cove, hour 3"]
 }
+
+test "each control that may change the save makes just its own change" {
+  set_time_limit(180s)
+  (save, kept) = (save_from_another_bay(), puzzle.find(1).bay)
+  (opened, shown) = (json.decode<Career>(save), Edition.of(kept))
+  var expected = copy opened
+  tab = open_saved(save, "/?bay=1")
+  expect expected.redraw(1, shown, opened) and stored(tab) == json.encode(expected)
+
+  drop_in(tab, "Flint Pool")
+  expected.drop_float(1, shown, kept.coves[5].release(), kept.waters)
+  expect stored(tab) == json.encode(expected)
+
+  for label in ["Rule it out", "Put it back"] {
+    tab.click(label)
+    expected.toggle_ruled_out(1, shown, 5)
+    expect stored(tab) == json.encode(expected)
+  }
+
+  name_cove(tab, "Echo Cove")
+  expected.name_nursery(1, shown, 4)
+  expect stored(tab) == json.encode(expected) and total(tab) == "6"
+}
