@@ -23,11 +23,11 @@ It's written in Stet, whose pages are experimental, and it has been tried only i
 - **Most of the swarm comes during the clog.** It's proved that the swarm has 400 jellyfish, that the log holds and counts their arrivals, that over 200 come during the clog, on at least two of its tides, and that no other three hours of three tides on the log are busier.
 - **The nursery wins clearly.** It's proved that at least four more of its trial fit the log than of any other cove's.
 - **The log's biggest bubble is in the clog.** It's proved that no hour outside the clog is busier than the busiest inside it. A tie is fine, and the clog needn't fill its box.
-- **No cove opens onto the sea.** It's proved that no mark is within six cells of water where a float is lost at sea. That's measured in a straight line, over land or water, to the nearest spot of it.
+- **No cove is right beside the sea.** It's proved that no mark is within six cells of water where a float is lost at sea. That's measured in a straight line, over land or water, to the nearest spot of it.
 - **A float doesn't mislead.** It's proved that one that's dropped on a cove's mark, at that cove's hour, arrives during the clog if and only if the cove is the nursery.
 - **A float reports once a tide.** It's proved that it has one report for each high water that it lasts to, and that's where it really was. Its dotted line has a leg to each report, and one to the intake if it gets there, each made from just its two ends and the chart. No leg or fate is told before its time, and the fate that's told is the track's. The page's clock, and how it draws and words these, are only tested.
 - **Each drop uses exactly one float.** It's proved that a drop takes one of its own bay's five floats, is recorded with its spot and hour, and changes no other bay. It's refused just when it's on land, the intake would catch it at once, no float is left, a cove has been named, or the survey is of another bay, and then it takes none. Nothing else that's done to a survey spends a float. That one click makes one drop, where it was aimed, and that a reload or a second tab gives none back, are only tested. So is that the arrow keys cross the intake's ring, and that a float which was saved inside it stays spent and listed.
-- **The first answer stands.** It's proved that the page names a cove only after you confirm, that nothing but a redrawing alters its answer or its stars, and that naming or ruling out a cove changes no other bay. Only a right answer earns stars: one, two with a float to spare, and three with three. That the page passes on the bay and cove that you chose, and shows the total, is only tested.
+- **The first answer stands.** It's proved that the page names a cove only after you confirm, that nothing but a redrawing alters a survey's answer or its stars, and that naming or ruling out a cove changes no other bay. Only a right answer earns stars: one, two with a float to spare, and three with three. That the page passes on the bay and cove that you chose, and shows the total, is only tested.
 - **A survey that remembers its bay is never shown over another.** It's proved that a drop, a ruling out or an answer records its bay's *stamp*, and that the survey is then given out or added to only for that stamp. The stamp is a hash of the water, the landmarks, the nursery and where the trials end up. That another bay gets another stamp, and that the page asks for the bay that it shows, are only tested.
 - **A redrawn chart starts afresh, and its stars stay.** It's proved that no change to a survey lowers the total, and that only a redrawing gives a float back or takes an answer away. It's proved that only a survey of another bay is redrawn, and that this leaves five floats, no answer, nothing ruled out, the new stamp, the same total and every other chart as it was. That the page does so as the chart opens, says so, and doesn't repeat it after a reload or in another tab, is only tested.
 - **Only dropping, ruling out, naming or a redrawing changes the save.** The compiler checks that one function writes to storage, and that only those four call it. It checks that only the deck and the chart's keys drop a float, only the naming panel names or rules out a cove, and only opening a chart redraws it. That each of the four saves its own change and no more is only tested.

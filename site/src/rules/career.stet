@@ -8,8 +8,8 @@ import ./survey { CoveIndex, Refusal, Survey, most_stars }
 pub type BayNumber = Int where 1 <= it <= 999_999_999
 type Stars = Int where 0 <= it <= most_stars
 
-// `stamp` is that of the bay that was surveyed. The first releases saved none. Stars with no
-// answer would be lost to the first one, so a save that has them is damaged, or else redrawn.
+// `stamp` is that of the bay that was surveyed. The first releases saved none. A survey that can
+// still be answered has no stars, since its answer would overwrite them.
 data Visit { notes: Survey, stars: Stars = 0, stamp: Text? = none }
   where stamp is none or stars == 0 or notes.answer is not none
 
