@@ -8,12 +8,23 @@ Jellyfish keep clogging a power station's intake at the same stage of the tide. 
 
 Spare floats earn stars. Each bay is made from its number, so `?bay=7` is the same puzzle for a friend. Making one usually takes a second or two, and sometimes five or more. Your surveys are kept in the browser.
 
+That's a *cove survey*. Each chart can be played as a [net survey](#net-surveys) instead, in which you follow the swarm's trail from open water.
+
 It's written in Stet, whose pages are experimental, and it has been tried only in Chromium.
 
     stet run --watch    # serves it at http://127.0.0.1:8080
     stet test           # needs Node 22.15 or later, and Chromium
     stet prove
     slow/charts.sh      # checks that no chart up to 300 has been redrawn by mistake
+
+## Net surveys
+
+- **The first drop fixes the kind,** until the chart is redrawn. Ruling out doesn't, and an answer with no drop counts as a cove survey's. A chart with no drop or answer shows the kind that you last chose since the page loaded, at first a cove survey. Switching takes the aim away.
+- **If another tab fixes the other kind, this tab follows.** A drop that was aimed before then is refused, and has to be aimed again.
+- **The coves are closed.** No float goes in within eight cells of a mark, in a straight line, and exactly eight is closed. Choosing a cove, by its tag or its mark, lets you name it or rule it out. It takes the aim away and leaves the hour alone.
+- **The hour sets the reports.** A float reports six hours after its drop, and then every twelve while it lasts.
+- **Each report has a haul:** the earliest tide in which any of the swarm was within three cells of it, or else an empty net. Exactly three counts, and so does a jellyfish's starting place. The instant at which tide 10 ends doesn't, since the log would call that tide 11.
+- **Stars are doubled:** two for a right answer, four with a float to spare, and six with three.
 
 ## The rules, and what's proved
 
