@@ -70,7 +70,7 @@ fn redraw() -> Bool {
 pub fn drop_float(drop: Release) {
   (number, waters) = (@bay_number, (@current else return).bay.waters)
   shown = @current_edition else return
-  change_save(it => it.drop_float(number, shown, drop, waters))
+  change_save(it => it.drop_float(number, shown, drop, :cove, waters))
 }
 
 pub fn toggle_ruled_out(cove: CoveIndex) {

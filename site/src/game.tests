@@ -65,12 +65,14 @@ test "an early save's surveys open as they were, if their stars fit, and opening
 // Chart 1 has two drops and a cove ruled out, in some other bay. Chart 2 has one drop and its
 // answer, in the bay that it is.
 fn save_from_another_bay() -> Text {
-  (kept, another) = (puzzle.find(2).bay, Edition { stamp: "another", nursery: 4 })
+  (kept, another) = (puzzle.find(2).bay, Edition { stamp: "another", nursery: 4, marks: [] })
   var made = Career()
-  for cove in kept.coves[..2] { made.drop_float(1, another, cove.release(), kept.waters) }
+  for cove in kept.coves[..2] {
+    made.drop_float(1, another, cove.release(), :cove, kept.waters)
+  }
 
   made.toggle_ruled_out(1, another, 5)
-  made.drop_float(2, Edition.of(kept), kept.coves[2].release(), kept.waters)
+  made.drop_float(2, Edition.of(kept), kept.coves[2].release(), :cove, kept.waters)
   made.name_nursery(2, Edition.of(kept), 2)
   json.encode(made)
 }
@@ -140,7 +142,7 @@ test "each control that may change the save makes just its own change" {
   expect expected.redraw(1, shown, opened) and stored(tab) == json.encode(expected)
 
   drop_in(tab, "Flint Pool")
-  expected.drop_float(1, shown, kept.coves[5].release(), kept.waters)
+  expected.drop_float(1, shown, kept.coves[5].release(), :cove, kept.waters)
   expect stored(tab) == json.encode(expected)
 
   for label in ["Rule it out", "Put it back"] {

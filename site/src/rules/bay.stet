@@ -104,6 +104,8 @@ pub fn Bay.keep(waters: Waters, coves: [Cove], nursery: Size) -> Bay? {
   Bay { waters, coves, nursery, swarm, log, trials }
 }
 
+pub fn Bay.marks(self) -> List<Spot> { @coves.map(cove => cove.mark) }
+
 // How many of a cove's trial jellyfish fit the log.
 pub fn Bay.on_time(self, cove: Size) -> Int {
   @trials[cove].count(track => @log.clog.catches(track))

@@ -3,15 +3,17 @@
 import json { Json }
 import ./drift { Release, Waters }
 import ./edition { Edition }
+import ./kind { Kind }
 import ./survey { CoveIndex, Refusal, Survey, most_stars }
 
 pub type BayNumber = Int where 1 <= it <= 999_999_999
-type Stars = Int where 0 <= it <= most_stars
+type Stars = Int where 0 <= it <= 6
 
 // `stamp` is that of the bay that was surveyed. The first releases saved none. A survey that can
 // still be answered has no stars, since its answer would overwrite them.
 data Visit { notes: Survey, stars: Stars = 0, stamp: Text? = none }
-  where stamp is none or stars == 0 or notes.answer is not none
+  where (stamp is none or stars == 0 or notes.answer is not none)
+    and stars <= most_stars(notes.kind)
 
 Visit is Json
 
@@ -19,7 +21,7 @@ Visit is Json
 pub type Career { visits: Map<BayNumber, Visit>, earlier_stars: Size = 0 }
   // A star that's been earned stays in the total.
   claim every method { @stars() >= (old self).stars() }
-  // Only a redrawing gives a float back or changes an answer, in any bay.
+  // Only a redrawing gives a float back, or changes an answer or a fixed kind, in any bay.
   claim every method except [redraw] {
     every number: BayNumber { @notes(number).follows((old self).notes(number)) }
   }
@@ -52,8 +54,11 @@ fn Career.stars_in(self, number: BayNumber) -> Stars { @visits.get(number)?.star
 
 fn Career.stamp(self, number: BayNumber) -> Text? { (try @visits.get(number)).stamp }
 
-// Whether a chart's survey is taken to be of this bay. With no stamp, only its stars can tell.
+// Whether a chart's survey is taken to be of this bay. With no stamp, only its stars can tell. One
+// with a drop that this bay would have refused as closed is of another, whatever its stamp says.
 fn Career.is_of(self, number: BayNumber, shown: Edition) -> Bool {
+  if @notes(number).has_closed_drop(shown.marks) { return false }
+
   match @stamp(number) {
     some(remembered) => remembered == shown.stamp
     none => @stars_in(number) == @notes(number).stars(shown.nursery)
@@ -63,11 +68,21 @@ fn Career.is_of(self, number: BayNumber, shown: Edition) -> Bool {
 // The survey to show over a bay. It's the only way to get one out of a Career.
 pub fn Career.notes_on(self, number: BayNumber, shown: Edition) -> Survey? {
   claim if result is some(found) { found == @notes(number) }
-  claim (result is none) == match @visits.get(number) {
+
+  // Whatever was saved, a net survey is never shown with a drop in closed water.
+  claim if result is some(found) and found.kind == :net {
+    every drop in found.drops {
+      every mark in shown.marks { not drop.spot.is_within(8000, mark) }
+    }
+  }
+
+  spec is_of_another = match @visits.get(number) {
     some(Visit { stamp: some(remembered), .. }) => remembered != shown.stamp
     some(visit) => visit.stars != visit.notes.stars(shown.nursery)
     none => false
   }
+
+  claim (result is none) == (is_of_another or @notes(number).has_closed_drop(shown.marks))
 
   if @is_of(number, shown) { @notes(number) } else { none }
 }
@@ -106,11 +121,15 @@ pub fn Career.drop_float(
   number: BayNumber,
   shown: Edition,
   drop: Release,
+  aimed: Kind,
   waters: Waters,
 ) {
   spec was = (old self).notes(number)
   spec is_open = (old self).is_of(number, shown) and was.answer is none and was.floats_left > 0
-  claim succeeds == (is_open and survey.is_worth_a_float(drop, waters))
+  claim succeeds
+    == (is_open and was.allows(drop, aimed, shown.marks) and survey.is_worth_a_float(drop, waters))
+  claim if succeeds { @notes(number).kind == aimed }
+  claim if succeeds { not @notes(number).has_closed_drop(shown.marks) }
   claim if succeeds { @stamp(number) == shown.stamp } else { identical(self, old self) }
   claim @notes(number).drops == (if succeeds { was.drops + [drop] } else { was.drops })
   claim @notes(number).answer == was.answer and @notes(number).ruled_out == was.ruled_out
@@ -123,7 +142,7 @@ pub fn Career.drop_float(
 
   if not @is_of(number, shown) { fail Refusal.other_bay }
   var notes = @notes(number)
-  notes.drop_float(drop, waters)
+  notes.drop_float(drop, aimed, waters, shown.marks)
   @visits[number] = Visit { notes, stars: @stars_in(number), stamp: shown.stamp }
 }
 

@@ -1,10 +1,11 @@
+import ./chart { Spot }
 import ./fixtures { release_at, river }
 
-const first = Edition { stamp: "first", nursery: 4 }
-const second = Edition { stamp: "second", nursery: 3 }
+const first = Edition { stamp: "first", nursery: 4, marks: [] }
+const second = Edition { stamp: "second", nursery: 3, marks: [] }
 
 fn drop_one(edit career: Career, number: BayNumber, shown: Edition) {
-  career.drop_float(number, shown, release_at(20_000, 500), river(0.0))
+  career.drop_float(number, shown, release_at(20_000, 500), :cove, river(0.0))
 }
 
 test "stars add up over bays, and a second answer earns none" {
@@ -62,7 +63,7 @@ test "however an old tab and a new one take turns, a chart is redrawn at most on
     match move {
       :open => if career.redraw(1, shown, as_opened) { redrawings += 1 }
       :drop => {
-        career.drop_float(1, shown, release_at(20_000, 500), waters) catch _ { continue }
+        career.drop_float(1, shown, release_at(20_000, 500), :cove, waters) catch _ { continue }
         floats_used += 1
       }
       :rule_out(cove) => career.toggle_ruled_out(1, shown, cove)
@@ -72,4 +73,39 @@ test "however an old tab and a new one take turns, a chart is redrawn at most on
 
   expect redrawings == (if moves.has((false, :open)) { 1 } else { 0 })
   expect floats_used <= 5 * (redrawings + 1) and career.stars() <= 3 * (redrawings + 1)
+}
+
+const marked = Edition { ..first, marks: [Spot { x: 30_000, y: 30_000 }] }
+
+test "whichever kinds the tabs aim under, the first drop's stands, and closed water stays empty" (
+  tries: List<(Kind, Bool)>,
+) {
+  var career = Career(), taken = List<Kind>()
+  waters = river(0.0)
+  for (aimed, is_near) in tries {
+    drop = release_at(if is_near { 38_000 } else { 38_001 }, 30_000)
+    career.drop_float(1, marked, drop, aimed, waters) catch _ { continue }
+    expect aimed == :cove or not is_near
+    taken.push(aimed)
+    career = json.decode<Career>(json.encode(career))
+  }
+
+  lawful = tries.filter(((aimed, is_near)) => aimed == :cove or not is_near).map(tried => tried.0)
+  expect taken.size == min(lawful.count(aimed => aimed == lawful[0]), 5)
+  expect career.notes_on(1, marked) is some(notes) and notes.fixed_kind() == lawful.first()
+}
+
+test "a saved net survey with a drop in closed water is taken to be of another bay" {
+  var career = Career()
+  career.drop_float(1, first, release_at(38_000, 30_000), :net, river(0.0))
+  expect career.notes_on(1, first) is not none and career.notes_on(1, marked) is none
+}
+
+test "a save is damaged if it has a net survey with no drop, or a cove survey with doubled stars" {
+  var career = Career()
+  career.name_nursery(1, first, 4)
+  saved = json.encode(career)
+  expect json.try_decode<Career>(saved) == career
+  expect json.try_decode<Career>(saved.replace(`"stars":3`, `"stars":4`)) is none
+  expect json.try_decode<Career>(saved.replace(`"cove"`, `"net"`)) is none
 }

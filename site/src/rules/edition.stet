@@ -4,13 +4,13 @@ import ./bay { Bay }
 import ./chart { Spot }
 
 // All that a save needs to know of a bay. A survey remembers the `stamp`.
-pub data Edition { stamp: Text, nursery: Size }
+pub data Edition { stamp: Text, nursery: Size, marks: List<Spot> }
 
 // The stamp is a hash of the bay's water and landmarks, and of where and when each trial jellyfish
 // ends up, which follows any change to the currents or to drifting. Careful: a change to how it's
 // worked out redraws every chart in every save.
 pub fn Edition.of(kept: Bay) -> Edition {
-  claim result.nursery == kept.nursery
+  claim result.nursery == kept.nursery and result.marks == kept.coves.map(cove => cove.mark)
 
   var facts = kept.waters.chart.is_wet.map(is_wet => if is_wet { u8(1) } else { u8(0) })
   put_place(edit facts, kept.waters.intake, kept.nursery)
@@ -19,7 +19,7 @@ pub fn Edition.of(kept: Bay) -> Edition {
     for track in kept.trials[index] { put_place(edit facts, track.end(), track.end_tick()) }
   }
 
-  Edition { stamp: fnv.hash_64(facts).hex(16), nursery: kept.nursery }
+  Edition { stamp: fnv.hash_64(facts).hex(16), nursery: kept.nursery, marks: kept.marks() }
 }
 
 fn put_place(edit facts: List<u8>, spot: Spot, detail: Int) {

@@ -1,7 +1,9 @@
 // All that the player has done in one bay.
 import json { Json }
 import ./bay { cove_count }
+import ./chart { Spot }
 import ./drift { Release, Waters }
+import ./kind { Kind }
 
 pub const float_count = 5
 
@@ -11,6 +13,8 @@ pub type CoveIndex = Int where 0 <= it < cove_count
 pub table Refusal | message: Str {
   on_land         | "That's dry land. Pick a spot in the water."
   at_intake       | "The intake would catch it at once. Drop the float outside the ring."
+  near_cove       | "The coves are closed in a net survey. Drop the float over eight cells from every mark."
+  other_kind      | "Another tab has made this the other kind of survey. Aim the float again."
   no_floats       | "All your floats are out. It's time to name a cove."
   closed          | "You've already named a cove in this bay."
   other_bay       | "Another tab has drawn this chart differently. Reload the page to go on."
@@ -21,16 +25,21 @@ pub type Survey {
   pub readonly drops: List<Release>,
   pub readonly ruled_out: List<CoveIndex>,
   pub readonly answer: CoveIndex?,
+  pub readonly kind: Kind = :cove,
 }
   // Every float is either on deck or in the water.
   claim @floats_left + @drops.size == float_count
+  // Only a drop makes a net survey, so an answer that's given with none is a cove survey's.
+  claim if @drops.is_empty() { @kind == :cove }
   claim every method { @follows(old self) }
 
 pub Survey is Json
 
-// No drop has been taken back or altered. If a cove had been named, that answer stands, and nothing
-// has been dropped since.
+// No drop has been taken back or altered, and the kind is still that of the first. If a cove had
+// been named, that answer stands, and nothing has been dropped since.
 pub spec fn Survey.follows(self, earlier: Survey) -> Bool {
+  if not earlier.drops.is_empty() and @kind != earlier.kind { return false }
+
   if earlier.answer is none {
     @drops.size >= earlier.drops.size and @drops[..earlier.drops.size] == earlier.drops
   } else {
@@ -41,7 +50,21 @@ pub spec fn Survey.follows(self, earlier: Survey) -> Bool {
 pub fn Survey.new() -> Survey {
   claim result.floats_left == 5 and result.ruled_out.is_empty() and result.answer is none
 
-  Survey { floats_left: float_count, drops: [], ruled_out: [], answer: none }
+  Survey { floats_left: float_count, drops: [], ruled_out: [], answer: none, kind: :cove }
+}
+
+// The kind that this survey has to be, once it has a drop or an answer.
+pub fn Survey.fixed_kind(self) -> Kind? {
+  claim (result is none) == (@floats_left == 5 and @answer is none)
+  claim if result is some(fixed) { fixed == @kind }
+
+  if @drops.is_empty() and @answer is none { none } else { @kind }
+}
+
+pub fn Survey.has_closed_drop(self, marks: [Spot]) -> Bool {
+  claim result == any drop in @drops { @kind.closes(drop.spot, marks) }
+
+  @drops.any(drop => @kind.closes(drop.spot, marks))
 }
 
 // The float would be in water, and wouldn't be caught before it had moved.
@@ -50,21 +73,32 @@ pub spec fn is_worth_a_float(drop: Release, waters: Waters) -> Bool {
     and (waters.drift(drop).fate != :caught or waters.drift(drop).path.size > 1)
 }
 
+// A drop that's aimed under this kind is of the survey's own, or is its first, and is in open
+// water.
+pub spec fn Survey.allows(self, drop: Release, aimed: Kind, marks: [Spot]) -> Bool {
+  (@drops.is_empty() or @kind == aimed) and not aimed.closes(drop.spot, marks)
+}
+
 // A drop uses exactly one float, and one that's refused uses none.
-pub fn Survey.drop_float(edit self, drop: Release, waters: Waters) {
+pub fn Survey.drop_float(edit self, drop: Release, aimed: Kind, waters: Waters, marks: [Spot]) {
+  spec is_open = old @answer is none and old @floats_left > 0
   claim succeeds
-    == (old @answer is none and old @floats_left > 0 and is_worth_a_float(drop, waters))
+    == (is_open and (old self).allows(drop, aimed, marks) and is_worth_a_float(drop, waters))
   claim if succeeds {
-    @floats_left == old @floats_left - 1 and @drops == old @drops + [drop]
+    @floats_left == old @floats_left - 1 and @drops == old @drops + [drop] and @kind == aimed
   }
 
+  claim if not (old self).has_closed_drop(marks) { not @has_closed_drop(marks) }
   claim if fails { identical(self, old self) }
   claim @answer == old @answer and @ruled_out == old @ruled_out
 
   if @answer is not none { fail Refusal.closed }
   if @floats_left == 0 { fail Refusal.no_floats }
+  if (@fixed_kind() else aimed) != aimed { fail Refusal.other_kind }
   if not waters.chart.is_water(drop.spot) { fail Refusal.on_land }
   if waters.is_at_intake(drop.spot) { fail Refusal.at_intake }
+  if aimed.closes(drop.spot, marks) { fail Refusal.near_cove }
+  @kind = aimed
   @floats_left -= 1
   @drops.push(drop)
 }
@@ -92,20 +126,21 @@ pub fn Survey.name_nursery(edit self, cove: CoveIndex) {
   if @answer is none { @answer = cove }
 }
 
-pub const most_stars = 3
+pub fn most_stars(played: Kind) -> Int { 3 * played.star_factor }
 
 pub fn Survey.stars(self, nursery: Size) -> Int {
-  claim 0 <= result <= 3 and (result > 0) == (@answer == nursery)
+  spec earned = if @floats_left >= 3 { 3 } else if @floats_left >= 1 { 2 } else { 1 }
+  claim 0 <= result <= most_stars(@kind) and (result > 0) == (@answer == nursery)
   claim if @answer == nursery {
-    (result >= 2) == (@floats_left >= 1) and (result == 3) == (@floats_left >= 3)
+    result == (if @kind == :net { 2 * earned } else { earned })
   }
 
-  stars_for(@answer == nursery, @floats_left)
+  stars_for(@answer == nursery, @floats_left) * @kind.star_factor
 }
 
 table stars_for(is_right: Bool, floats_left: Size) -> Int {
   false | _     => 0
   true  | 0     => 1
   true  | 1..=2 => 2
-  true  | _     => most_stars
+  true  | _     => 3
 }

@@ -6,7 +6,7 @@ import ../making/puzzle { Puzzle }
 import ../night
 
 pub view CoveTags(found: Puzzle) {
-  live marks = found.bay.coves.map(cove => cove.mark)
+  live marks = found.bay.marks()
   live whole_places = tags.places(found.sketch.inlets, @marks, :whole)
   live initial_places = tags.places(found.sketch.inlets, @marks, :initial)
 

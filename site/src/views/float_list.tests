@@ -60,7 +60,7 @@ test "every saved float keeps its number and color, whichever of them are now on
       release_at(28_000, 30_000)
     }
 
-    notes.drop_float(drop, river(0.0))
+    notes.drop_float(drop, :cove, river(0.0), [])
   }
 
   tab = open_survey(notes)
@@ -77,7 +77,7 @@ test "a float that was saved inside the intake's ring stays spent and listed" {
   set_time_limit(120s)
   intake = puzzle.find(1).bay.waters.intake
   var notes = Survey()
-  notes.drop_float(release_at(intake.x, intake.y, hour: 2), river(0.0))
+  notes.drop_float(release_at(intake.x, intake.y, hour: 2), :cove, river(0.0), [])
   tab = open_survey(notes)
   expect stock(tab) == "4 floats left" and tab.texts(css(".news")) == ["Intake in tide 1, hour 2"]
 }

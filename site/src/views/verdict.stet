@@ -5,13 +5,14 @@ import extra/data_table
 import widgets/dialog
 import ../game
 import ../rules/bay { Bay, trial_size }
-import ../rules/survey { most_stars }
+import ../rules/survey
 import ./masthead { BayLink }
 
 pub view Verdict(kept: Bay, answer: Size) {
   var shows_trials = false
 
   stars = game.notes.stars(kept.nursery)
+  most_stars = survey.most_stars(game.notes.kind)
   nursery = kept.coves[kept.nursery].name
 
   <section class="panel verdict">
