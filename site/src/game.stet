@@ -39,7 +39,7 @@ pub var was_redrawn = false
 // There's one for each drop. It's none if that spot is now land, which can happen to a survey that
 // doesn't remember its bay.
 pub live floats: List<Voyage?> = match @current {
-  some(found) => @notes.drops.map(drop => Voyage.of(drop, found.bay))
+  some(found) => @notes.drops.map(drop => Voyage.of(drop, @notes.kind, found.bay))
   none => []
 }
 

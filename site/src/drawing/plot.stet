@@ -45,7 +45,7 @@ fn draw_report(pen: Pen, leg: Leg, color: Str, age: F64) {
   }
 
   pen.placed(at, pen.symbol_size, 0.0, () => {
-    if leg.tide is some(number) { draw_ring(pen, number, color) } else { draw_cross(pen, color) }
+    if leg.number is some(number) { draw_ring(pen, number, color) } else { draw_cross(pen, color) }
   })
 }
 

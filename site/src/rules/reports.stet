@@ -1,26 +1,48 @@
-// The little that a float tells the player: where it is at each high water, and how it ended up.
+// The little that a float tells the player: where it is once a tide, and how it ended up.
 import ./bay { Bay }
 import ./chart { Chart, Point, Spot }
 import ./drift { Release, Track }
+import ./kind { Kind }
 import ./routes
 import ./tide { TideTime, ticks_per_tide }
 
-// A float reports once a tide, as that tide ends, and each report is where it really was.
-pub fn reports(track: Track) -> List<Spot> {
-  claim result.size == track.end_tick() / 72
-  claim every i in 0..result.size {
-    result[i] == track.path[72 * (i + 1) - 6 * track.release.hour]
+// When a float's report with this number is due. That's at high water in a cove survey, and in a
+// net survey it's six hours after the drop, and then every twelve.
+spec fn due_tick(drop: Release, played: Kind, number: Int) -> Int {
+  if played == :net { 6 * (drop.hour + 6 + 12 * (number - 1)) } else { 72 * number }
+}
+
+pub fn first_report_tick(drop: Release, played: Kind) -> Size {
+  claim result == due_tick(drop, played, 1)
+
+  match played {
+    :cove => ticks_per_tide
+    :net => drop.tick() + ticks_per_tide / 2
+  }
+}
+
+// A float makes each report that it lasts to, and each is where it really was.
+pub fn reports(track: Track, played: Kind) -> List<Spot> {
+  claim every number: Int {
+    if number >= 1 {
+      (number <= result.size) == (due_tick(track.release, played, number) <= track.end_tick())
+    }
   }
 
-  List.filled_by(track.end_tick() / ticks_per_tide, index => {
-    track.path[ticks_per_tide * (index + 1) - track.release.tick()]
+  claim every i in 0..result.size {
+    result[i] == track.path[due_tick(track.release, played, i + 1) - 6 * track.release.hour]
+  }
+
+  first = first_report_tick(track.release, played)
+  List.filled_by((track.end_tick() + ticks_per_tide - first) / ticks_per_tide, index => {
+    track.path[first + ticks_per_tide * index - track.release.tick()]
   })
 }
 
-// A line on the chart that's learned of at `end_tick`. It ends at the report for `tide`, or else at
-// the intake. Its `route` is only a short way through the water, and not the way that the float
-// went.
-pub data Leg { route: List<Point>, end_tick: Int, tide: Int? }
+// A line on the chart that's learned of at `end_tick`. It ends at the report with that `number`, or
+// else at the intake. Its `route` is only a short way through the water, and not the way that the
+// float went.
+pub data Leg { route: List<Point>, end_tick: Int, number: Int? }
 
 spec fn Leg.joins(self, from: Spot, to: Spot) -> Bool {
   @route.size >= 2
@@ -28,57 +50,60 @@ spec fn Leg.joins(self, from: Spot, to: Spot) -> Bool {
     and identical(@route[@route.size - 1], to.point())
 }
 
-// Where a float was last heard of, once this many tides have ended.
-spec fn last_heard(track: Track, tides: Int) -> Spot {
-  require 0 <= tides <= reports(track).size
+// Where a float was last heard of, after this many reports.
+spec fn last_heard(track: Track, played: Kind, count: Int) -> Spot {
+  require 0 <= count <= reports(track, played).size
 
-  if tides == 0 { track.release.spot } else { reports(track)[tides - 1] }
+  if count == 0 { track.release.spot } else { reports(track, played)[count - 1] }
 }
 
-pub type Voyage { pub readonly track: Track, pub readonly legs: List<Leg> }
-  // There's a leg to each report, which is learned of at that high water.
-  claim @legs.size == reports(@track).size + (if @track.fate == :caught { 1 } else { 0 })
-  claim every i in 0..reports(@track).size {
-    @legs[i].tide == i + 1
-      and @legs[i].end_tick == 72 * (i + 1)
-      and @legs[i].joins(last_heard(@track, i), reports(@track)[i])
+pub type Voyage { pub readonly track: Track, pub readonly kind: Kind, pub readonly legs: List<Leg> }
+  // There's a leg to each report, which is learned of when that is due.
+  claim @legs.size == reports(@track, @kind).size + (if @track.fate == :caught { 1 } else { 0 })
+  claim every i in 0..reports(@track, @kind).size {
+    @legs[i].number == i + 1
+      and @legs[i].end_tick == due_tick(@track.release, @kind, i + 1)
+      and @legs[i].joins(last_heard(@track, @kind, i), reports(@track, @kind)[i])
   }
   // A float that's caught has one more, which is learned of as it arrives.
   claim if @track.fate == :caught {
     leg = @legs[@legs.size - 1]
-    leg.tide is none
+    leg.number is none
       and leg.end_tick == @track.end_tick()
-      and leg.joins(last_heard(@track, @legs.size - 1), @track.end())
+      and leg.joins(last_heard(@track, @kind, @legs.size - 1), @track.end())
   }
 
-pub fn Voyage.of(drop: Release, kept: Bay) -> Voyage? {
+pub fn Voyage.of(drop: Release, played: Kind, kept: Bay) -> Voyage? {
   claim (result is none) == (kept.float_track(drop) is none)
-  claim if result is some(voyage) { kept.float_track(drop) == voyage.track }
+  claim if result is some(voyage) {
+    kept.float_track(drop) == voyage.track and voyage.kind == played
+  }
 
   // A leg is made from its two ends and the chart, so it can't give away the track between them.
   claim if result is some(voyage) {
     every i in 0..voyage.legs.size {
-      to = reports(voyage.track).get(i) else voyage.track.end()
-      guess = routes.between(last_heard(voyage.track, i), to, kept.waters.chart)
+      to = reports(voyage.track, played).get(i) else voyage.track.end()
+      guess = routes.between(last_heard(voyage.track, played, i), to, kept.waters.chart)
       identical(voyage.legs[i].route, guess)
     }
   }
 
   track = try kept.float_track(drop)
-  Voyage { legs: legs(track, kept.waters.chart), track }
+  Voyage { legs: legs(track, played, kept.waters.chart), track, kind: played }
 }
 
-fn legs(track: Track, coast: Chart) -> List<Leg> {
+fn legs(track: Track, played: Kind, coast: Chart) -> List<Leg> {
   var found = List<Leg>(), from = track.release.spot
-  for index, to in reports(track) {
+  for index, to in reports(track, played) {
     route = routes.between(from, to, coast)
-    found.push(Leg { route, end_tick: (index + 1) * ticks_per_tide, tide: index + 1 })
+    end_tick = first_report_tick(track.release, played) + index * ticks_per_tide
+    found.push(Leg { route, end_tick, number: index + 1 })
     from = to
   }
 
   if track.fate == :caught {
     route = routes.between(from, track.end(), coast)
-    found.push(Leg { route, end_tick: track.end_tick(), tide: none })
+    found.push(Leg { route, end_tick: track.end_tick(), number: none })
   }
 
   found
@@ -88,9 +113,13 @@ fn legs(track: Track, coast: Chart) -> List<Leg> {
 pub fn Voyage.heard(self, tick: Size) -> List<Leg> {
   claim identical(result, @legs.filter(leg => leg.end_tick <= tick))
 
-  // No report comes before its high water, and no arrival before it happens.
+  // No report comes before it is due, and no arrival before it happens.
   claim every leg in result {
-    if leg.tide is some(number) { 72 * number <= tick } else { @track.end_tick() <= tick }
+    if leg.number is some(number) {
+      due_tick(@track.release, @kind, number) <= tick
+    } else {
+      @track.end_tick() <= tick
+    }
   }
 
   @legs.filter(leg => leg.end_tick <= tick)
@@ -104,7 +133,7 @@ pub fn news(track: Track, tick: Size) -> News {
   claim match result {
     :drifting(number) => not is_over and number == tick / 72 + 1
     :arrived(time) => is_over and track.arrival() == time
-    :lost(number) => is_over and track.fate == :out_to_sea and number == reports(track).size + 1
+    :lost(number) => is_over and track.fate == :out_to_sea and number == track.end_tick() / 72 + 1
     :battery_flat => is_over and track.fate == :adrift
   }
 
