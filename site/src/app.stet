@@ -8,6 +8,7 @@ import ./making/puzzle { Puzzle }
 import ./rules/career { Career }
 import ./rules/currents { Flow }
 import ./rules/drift { Track }
+import ./rules/haul { Haul }
 import ./rules/reports { Voyage }
 import ./rules/survey { Refusal }
 import ./views/chart_table { ChartTable }
@@ -26,6 +27,9 @@ import ./launch
 claim never uses Flow.at except [puzzle.find, Voyage.of, chart_table.paint_night]
 claim never uses Track.point_at except [chart_table.paint_night]
 claim never uses chart_table.paint_night except [chart_table.paint_plot]
+
+// The swarm is netted only where a float reports.
+claim never uses Haul.at except [Voyage.of]
 
 // The one answer can't be taken back, so the player has to confirm it.
 claim before Career.name_nursery(_, _, _, _) { dialog.confirm returned true }

@@ -100,7 +100,7 @@ test "with every float out and an answer pending, only the floats' legs and the 
   for cove in [0, 1, 2, 3, 7].map(index => kept.coves[index]) {
     drop_in(tab, cove.name)
     voyage = Voyage.of(cove.release(), :cove, kept) else panic("it's on land")
-    for leg in voyage.legs {
+    for leg in voyage.heard(720) {
       for index in 1..leg.route.size {
         drawn.push(Capsule { from: leg.route[index - 1], to: leg.route[index], radius: 1.6 })
       }

@@ -2,6 +2,7 @@
 import ./bay { Bay }
 import ./chart { Chart, Point, Spot }
 import ./drift { Release, Track }
+import ./haul { Haul }
 import ./kind { Kind }
 import ./routes
 import ./tide { TideTime, ticks_per_tide }
@@ -41,8 +42,8 @@ pub fn reports(track: Track, played: Kind) -> List<Spot> {
 
 // A line on the chart that's learned of at `end_tick`. It ends at the report with that `number`, or
 // else at the intake. Its `route` is only a short way through the water, and not the way that the
-// float went.
-pub data Leg { route: List<Point>, end_tick: Int, number: Int? }
+// float went. Only a net survey's report has a `haul`.
+pub data Leg { route: List<Point>, end_tick: Int, number: Int?, haul: Haul? }
 
 spec fn Leg.joins(self, from: Spot, to: Spot) -> Bool {
   @route.size >= 2
@@ -57,7 +58,8 @@ spec fn last_heard(track: Track, played: Kind, count: Int) -> Spot {
   if count == 0 { track.release.spot } else { reports(track, played)[count - 1] }
 }
 
-pub type Voyage { pub readonly track: Track, pub readonly kind: Kind, pub readonly legs: List<Leg> }
+// `legs` is private, so the page gets a report or a haul only by asking what has been `heard`.
+pub type Voyage { pub readonly track: Track, pub readonly kind: Kind, legs: List<Leg> }
   // There's a leg to each report, which is learned of when that is due.
   claim @legs.size == reports(@track, @kind).size + (if @track.fate == :caught { 1 } else { 0 })
   claim every i in 0..reports(@track, @kind).size {
@@ -69,6 +71,7 @@ pub type Voyage { pub readonly track: Track, pub readonly kind: Kind, pub readon
   claim if @track.fate == :caught {
     leg = @legs[@legs.size - 1]
     leg.number is none
+      and leg.haul is none
       and leg.end_tick == @track.end_tick()
       and leg.joins(last_heard(@track, @kind, @legs.size - 1), @track.end())
   }
@@ -88,22 +91,30 @@ pub fn Voyage.of(drop: Release, played: Kind, kept: Bay) -> Voyage? {
     }
   }
 
+  // Each report of a net survey has the haul of the bay's own swarm, at the spot that it reports.
+  claim if result is some(voyage) {
+    every i, spot in reports(voyage.track, played) {
+      voyage.legs[i].haul == (if played == :net { some(Haul.at(spot, kept.swarm)) } else { none })
+    }
+  }
+
   track = try kept.float_track(drop)
-  Voyage { legs: legs(track, played, kept.waters.chart), track, kind: played }
+  Voyage { legs: legs(track, played, kept.waters.chart, kept.swarm), track, kind: played }
 }
 
-fn legs(track: Track, played: Kind, coast: Chart) -> List<Leg> {
+fn legs(track: Track, played: Kind, coast: Chart, swarm: [Track]) -> List<Leg> {
   var found = List<Leg>(), from = track.release.spot
   for index, to in reports(track, played) {
     route = routes.between(from, to, coast)
     end_tick = first_report_tick(track.release, played) + index * ticks_per_tide
-    found.push(Leg { route, end_tick, number: index + 1 })
+    haul = if played == :net { some(Haul.at(to, swarm)) } else { none }
+    found.push(Leg { route, end_tick, number: index + 1, haul })
     from = to
   }
 
   if track.fate == :caught {
     route = routes.between(from, track.end(), coast)
-    found.push(Leg { route, end_tick: track.end_tick(), number: none })
+    found.push(Leg { route, end_tick: track.end_tick(), number: none, haul: none })
   }
 
   found
