@@ -14,6 +14,7 @@ import ./rules/survey { Refusal }
 import ./views/chart_table { ChartTable }
 import ./views/deck { Deck }
 import ./views/float_list { FloatList }
+import ./views/kind_switch { KindSwitch }
 import ./views/log_panel { LogPanel }
 import ./views/masthead { Masthead }
 import ./views/naming { Naming }
@@ -90,7 +91,10 @@ view Desk(found: Puzzle) {
     <aside>
       match game.notes.answer {
         some(answer) => <Verdict kept={found.bay} answer={answer}/>
-        none => <Naming kept={found.bay}/>
+        none => {
+          <KindSwitch/>
+          <Naming kept={found.bay}/>
+        }
       }
       <LogPanel
         log={found.bay.log}

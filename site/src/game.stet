@@ -6,6 +6,7 @@ import ./making/puzzle { Puzzle }
 import ./rules/career { BayNumber, Career }
 import ./rules/drift { Release }
 import ./rules/edition { Edition }
+import ./rules/kind { Kind }
 import ./rules/reports { Voyage }
 import ./rules/survey { CoveIndex, Survey }
 
@@ -30,6 +31,10 @@ live saved_notes: Survey? = match @current_edition {
 
 pub live notes: Survey = @saved_notes else Survey()
 
+// It carries over from chart to chart, and isn't saved until a drop is made.
+var chosen_kind = Kind.cove
+pub live shown_kind: Kind = @notes.fixed_kind() else @chosen_kind
+
 // Since the page opened, another tab has saved a survey of some other bay under this number.
 pub live is_other_bay = @current is not none and @saved_notes is none
 
@@ -42,6 +47,8 @@ pub live floats: List<Voyage?> = match @current {
   some(found) => @notes.drops.map(drop => Voyage.of(drop, @notes.kind, found.bay))
   none => []
 }
+
+pub fn choose_kind(choice: Kind) { @chosen_kind = choice }
 
 fn requested_bay() -> BayNumber? { BayNumber.of(try (try router.query("bay")).to_int()) }
 
@@ -67,10 +74,10 @@ fn redraw() -> Bool {
   change_save(it => it.redraw(number, shown, earlier))
 }
 
-pub fn drop_float(drop: Release) {
+pub fn drop_float(drop: Release, aimed: Kind) {
   (number, waters) = (@bay_number, (@current else return).bay.waters)
   shown = @current_edition else return
-  change_save(it => it.drop_float(number, shown, drop, :cove, waters))
+  change_save(it => it.drop_float(number, shown, drop, aimed, waters))
 }
 
 pub fn toggle_ruled_out(cove: CoveIndex) {

@@ -1,6 +1,10 @@
 import json
 import test_tabs { BrowserTab, becomes_true, css }
-import ./playing { drop_in, name_cove, open_bay, open_saved, reload, stock, total, wait_for_chart }
+import ./playing {
+  can_switch, drop_in, name_cove, open_bay, open_saved, reload, shown_kind, stock, total,
+  wait_for_chart,
+}
+import ./rules/fixtures { release_at, river }
 
 with test_tabs
 
@@ -59,6 +63,7 @@ test "an early save's surveys open as they were, if their stars fit, and opening
   wait_for_chart(tab)
   expect stock(tab) == "4 floats left" and tab.texts(css(".from")) == ["Ember Cove, hour 2"]
   expect tab.texts(css(".news")) == ["Intake in tide 7, hour 9"] and not says_redrawn(tab)
+  expect shown_kind(tab) == "Cove survey" and not can_switch(tab) and total(tab) == "3"
   expect stored(tab) == save
 }
 
@@ -87,6 +92,20 @@ test "a survey that remembers another bay starts afresh, and the other charts' a
   wait_for_chart(tab)
   expect tab.is_visible("Yes, it's Cockle Cove!") and tab.count(css(".news")) == 1
   expect not says_redrawn(tab)
+}
+
+test "a net survey of another bay keeps its six stars, and leaves either kind to choose" {
+  set_time_limit(180s)
+  another = Edition { stamp: "another", nursery: 6, marks: [] }
+  var made = Career()
+  made.drop_float(7, another, release_at(72_000, 40_000), :net, river(0.0))
+  made.name_nursery(7, another, 6)
+  tab = open_saved(json.encode(made), "/?bay=7")
+  expect says_redrawn(tab) and stock(tab) == "5 floats left" and total(tab) == "6"
+  for title in ["Net survey", "Cove survey"] {
+    tab.click(title)
+    expect shown_kind(tab) == title
+  }
 }
 
 test "a tab that missed a redrawing doesn't do it again" {

@@ -1,5 +1,5 @@
 import test_tabs { css }
-import ./playing { drop_in, name_cove, open_bay, stock }
+import ./playing { click_chart, drop_in, name_cove, open_bay, open_net_survey, stock }
 
 with test_tabs
 
@@ -23,6 +23,22 @@ test "the arrows cross the intake's ring, though Enter drops nothing inside it" 
   expect stock(tab) == "5 floats left"
 
   for key in ["up", "down", "down", "enter", "up", "up", "enter"] { tab.press(key) }
+  expect stock(tab) == "4 floats left"
+}
+
+test "the arrows cross closed water, though Enter drops nothing in it" {
+  set_time_limit(120s)
+  tab = open_net_survey()
+  click_chart(tab, 35.4, 44.5)
+  tab.focus(css(".plot"))
+  for _ in 0..6 {
+    for key in ["down", "enter"] { tab.press(key) }
+    expect stock(tab) == "5 floats left" and tab.has_text(css(".advice"), "The coves are closed")
+  }
+
+  for _ in 0..5 { tab.press("up") }
+  expect tab.has_text(css(".advice"), "The coves are closed")
+  for key in ["up", "enter"] { tab.press(key) }
   expect stock(tab) == "4 floats left"
 }
 

@@ -3,6 +3,7 @@ import widgets/toasts
 import ./game
 import ./rules/chart { Point, Spot }
 import ./rules/drift { Release }
+import ./rules/kind { Kind }
 import ./rules/reports { News }
 import ./rules/routes
 import ./rules/survey { Refusal }
@@ -17,10 +18,17 @@ const ticks_per_second = 110.0
 // The clock runs a tide past the last report, so that its ripple has time to fade.
 const all_heard = F64(last_tick + ticks_per_tide)
 
-pub var target: Spot? = none
+// Another tab may fix the other kind before the drop, so an aim remembers the one that it was
+// under.
+data Aim { spot: Spot, under: Kind }
+
+var aim: Aim? = none
+pub live target: Spot? = @aim?.spot
+pub live is_aim_stale = @aim is some(made) and made.under != game.shown_kind
+
 pub var hour: Hour = 0
 
-// The cove that was last aimed at. It stays chosen after a drop, so that it can be named.
+// The cove that was last chosen. It stays chosen after a drop, so that it can be named.
 pub var cove: Size? = none
 
 // How far the newest float has got. The earlier ones have told all that they will.
@@ -37,7 +45,7 @@ task start_afresh {
   restart on game.bay_number
 
   listen.stop()
-  (@target, @hour, @cove, @newest_tick) = (none, 0, none, all_heard)
+  (@aim, @hour, @cove, @newest_tick) = (none, 0, none, all_heard)
 }
 
 pub fn tick_of(index: Size) -> F64 {
@@ -46,10 +54,22 @@ pub fn tick_of(index: Size) -> F64 {
 
 pub fn set_hour(chosen: Hour) { @hour = chosen }
 
-pub fn aim_at_cove(index: Size) {
+fn set_target(place: Spot?) {
+  @aim = place.map(spot => Aim { spot, under: game.shown_kind })
+}
+
+pub fn switch_to(choice: Kind) {
+  if choice != game.shown_kind { @aim = none }
+  game.choose_kind(choice)
+}
+
+// In a net survey the coves are closed, so choosing one aims nothing.
+pub fn choose_cove(index: Size) {
   found = game.current else return
-  @cove = index
-  @target = found.bay.coves[index].mark
+  (@cove, @aim) = (index, none)
+  if game.shown_kind == :net { return }
+
+  set_target(found.bay.coves[index].mark)
   @hour = found.bay.coves[index].hour
 }
 
@@ -59,12 +79,13 @@ pub fn aim_at(point: Point) {
 
   spot = Spot.near(point)
   if found.bay.coves.find_where(near => near.mark.is_within(snap_distance, spot)) is some(index) {
-    aim_at_cove(index)
+    choose_cove(index)
+    if game.shown_kind == :net { toasts.show(Refusal.near_cove.message) }
     return
   }
 
   @cove = none
-  @target = routes.nearest_water(spot, found.bay.waters.chart)
+  set_target(routes.nearest_water(spot, found.bay.waters.chart))
   if @target is none { toasts.show(Refusal.on_land.message) }
 }
 
@@ -73,18 +94,22 @@ pub fn nudge(heading: Point) {
   waters = (game.current else return).bay.waters
   from = @target else waters.intake
   to = Spot.near(from.point() + heading * nudge_cells)
-  if waters.chart.is_water(to) { (@target, @cove) = (to, none) }
+  if waters.chart.is_water(to) {
+    set_target(to)
+    @cove = none
+  }
 }
 
 // The target is cleared, so that a double click can't spend a second float.
 pub fn drop_float() {
-  drop = @planned else return
-  game.drop_float(drop) catch refusal {
+  (drop, aimed) = (@planned else return, @aim?.under else return)
+  game.drop_float(drop, aimed) catch refusal {
     toasts.show(refusal.message)
+    if refusal == :other_kind { @aim = none }
     return
   }
 
-  @target = none
+  @aim = none
   listen(drop)
 }
 

@@ -17,6 +17,13 @@ pub fn open_bay(address: Str = "/") -> BrowserTab {
   tab
 }
 
+// Chart 7's nursery is Gorse Hole, whose mark is at (35.432, 53.443).
+pub fn open_net_survey(address: Str = "/?bay=7") -> BrowserTab {
+  tab = open_bay(address)
+  tab.click("Net survey")
+  tab
+}
+
 // Opens the page in a browser that already has this save.
 pub fn open_saved(save: Str, address: Str) -> BrowserTab {
   tab = open_blank_tab()
@@ -71,6 +78,18 @@ pub fn total(tab: BrowserTab) -> Text { tab.texts(css(".total")).join("") }
 pub fn drop_in(tab: BrowserTab, cove: Str) {
   tab.click(cove)
   tab.click("Drop float")
+}
+
+pub fn drop_at(tab: BrowserTab, x: F64, y: F64, hour: Int) {
+  click_chart(tab, x, y)
+  tab.type("Hour of the drop", "{hour}")
+  tab.click("Drop float")
+}
+
+pub fn shown_kind(tab: BrowserTab) -> Text { tab.texts(css(".kinds [aria-pressed=true]")).join("") }
+
+pub fn can_switch(tab: BrowserTab) -> Bool {
+  tab.is_enabled("Cove survey") or tab.is_enabled("Net survey")
 }
 
 pub fn name_cove(tab: BrowserTab, cove: Str) {

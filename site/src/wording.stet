@@ -2,13 +2,15 @@
 import ./rules/bay { Bay, Cove }
 import ./rules/drift { Release }
 import ./rules/intake_log { Clog }
+import ./rules/kind { Kind }
 import ./rules/reports { News }
 import ./rules/survey { Refusal, Survey }
 import ./rules/tide { TideTime }
 
-pub fn advice(notes: Survey, planned: Release?, kept: Bay) -> Text {
+pub fn advice(notes: Survey, shown: Kind, planned: Release?, chosen: Cove?, kept: Bay) -> Text {
   if notes.floats_left == 0 { return "All your floats are out. Choose a cove and name it." }
-  if planned is some(drop) { return advice_on_drop(drop, notes, kept) }
+  if planned is some(drop) { return advice_on_drop(drop, notes, shown, kept) }
+  if shown == :net { return advice_on_nets(notes, chosen) }
   if notes.drops.is_empty() {
     return "You're the harbor biologist, and one of these coves is the nursery. Choose a cove, or any spot of water, to aim your first float."
   }
@@ -16,10 +18,28 @@ pub fn advice(notes: Survey, planned: Release?, kept: Bay) -> Text {
   "A float reports at each high water, and the dotted line only joins its reports. Aim another, or name a cove."
 }
 
-fn advice_on_drop(drop: Release, notes: Survey, kept: Bay) -> Text {
+fn advice_on_nets(notes: Survey, chosen: Cove?) -> Text {
+  if chosen is some(cove) {
+    return "{cove.name} is closed to floats, but you can name it or rule it out. To aim, choose water outside the hatching."
+  }
+
+  if notes.drops.is_empty() {
+    return "The hatched coves are closed, so aim at open water. Each report has a haul: the first tide in which the swarm came within three cells. Stars are doubled."
+  }
+
+  "A haul is the first tide in which the swarm came within three cells of a report, so lower hauls lead towards the nursery. Aim another, or name a cove."
+}
+
+fn advice_on_drop(drop: Release, notes: Survey, shown: Kind, kept: Bay) -> Text {
   if kept.waters.is_at_intake(drop.spot) { return Refusal.at_intake.message }
+  if shown.closes(drop.spot, kept.marks()) { return Refusal.near_cove.message }
   if notes.drops.find(drop) is some(index) {
     return "Float {index + 1} went in just here at this hour. Another would go the same way."
+  }
+
+  if shown == :net {
+    hour = tide.time_at(reports.first_report_tick(drop, shown)).hour
+    return "This float will report six hours after its drop, and then every twelve, at hour {hour}. A drop at hour 0 shows the ebb, and one at hour 6 the flood."
   }
 
   match kept.coves.first_where(cove => cove.mark == drop.spot) {

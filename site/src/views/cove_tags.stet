@@ -24,7 +24,7 @@ pub view CoveTags(found: Puzzle) {
       style.--initial-x="{initial.x}"
       style.--initial-y="{initial.y}"
       on.click={
-        if night.has_fallen { night.compare_with(index) } else { launch.aim_at_cove(index) }
+        if night.has_fallen { night.compare_with(index) } else { launch.choose_cove(index) }
       }
     >
       {cove.name.first_bytes(1)}<span>{cove.name[1..]}</span>

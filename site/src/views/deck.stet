@@ -3,12 +3,21 @@ import icons { Icon }
 import ../game
 import ../launch
 import ../rules/bay { Bay }
+import ../rules/survey { Refusal }
 import ../wording
 import ../rules/tide { hours_per_tide, ticks_per_hour }
 
 pub view Deck(kept: Bay) {
+  chosen = launch.cove.map(index => kept.coves[index])
+
   <section class="panel deck" aria-label="Drop a float">
-    <p class="advice" role="status">{wording.advice(game.notes, launch.planned, kept)}</p>
+    <p class="advice" role="status">
+      if launch.is_aim_stale {
+        {Refusal.other_kind.message}
+      } else {
+        {wording.advice(game.notes, game.shown_kind, launch.planned, chosen, kept)}
+      }
+    </p>
     <HourDial/>
     <div class="drop">
       <button
