@@ -70,6 +70,15 @@ pub fn Pen.faded(self, opacity: F64, draw: fn()) {
   @context.global_alpha = 1.0
 }
 
+// Keeps all that `draw` does within the shape that's been begun.
+pub fn Pen.clipped(self, draw: fn()) {
+  @context.save()
+  @context.clip()
+  @context.begin_path()
+  draw()
+  @context.restore()
+}
+
 // A glow for `shine` to draw. `tint` has its red, green and blue.
 pub fn Pen.halo(self, tint: Str, opacity: F64) -> CanvasGradient {
   gradient = @context.create_radial_gradient(0, 0, 0, 0, 0, 1)

@@ -5,8 +5,9 @@ import ../making/contours { Contour }
 import ../making/geography { Geography }
 import ../making/shapes { direction, outward }
 import ../making/terrain { Terrain }
-import ../rules/chart { Point, cell_size, columns, rows }
+import ../rules/chart { Point, Spot, cell_size, columns, rows }
 import ../rules/drift { intake_reach }
+import ../rules/kind { Kind, closed_reach }
 import ./pen { Pen, cell_pixels }
 
 pub table Light | deep: Str | ink: Str  | faint: Str | station: Str {
@@ -26,8 +27,13 @@ table Band | level: F64 | day: Str  | night: Str {
   tops     | 13.0       | "#cfb97d" | "#0b1016"
 }
 
-pub fn draw(pen: Pen, printed: Geography, light: Light) {
-  draw_ground(pen, printed.ground, light)
+pub fn draw(pen: Pen, printed: Geography, light: Light, shown: Kind) {
+  draw_ground(
+    pen,
+    printed.ground,
+    light,
+    if shown == :net and light == :day { printed.marks } else { [] },
+  )
   if light == :day { draw_soundings(pen, printed.ground, light) }
   draw_graticule(pen, light)
   draw_compass(pen, emptiest_corner(printed), light)
@@ -39,16 +45,36 @@ pub fn draw(pen: Pen, printed: Geography, light: Light) {
   }
 }
 
-fn draw_ground(pen: Pen, ground: Terrain, light: Light) {
+fn draw_ground(pen: Pen, ground: Terrain, light: Light, closed: [Spot]) {
   pen.line(box(vec2(0.0, 0.0), vec2(F64(columns), F64(rows))))
   pen.fill(light.deep)
   for band in Band.all {
+    // The land is painted over this, which leaves it only on the water.
+    if band == :shore { draw_closed_water(pen, closed, light) }
     contour = Contour.of(ground, band.level)
     for patch in contour.patches { pen.line(patch) }
     pen.fill(if light == :day { band.day } else { band.night })
     for (from, to) in contour.edges { pen.line([from, to]) }
     if band == :shore { pen.stroke(light.ink, 1.3) } else { pen.stroke("{light.ink}30", 0.6) }
   }
+}
+
+fn draw_closed_water(pen: Pen, marks: [Spot], light: Light) {
+  if marks.is_empty() { return }
+
+  radius = F64(closed_reach) / F64(cell_size) * cell_pixels
+  for mark in marks { pen.circle(mark.point(), radius) }
+  pen.stroke(light.ink, 1.4, dashes: [6.0, 4.0])
+  for mark in marks { pen.circle(mark.point(), radius) }
+  pen.clipped(() => {
+    pen.line(box(vec2(0.0, 0.0), vec2(F64(columns), F64(rows))))
+    pen.fill("{light.ink}22")
+    for column in 0..columns + rows {
+      pen.line([vec2(F64(column), 0.0), vec2(F64(column - rows), F64(rows))])
+    }
+
+    pen.stroke("{light.ink}60", 1.0)
+  })
 }
 
 fn box(from: Point, to: Point) -> List<Point> { [from, vec2(to.x, from.y), to, vec2(from.x, to.y)] }

@@ -15,6 +15,7 @@ import ../launch
 import ../making/geography { Geography }
 import ../making/puzzle { Puzzle }
 import ../rules/chart { columns, rows }
+import ../rules/kind { Kind }
 import ../rules/survey { Survey }
 import ./cove_tags { CoveTags }
 import ./float_list
@@ -33,8 +34,10 @@ pub view ChartTable(found: Puzzle) {
   <div id="chart-table" class.by-night={night.has_fallen}>
     <Zoomable label="Chart" class="frame" zoom={edit @zoom}>
       <div class="chart">
-        <Sheet printed={@printed} light={:day}/>
-        if night.has_fallen { <Sheet printed={@printed} light={:night}/> }
+        <Sheet printed={@printed} light={:day} shown={game.shown_kind} key={game.shown_kind}/>
+        if night.has_fallen {
+          <Sheet printed={@printed} light={:night} shown={game.shown_kind}/>
+        }
         <Plot kept={found.bay}/>
         <CoveTags found={found}/>
       </div>
@@ -42,13 +45,13 @@ pub view ChartTable(found: Puzzle) {
   </div>
 }
 
-view Sheet(printed: Geography, light: Light) {
+view Sheet(printed: Geography, light: Light, shown: Kind) {
   <canvas
     class="sheet-{light.name}"
     width={canvas_width}
     height={canvas_height}
     aria-hidden="true"
-    on.mount={if Pen.on_blank(element) is some(pen) { sheet.draw(pen, printed, light) }}
+    on.mount={if Pen.on_blank(element) is some(pen) { sheet.draw(pen, printed, light, shown) }}
   ></canvas>
 }
 

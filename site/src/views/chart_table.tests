@@ -1,6 +1,7 @@
 import test_tabs { BrowserTab, css, wait }
 import ../making/puzzle
-import ../playing { click_chart, color_at, name_cove, open_bay, reload }
+import ../playing { click_chart, color_at, colors_at, name_cove, open_bay, reload }
+import ../rules/chart { cell_count }
 import ../rules/drift { Release }
 
 with test_tabs
@@ -18,6 +19,29 @@ test "the chart is blue wherever the swarm goes, and buff on an island" {
 
   island = color_at(tab, ".sheet-day", 28.0, 30.0)
   expect island.r > island.g
+}
+
+test "a net survey's chart shades the water within eight cells of each mark, and no other" {
+  set_time_limit(180s)
+  kept = puzzle.find(7).bay
+  tab = open_bay("/?bay=7")
+  points = List
+    .filled_by(cell_count, cell => cell)
+    .filter(cell => cell % 3 == 0 and kept.waters.chart.is_wet[cell])
+    .map(cell => chart.middle_of(cell))
+  plain = colors_at(tab, ".sheet-day", points)
+  tab.click("Net survey")
+  for index, color in colors_at(tab, ".sheet-day", points) {
+    distance = kept.marks().map(mark => (mark.point() - points[index]).length()).min() else 0.0
+
+    // The mark is printed over the shading, and the line round it has some width.
+    if distance > 0.8 and (distance - 8.0).abs() > 0.3 {
+      expect (color != plain[index]) == (distance < 8.0)
+    }
+  }
+
+  tab.click("Cove survey")
+  expect colors_at(tab, ".sheet-day", points) == plain
 }
 
 test "a float is plotted where it is at each high water, once that has come, and nowhere between" {
