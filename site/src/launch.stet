@@ -3,8 +3,9 @@ import widgets/toasts
 import ./game
 import ./rules/chart { Point, Spot }
 import ./rules/drift { Release }
+import ./rules/haul { Haul }
 import ./rules/kind { Kind }
-import ./rules/reports { News }
+import ./rules/reports { Leg, News }
 import ./rules/routes
 import ./rules/survey { Refusal }
 import ./rules/tide { Hour, last_tick, ticks_per_tide }
@@ -40,6 +41,14 @@ pub live news: List<News?> = List.filled_by(game.floats.size, index => {
   voyage = try game.floats[index]
   reports.news(voyage.track, tick_of(index).to_int_clamped(0, last_tick))
 })
+
+// What each float has reported so far. Every haul on the page comes from here.
+pub live heard: List<List<Leg>> = List.filled_by(game.floats.size, index => {
+  voyage = game.floats[index] else return []
+  voyage.heard(tick_of(index).to_int_clamped(0, last_tick))
+})
+
+pub live hauls: List<List<Haul>> = @heard.map(legs => legs.filter_map(leg => leg.haul))
 
 task start_afresh {
   restart on game.bay_number

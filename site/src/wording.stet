@@ -1,6 +1,7 @@
 // The sentences that tell the player what a drop will do, and what came of it.
 import ./rules/bay { Bay, Cove }
 import ./rules/drift { Release }
+import ./rules/haul { Haul }
 import ./rules/intake_log { Clog }
 import ./rules/kind { Kind }
 import ./rules/reports { News }
@@ -61,6 +62,11 @@ pub fn news_text(news: News) -> Text {
     :lost(number) => "Lost at sea in tide {number}"
     :battery_flat => "Still adrift after {tide.tide_count} tides"
   }
+}
+
+pub fn hauls_text(hauls: [Haul]) -> Text {
+  words = hauls.map(haul => if haul is :tide(number) { "tide {number}" } else { "empty" })
+  "Hauls: {words.join(", ")}"
 }
 
 // How an arrival compares with the clog.

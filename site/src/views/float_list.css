@@ -3,6 +3,7 @@
 li, .spares { display: flex; align-items: center; gap: 0.5rem; margin: 0; line-height: 1.2 }
 li div { display: grid; flex: 1 }
 small { color: var(--muted-foreground) }
+.hauls { color: var(--glow) }
 .spares { gap: 0.25rem }
 
 .buoy {

@@ -32,6 +32,9 @@ pub view FloatList(kept: Bay) {
             if news is some(heard) {
               <span class="from">{wording.drop_text(game.notes.drops[index], kept.coves)}</span>
               <small class="news">{wording.news_text(heard)}</small>
+              if not launch.hauls[index].is_empty() {
+                <small class="hauls">{wording.hauls_text(launch.hauls[index])}</small>
+              }
             } else {
               <span class="from">"Aground"</span>
               <small class="news">"This bay has changed since the drop"</small>

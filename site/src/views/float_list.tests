@@ -1,7 +1,10 @@
 import json
 import test_tabs { BrowserTab, css, wait }
 import ../making/puzzle
-import ../playing { click_chart, color_at, drop_in, open_bay, open_saved, stock, tab_to }
+import ../playing {
+  click_chart, color_at, drop_at, drop_in, open_bay, open_net_survey, reload, open_saved, stock,
+  tab_to,
+}
 import ../rules/fixtures { release_at, river }
 import ../rules/survey { Survey }
 
@@ -40,6 +43,34 @@ test "a float's fate isn't given away while it drifts" {
   drop_in(tab, "Garnet Haven")
   wait(1700ms)
   expect tab.texts(css(".news")) == ["Drifting, tide 3…"] and tab.count(css(".arrival")) == 0
+}
+
+test "a float's line gives its hauls in order, each as its report comes" {
+  set_time_limit(180s)
+  tab = open_net_survey()
+  drop_at(tab, 72.0, 40.0, 7)
+  var seen = List<List<Text>>()
+  for _ in 0..15 {
+    hauls = tab.texts(css(".hauls"))
+    if not seen.has(hauls) { seen.push(hauls) }
+    wait(200ms)
+  }
+
+  whole = "Hauls: empty, tide 2, tide 3"
+  expect seen == [[], ["Hauls: empty"], ["Hauls: empty, tide 2"], [whole]]
+  expect tab.texts(css(".news")) == ["Intake in tide 4, hour 8"]
+
+  drop_at(tab, 58.0, 46.0, 0)
+  reload(tab)
+  expect tab.texts(css(".hauls")) == [whole, "Hauls: empty, tide 9, tide 2"]
+}
+
+test "in a cove survey the same drop arrives at the same time, and has no hauls" {
+  set_time_limit(120s)
+  tab = open_bay("/?bay=7")
+  drop_at(tab, 72.0, 40.0, 7)
+  wait(10s)
+  expect tab.texts(css(".news")) == ["Intake in tide 4, hour 8"] and tab.count(css(".hauls")) == 0
 }
 
 // Opens chart 1 with a survey that doesn't remember its bay.

@@ -33,6 +33,13 @@ pub view Verdict(kept: Bay, answer: Size) {
         "You named {kept.coves[answer].name}, where {kept.on_time(answer)} of {kept.trials[answer].size} trial jellyfish fit the log."
       }
     </p>
+    if answer == kept.nursery and game.notes.kind == :net {
+      <p class="why muted">
+        "A net survey doubles the stars: two for the right cove, four with a float to spare, and six with three."
+      </p>
+    } else if answer == kept.nursery and game.notes.drops.is_empty() {
+      <p class="why muted">"With no float dropped, this counts as a cove survey."</p>
+    }
     <div class="row">
       <BayLink step={1} class="button primary">"Next bay"</BayLink>
       <button on.click={@shows_trials = true}>"See the trials"</button>

@@ -1,6 +1,6 @@
 import test_tabs { css }
 import ../making/puzzle
-import ../playing { drop_in, name_cove, open_bay }
+import ../playing { drop_at, drop_in, name_cove, open_bay, open_net_survey, reload, total }
 
 with test_tabs
 
@@ -31,6 +31,36 @@ test "the wrong cove wins nothing, and the trials show why" {
     cells = tab.texts(css("tbody tr:nth-child({index + 1}) > *"))
     expect cells == [kept.coves[index].name, "{hours.size}", "{fitting}"]
   }
+}
+
+test "a net survey's stars are doubled and kept, and the verdict says why" {
+  set_time_limit(180s)
+  tab = open_net_survey()
+  drop_at(tab, 72.0, 40.0, 7)
+  drop_at(tab, 58.0, 46.0, 0)
+  name_cove(tab, "Gorse Hole")
+  expect total(tab) == "6" and tab.has_text(css(".why"), "A net survey doubles the stars")
+  reload(tab)
+  expect total(tab) == "6" and tab.attribute(css(".stars"), "aria-label") == "6 of 6 stars"
+}
+
+test "a net survey earns less with more drops, a cove survey's stars with none, and none if wrong" {
+  set_time_limit(240s)
+  tab = open_net_survey()
+  for (drops, cove, earned, most) in [
+    (3, "Gorse Hole", 4, 6),
+    (5, "Gorse Hole", 2, 6),
+    (2, "Flint Haven", 0, 6),
+    (0, "Gorse Hole", 3, 3),
+  ] {
+    tab.store(:local, "career", none)
+    for index in 0..drops { drop_at(tab, 72.0 - 3.0 * F64(index), 42.0, 7) }
+    name_cove(tab, cove)
+    expect total(tab) == "{earned}" and tab.count(css(".won")) == earned
+    expect tab.attribute(css(".stars"), "aria-label") == "{earned} of {most} stars"
+  }
+
+  expect tab.texts(css(".why")) == ["With no float dropped, this counts as a cove survey."]
 }
 
 test "second thoughts leave the survey open" {
