@@ -64,6 +64,8 @@ test "an early save's surveys open as they were, if their stars fit, and opening
   expect stock(tab) == "4 floats left" and tab.texts(css(".from")) == ["Ember Cove, hour 2"]
   expect tab.texts(css(".news")) == ["Intake in tide 7, hour 9"] and not says_redrawn(tab)
   expect shown_kind(tab) == "Cove survey" and not can_switch(tab) and total(tab) == "3"
+  expect tab.texts(css(".figure")) == ["1", "2", "3", "4", "5", "6"]
+  expect tab.count(css(".haul, .hauls")) == 0
   expect stored(tab) == save
 }
 

@@ -28,7 +28,7 @@ fn advice_on_nets(notes: Survey, chosen: Cove?) -> Text {
     return "The hatched coves are closed, so aim at open water. Each report has a haul: the first tide in which the swarm came within three cells. Stars are doubled."
   }
 
-  "A haul is the first tide in which the swarm came within three cells of a report, so lower hauls lead towards the nursery. Aim another, or name a cove."
+  "A report's flag is its haul: T and the first tide in which the swarm came near, or a dash if it never did. Lower hauls lead towards the nursery, and the lowest so far is gold."
 }
 
 fn advice_on_drop(drop: Release, notes: Survey, shown: Kind, kept: Bay) -> Text {

@@ -10,11 +10,11 @@ const sharpness = 2
 pub const canvas_width = columns * 10 * sharpness
 pub const canvas_height = rows * 10 * sharpness
 
-// `symbol_size` enlarges the floats and their reports, which would be too small to read on a phone.
+// `symbol_size` enlarges the floats and their legs, which would be too small to see on a phone.
 pub data Pen { context: CanvasRenderingContext2D, symbol_size: F64 }
 
 // Wipes a canvas, and gives a pen for it.
-pub fn Pen.on_blank(canvas: HTMLCanvasElement) -> Pen? {
+pub fn Pen.on_blank(canvas: HTMLCanvasElement, symbol_size: F64 = 1.0) -> Pen? {
   context = try canvas.get_context("2d")
   context.reset()
   context.scale(sharpness, sharpness)
@@ -22,7 +22,7 @@ pub fn Pen.on_blank(canvas: HTMLCanvasElement) -> Pen? {
   context.line_join = :round
   context.text_align = :center
   context.text_baseline = :middle
-  Pen { context, symbol_size: if Window.matches_media("(max-width: 36rem)") { 1.8 } else { 1.0 } }
+  Pen { context, symbol_size }
 }
 
 // Adds a line through some points to the shape that `fill` or `stroke` will finish.

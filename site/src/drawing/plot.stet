@@ -11,10 +11,17 @@ pub const float_colors: List<Literal> = ["#d1431d", "#1f66d0", "#17824a", "#8543
 const drawing_ticks = 22.0
 const ripple_ticks = 60.0
 
+const float_radius = 1.35
+
 const origin: Point = vec2(0.0, 0.0)
 
 // Digits have no tails, so they look centered when they're set a little low.
 const figure_middle: Point = vec2(0.0, 0.06)
+
+// Floats needn't grow as much as labels, which are enlarged by `scale`.
+pub fn symbol_size(scale: F64) -> F64 { max(0.8 * scale, 1.0) }
+
+pub fn float_reach(scale: F64) -> Point { vec2(float_radius, float_radius) * symbol_size(scale) }
 
 // Draws as much of a voyage as has been reported by `tick`.
 pub fn draw_voyage(pen: Pen, voyage: Voyage, index: Size, tick: F64) {
@@ -37,22 +44,17 @@ fn first_part(route: [Point], share: F64) -> List<Point> {
   route[..whole + 1] + [route[whole].mix(route[whole + 1], reach - F64(whole))]
 }
 
+// A report is a dot here, since ReportLabels has its number and its haul.
 fn draw_report(pen: Pen, leg: Leg, color: Str, age: F64) {
-  at = leg.route[leg.route.size - 1]
+  at = leg.end()
   if age < ripple_ticks {
     pen.circle(at, 8.0 + 28.0 * (age / ripple_ticks).sqrt())
     pen.faded(1.0 - age / ripple_ticks, () => pen.stroke(color, 2.0))
   }
 
   pen.placed(at, pen.symbol_size, 0.0, () => {
-    if leg.number is some(number) { draw_ring(pen, number, color) } else { draw_cross(pen, color) }
+    if leg.number is not none { pen.disc(origin, 3.5, color) } else { draw_cross(pen, color) }
   })
-}
-
-fn draw_ring(pen: Pen, number: Int, color: Str) {
-  pen.disc(origin, 8.2, color)
-  pen.disc(origin, 6.7, "#ffffff")
-  pen.write("{number}", figure_middle, "bold 10px system-ui, sans-serif", color)
 }
 
 fn draw_cross(pen: Pen, color: Str) {
@@ -62,7 +64,7 @@ fn draw_cross(pen: Pen, color: Str) {
 
 pub fn draw_float(pen: Pen, at: Point, index: Size) {
   pen.placed(at, pen.symbol_size, 0.0, () => {
-    pen.line(diamond(origin, 1.35))
+    pen.line(diamond(origin, float_radius))
     pen.fill("#ffffff")
     pen.line(diamond(origin, 1.15))
     pen.fill(float_colors[index])
@@ -74,9 +76,12 @@ fn diamond(at: Point, size: F64) -> List<Point> {
   [at + vec2(size, 0.0), at + vec2(0.0, size), at - vec2(size, 0.0), at - vec2(0.0, size)]
 }
 
+// It's enlarged too, or a label would hide it.
 pub fn draw_target(pen: Pen, at: Point) {
-  pen.disc(at, 15.0, "#ffd16688")
-  pen.circle(at, 15.0)
-  for tip in diamond(at, 2.2) { pen.line([at.mix(tip, 0.45), tip]) }
-  pen.stroke("#12263a", 2.0)
+  pen.placed(at, pen.symbol_size, 0.0, () => {
+    pen.disc(origin, 15.0, "#ffd16688")
+    pen.circle(origin, 15.0)
+    for tip in diamond(origin, 2.2) { pen.line([tip * 0.45, tip]) }
+    pen.stroke("#12263a", 2.0)
+  })
 }

@@ -45,6 +45,8 @@ pub fn reports(track: Track, played: Kind) -> List<Spot> {
 // float went. Only a net survey's report has a `haul`.
 pub data Leg { route: List<Point>, end_tick: Int, number: Int?, haul: Haul? }
 
+pub fn Leg.end(self) -> Point { @route[@route.size - 1] }
+
 spec fn Leg.joins(self, from: Spot, to: Spot) -> Bool {
   @route.size >= 2
     and identical(@route[0], from.point())

@@ -67,7 +67,7 @@ fn voyage_from(x: Int, y: Int, hour: Hour, played: Kind, kept: Bay) -> Voyage {
 // Each report to the nearest cell, with its haul, and then the float's fate.
 fn logbook(voyage: Voyage) -> (List<(F64, F64, Haul?)>, News) {
   lines = voyage.heard(720).filter(leg => leg.number is not none).map(leg => {
-    at = leg.route[leg.route.size - 1]
+    at = leg.end()
     (at.x.round(), at.y.round(), leg.haul)
   })
 

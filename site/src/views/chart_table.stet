@@ -19,9 +19,20 @@ import ../rules/kind { Kind }
 import ../rules/survey { Survey }
 import ./cove_tags { CoveTags }
 import ./float_list
+import ./report_labels { ReportLabels }
+
+const full_width = 960.0
+
+// On a chart that's no wider than this, cove_tags.css shows only initials.
+const narrow_width = 512.0
 
 pub view ChartTable(found: Puzzle) {
   var zoom = Zoom.new()
+  var width = full_width
+
+  // Labels keep their size on the screen as the chart shrinks. It's rounded, so that a pinch seldom
+  // has them laid out again.
+  live scale = (max(full_width / (@width * @zoom.scale), 1.0) * 10.0).ceil() / 10.0
   live printed = Geography.of(found)
 
   task show_whole_night {
@@ -31,14 +42,26 @@ pub view ChartTable(found: Puzzle) {
     Window.scroll_into_view("chart-table")
   }
 
-  <div id="chart-table" class.by-night={night.has_fallen}>
+  fn measure(element: HTMLElement) {
+    ResizeObserver(_ => if element.client_width > 0 { @width = F64(element.client_width) })
+      .observe(element)
+  }
+
+  <div id="chart-table" class.by-night={night.has_fallen} on.mount={measure(element)}>
     <Zoomable label="Chart" class="frame" zoom={edit @zoom}>
       <div class="chart">
         <Sheet printed={@printed} light={:day} shown={game.shown_kind} key={game.shown_kind}/>
         if night.has_fallen {
           <Sheet printed={@printed} light={:night} shown={game.shown_kind}/>
         }
-        <Plot kept={found.bay}/>
+        <Plot kept={found.bay} symbol_size={plot.symbol_size(@scale)}/>
+        if not night.has_fallen {
+          <ReportLabels
+            found={found}
+            scale={@scale}
+            form={if @width <= narrow_width { :initial } else { :whole }}
+          />
+        }
         <CoveTags found={found}/>
       </div>
     </Zoomable>
@@ -55,19 +78,20 @@ view Sheet(printed: Geography, light: Light, shown: Kind) {
   ></canvas>
 }
 
-view Plot(kept: Bay) {
+view Plot(kept: Bay, symbol_size: F64) {
   var canvas: HTMLCanvasElement? = none
   live ticks = List.filled_by(game.floats.size, index => launch.tick_of(index))
 
   task paint {
     restart on @canvas is none,
       @ticks,
+      symbol_size,
       launch.target,
       float_list.singled_out,
       night.tick,
       night.compared
 
-    pen = Pen.on_blank(@canvas else return) else return
+    pen = Pen.on_blank(@canvas else return, symbol_size: symbol_size) else return
     paint_plot(pen, kept, game.notes)
   }
 
@@ -96,7 +120,7 @@ fn paint_day(pen: Pen) {
   for index, float in game.floats {
     voyage = float else continue
     pen.faded(
-      float_opacity(index),
+      float_list.opacity(index),
       () => plot.draw_voyage(pen, voyage, index, launch.tick_of(index)),
     )
   }
@@ -110,7 +134,7 @@ fn paint_night(pen: Pen, kept: Bay) {
   for index, float in game.floats {
     voyage = float else continue
     pen.faded(
-      float_opacity(index),
+      float_list.opacity(index),
       () => glow.draw_true_voyage(pen, voyage.track, index, night.tick),
     )
   }
@@ -120,8 +144,4 @@ fn paint_night(pen: Pen, kept: Bay) {
   }
 
   glow.draw_swarm(pen, kept.swarm, :teal, night.tick)
-}
-
-fn float_opacity(index: Size) -> F64 {
-  if (float_list.singled_out else index) == index { 1.0 } else { 0.2 }
 }

@@ -9,6 +9,10 @@ import ../wording
 // The float whose line has the pointer or the focus. The others fade on the chart meanwhile.
 pub var singled_out: Size? = none
 
+pub fn opacity(index: Size) -> F64 {
+  if (@singled_out else index) == index { 1.0 } else { 0.2 }
+}
+
 task show_all {
   restart on game.bay_number
 

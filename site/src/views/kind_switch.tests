@@ -109,5 +109,5 @@ test "the advice in a net survey tells of hauls, and of when a float will report
   tab.type("Hour of the drop", "7")
   expect tab.has_text(css(".advice"), "then every twelve, at hour 1.")
   tab.click("Drop float")
-  expect tab.has_text(css(".advice"), "lower hauls lead towards the nursery")
+  expect tab.has_text(css(".advice"), "Lower hauls lead towards the nursery")
 }

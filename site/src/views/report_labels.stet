@@ -1,0 +1,71 @@
+// Each report's number and haul, laid over the chart at a size that can be read.
+import vectors { vec2 }
+import ../drawing/labels { Label, Room, ring_radius }
+import ../drawing/pen { cell_pixels }
+import ../drawing/plot { float_colors }
+import ../drawing/tags { Form }
+import ../game
+import ../launch
+import ../making/puzzle { Puzzle }
+import ../rules/chart { Spot }
+import ../rules/haul { Haul }
+import ./float_list
+
+// `form` is that of the coves' tags.
+pub view ReportLabels(found: Puzzle, scale: F64, form: Form) {
+  live landmarks = landmark_rooms(found, form)
+  live floats =
+    game.notes.drops.map(drop => Room.around(drop.spot.point(), plot.float_reach(scale)))
+  live laid_out = labels.lay_out(launch.heard, scale, @landmarks + @floats)
+  live lowest = haul.lowest(launch.hauls.flat_map(hauls => hauls))
+
+  // The list of floats tells a screen reader of the hauls.
+  <svg class="labels" viewBox="0 0 960 640" aria-hidden="true">
+    for label in @laid_out key (label.float, label.number) {
+      (from, to) = (label.report * cell_pixels, label.place * cell_pixels)
+      <line
+        x1={from.x}
+        y1={from.y}
+        x2={to.x}
+        y2={to.y}
+        stroke-width={scale}
+        style.stroke={float_colors[label.float]}
+        opacity={float_list.opacity(label.float)}
+      />
+    }
+    for label in @laid_out key (label.float, label.number) {
+      <Badge label={label} scale={scale} is_lowest={@lowest is some(best) and label.haul == best}/>
+    }
+  </svg>
+}
+
+fn landmark_rooms(found: Puzzle, form: Form) -> List<Room> {
+  marks = found.bay.marks()
+  tag_reach = Spot { x: form.across, y: form.down }.point()
+  tags.places(found.sketch.inlets, marks, form).map(tag => Room.around(tag.point(), tag_reach))
+    + marks.map(mark => Room.around(mark.point(), vec2(0.7, 0.7)))
+}
+
+view Badge(label: Label, scale: F64, is_lowest: Bool) {
+  (middle, color) = (label.place * cell_pixels, float_colors[label.float])
+  flag = labels.flag_width(label.haul)
+
+  <g
+    class="report"
+    transform="translate({middle.x} {middle.y}) scale({scale})"
+    opacity={float_list.opacity(label.float)}
+  >
+    if label.haul is some(netted) {
+      <g class="haul" class.nothing={netted == :empty} class.lowest={is_lowest}>
+        <rect y="-8" width={ring_radius + flag - 0.5} height="16" rx="3"/>
+        <text x={ring_radius + flag / 2.0 - 0.5} y="4.3">{flag_text(netted)}</text>
+      </g>
+    }
+    <circle r={ring_radius - 0.75} style.stroke={color}/>
+    <text class="figure" y="4.3" style.fill={color}>"{label.number}"</text>
+  </g>
+}
+
+fn flag_text(netted: Haul) -> Text {
+  if netted is :tide(number) { "T{number}" } else { "–" }
+}
