@@ -1,3 +1,3 @@
 h2 { outline: none }
-ol { display: grid; gap: 0.5rem; padding-inline-start: 1.25rem }
+ol, ul { display: grid; gap: 0.5rem; padding-inline-start: 1.25rem }
 strong { color: var(--glow) }

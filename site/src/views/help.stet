@@ -31,6 +31,32 @@ pub view Help(on.close) {
         "The right cove earns one star, two if you have a float to spare, and three if you have three."
       </li>
     </ol>
+    <h3>"Net surveys"</h3>
+    <p>
+      "That's a cove survey. Until your first drop you can switch to a net survey, and follow the swarm's trail from open water. The first drop fixes the kind."
+    </p>
+    <ul>
+      <li>
+        <strong>"The coves are closed. "</strong>
+        "No float goes in within eight cells of a mark, where the water is hatched. Choose a cove only to name it or rule it out."
+      </li>
+      <li>
+        <strong>"The hour sets the reports. "</strong>
+        "A float reports six hours after its drop, and then every twelve. A drop at hour 0 shows the ebb, one at hour 6 the flood, and the pair a reversing channel."
+      </li>
+      <li>
+        <strong>"Each report has a haul. "</strong>
+        "That's the first tide in which any of the swarm came within three cells of the spot, whenever the float was there. Lower hauls lead towards the nursery."
+      </li>
+      <li>
+        <strong>"Read the flags. "</strong>
+        "A report's number is in a ring, and its haul is on the flag beside it: T and the tide, or a dash for an empty net. The lowest so far is gold."
+      </li>
+      <li>
+        <strong>"Stars are doubled. "</strong>
+        "The right cove earns two, four with a float to spare, and six with three. An answer with no drop counts as a cove survey's."
+      </li>
+    </ul>
     <details>
       <summary>"Keys for the chart"</summary>
       <shortcuts.Sheet commands={keys.commands}/>
