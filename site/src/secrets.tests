@@ -1,10 +1,13 @@
 // Until a cove is named, the page shows neither the currents nor the nursery.
-import test_tabs { BrowserTab, css, wait }
+import test_tabs { BrowserTab, becomes_true, css, wait }
 import ./making/puzzle
 import ./making/shapes { Capsule, direction }
-import ./playing { color_at, colors_at, drop_in, name_cove, open_bay, wait_for_chart }
+import ./playing {
+  color_at, colors_at, drop_at, drop_in, name_cove, open_bay, open_net_survey, wait_for_chart,
+}
 import ./rules/bay { Bay }
 import ./rules/chart { Point, cell_count }
+import ./rules/fixtures { release_at }
 import ./rules/reports { Voyage }
 
 with test_tabs
@@ -92,6 +95,18 @@ test "nothing is drawn over a new chart, and the currents show once a cove is na
   expect tab.count(css("canvas")) == 3
 }
 
+// Where a voyage may have been drawn by some tick.
+fn round_legs(voyage: Voyage, tick: Size) -> List<Capsule> {
+  var drawn = List<Capsule>()
+  for leg in voyage.heard(tick) {
+    for index in 1..leg.route.size {
+      drawn.push(Capsule { from: leg.route[index - 1], to: leg.route[index], radius: 1.6 })
+    }
+  }
+
+  drawn
+}
+
 test "with every float out and an answer pending, only the floats' legs and the aim are drawn" {
   set_time_limit(180s)
   kept = puzzle.find(1).bay
@@ -100,11 +115,7 @@ test "with every float out and an answer pending, only the floats' legs and the 
   for cove in [0, 1, 2, 3, 7].map(index => kept.coves[index]) {
     drop_in(tab, cove.name)
     voyage = Voyage.of(cove.release(), :cove, kept) else panic("it's on land")
-    for leg in voyage.heard(720) {
-      for index in 1..leg.route.size {
-        drawn.push(Capsule { from: leg.route[index - 1], to: leg.route[index], radius: 1.6 })
-      }
-    }
+    drawn.append(round_legs(voyage, 720))
   }
 
   wait(10s)
@@ -119,6 +130,40 @@ test "with every float out and an answer pending, only the floats' legs and the 
   expect bare.size > 1500 and bare.has(kept.coves[kept.nursery].mark.point())
   expect plotted(tab, bare) == 0 and plotted(tab, [aim]) == 1
   expect tab.count(css("canvas")) == 2 and tab.count(css(".nursery, .verdict")) == 0
+}
+
+test "a net survey shows no haul before its report, and nothing else of the swarm's route" {
+  set_time_limit(240s)
+  kept = puzzle.find(7).bay
+  voyage = Voyage.of(release_at(72_000, 40_000, hour: 7), :net, kept) else panic("it's on land")
+  tab = open_net_survey()
+  drop_at(tab, 72.0, 40.0, 7)
+  expect becomes_true(2s, () => tab.count(css(".haul")) == 1)
+
+  // The float itself is in its second tide by now.
+  words = tab.texts(css("main")).join("").replace("Drifting, tide 2", "")
+  later = ["T2", "T3", "tide 2", "tide 3"]
+  expect not later.any(haul => words.contains(haul)) and tab.count(css(".labels *")) == 7
+  expect plotted(tab, voyage.heard(720)[1..].map(leg => leg.end())) == 0
+
+  wait(10s)
+  expect later.all(haul => tab.has_text(css("main"), haul))
+  drawn = round_legs(voyage, 720)
+  bare = lookouts(kept).filter(point => not drawn.any(line => line.distance(point) < 0.0))
+  expect bare.size > 1500 and plotted(tab, bare) == 0
+  expect tab.count(css("canvas")) == 2 and tab.count(css(".labels *")) == 3 * 7
+}
+
+test "in a net survey too, every cove is tagged and spoken of alike" {
+  set_time_limit(120s)
+  tab = open_net_survey()
+  var screens = Set<(Text, List<Text?>)>()
+  for cove in tab.texts(css(".tag")) {
+    tab.click(cove)
+    screens.add((tab.texts(css(".deck, aside")).join("\n").replace(cove, ""), tag_style(tab, cove)))
+  }
+
+  expect screens.size == 1
 }
 
 test "one bay's night never falls on the next, even for a moment" {
