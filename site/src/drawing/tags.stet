@@ -1,14 +1,27 @@
-// Where the coves' tags go, so that they hide neither a mark nor each other.
+// Where the coves' tags go, so that they hide neither a mark nor each other, and keep out of
+// the coves' mouths.
 import vectors { vec2 }
 import ../making/layout { Inlet }
 import ../rules/chart { Point, Spot, cell_count, cell_size, columns, rows }
 
-// A tag has a cove's whole name, or on a small chart just its initial. This is the most room that
-// it takes each way from its middle, in a Spot's units. cove_tags.css keeps it within that.
+// A tag has a cove's whole name, which takes fewer cells on a large chart, or on a small one just
+// its initial. This is the most room that it takes each way from its middle, in a Spot's units.
+// cove_tags.css keeps it within that.
 pub table Form | across: Int | down: Int {
+  slim         | 7500        | 1300
   whole        | 11_000      | 1900
   initial      | 4100        | 4100
 }
+
+// The form that cove_tags.css gives the tags, on a chart that's this many pixels wide.
+pub fn Form.at_width(width: F64) -> Form {
+  if width <= 512.0 { :initial } else if width < 752.0 { :whole } else { :slim }
+}
+
+pub fn Form.reach(self) -> Point { Spot { x: @across, y: @down }.point() }
+
+// A tag that's more cells than this from its mark no longer looks like that cove's.
+const farthest = 11.5
 
 // This is a mark's ring, and a little water round it.
 const mark_room = cell_size
@@ -32,8 +45,12 @@ pub fn places(inlets: [Inlet], marks: [Spot], form: Form) -> List<Spot> {
   }
 
   var placed = List<Spot>()
-  for inlet in inlets {
-    placed.push(nearest_free(behind(inlet), form, marks, placed))
+  for index, inlet in inlets {
+    place = nearest_free(behind(inlet), form, marks, placed, tag => {
+      is_beside(marks[index], marks, tag) and not inlets.any(cove => is_in_mouth(tag, form, cove))
+    })
+
+    placed.push(place)
   }
 
   placed
@@ -45,17 +62,40 @@ fn behind(inlet: Inlet) -> Point {
   inlet.pool.middle + vec2(inlet.heading().x * 4.0, side * (inlet.pool.radius + 2.2))
 }
 
-fn nearest_free(wish: Point, form: Form, marks: [Spot], placed: [Spot]) -> Spot {
+// It gives a place that `suits`, unless none of those is free.
+fn nearest_free(
+  wish: Point,
+  form: Form,
+  marks: [Spot],
+  placed: [Spot],
+  suits: fn(Spot) -> Bool,
+) -> Spot {
   claim is_free(result, form, marks, placed)
 
   best = on_chart(wish, form)
-  if is_free(best, form, marks, placed) { return best }
+  if is_free(best, form, marks, placed) and suits(best) { return best }
 
   List
       .filled_by(cell_count, cell => on_chart(chart.middle_of(cell), form))
       .filter(place => is_free(place, form, marks, placed))
-      .min_by(place => (place.point() - wish).length())
+      .min_by(place => (not suits(place), (place.point() - wish).length()))
     else panic("eight coves can't fill the chart")
+}
+
+fn is_beside(own: Spot, marks: [Spot], tag: Spot) -> Bool {
+  distance = (own.point() - tag.point()).length()
+  distance <= farthest and marks.all(mark => (mark.point() - tag.point()).length() >= distance)
+}
+
+// A mouth is the cove's neck, from the edge of its pool out to the basin.
+fn is_in_mouth(tag: Spot, form: Form, inlet: Inlet) -> Bool {
+  (middle, reach) = (tag.point(), form.reach())
+  inner = inlet.pool.middle - inlet.heading() * inlet.pool.radius
+  [0.0, 0.25, 0.5, 0.75, 1.0].any(share => {
+    away = inner.mix(inlet.neck.from, share) - middle
+    vec2(max(away.x.abs() - reach.x, 0.0), max(away.y.abs() - reach.y, 0.0)).length()
+      < inlet.neck.radius
+  })
 }
 
 // The nearest place at which the whole tag is on the chart.

@@ -6,6 +6,7 @@ import ../drawing/pen { Pen, canvas_height, canvas_width }
 import ../drawing/plot
 import ../drawing/ripples
 import ../drawing/sheet { Light }
+import ../drawing/tags { Form }
 import ../drawing/glow
 import ../night
 import ../rules/bay { Bay }
@@ -22,9 +23,6 @@ import ./float_list
 import ./report_labels { ReportLabels }
 
 const full_width = 960.0
-
-// On a chart that's no wider than this, cove_tags.css shows only initials.
-const narrow_width = 512.0
 
 pub view ChartTable(found: Puzzle) {
   var zoom = Zoom.new()
@@ -56,11 +54,7 @@ pub view ChartTable(found: Puzzle) {
         }
         <Plot kept={found.bay} symbol_size={plot.symbol_size(@scale)}/>
         if not night.has_fallen {
-          <ReportLabels
-            found={found}
-            scale={@scale}
-            form={if @width <= narrow_width { :initial } else { :whole }}
-          />
+          <ReportLabels found={found} scale={@scale} form={Form.at_width(@width)}/>
         }
         <CoveTags found={found}/>
       </div>

@@ -27,6 +27,16 @@
 .tag.night:hover, .tag.night[aria-pressed="true"] { color: #ffb450 }
 .tag.night.nursery { color: #04222a; background: var(--glow); box-shadow: 0 0 1.5rem #5af0e180; opacity: 1 }
 
+/* On a large chart a name takes fewer cells, which leaves it more places to go. */
+@container (min-width: 47rem) {
+  .tag {
+    left: calc(var(--slim-x) * var(--cell));
+    top: calc(var(--slim-y) * var(--cell));
+    max-width: calc(15 * var(--cell));
+    font-size: 1.7cqw;
+  }
+}
+
 /* A small chart has room only for each cove's initial. */
 @container (max-width: 32rem) {
   .tag {

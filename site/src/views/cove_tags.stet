@@ -7,10 +7,12 @@ import ../night
 
 pub view CoveTags(found: Puzzle) {
   live marks = found.bay.marks()
+  live slim_places = tags.places(found.sketch.inlets, @marks, :slim)
   live whole_places = tags.places(found.sketch.inlets, @marks, :whole)
   live initial_places = tags.places(found.sketch.inlets, @marks, :initial)
 
   for index, cove in found.bay.coves key index {
+    slim = @slim_places[index].point()
     (whole, initial) = (@whole_places[index].point(), @initial_places[index].point())
     <button
       class="plain tag"
@@ -19,6 +21,8 @@ pub view CoveTags(found: Puzzle) {
       class.nursery={night.has_fallen and index == found.bay.nursery}
       aria-label={cove.name}
       aria-pressed={(if night.has_fallen { night.compared } else { launch.cove }) == index}
+      style.--slim-x="{slim.x}"
+      style.--slim-y="{slim.y}"
       style.--whole-x="{whole.x}"
       style.--whole-y="{whole.y}"
       style.--initial-x="{initial.x}"

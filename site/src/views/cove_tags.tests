@@ -29,6 +29,30 @@ test "on a phone, every mark of chart 12 can be seen, and every tag tapped" {
   }
 }
 
+test "no tag lies across the way out of a cove of chart 7, in a window of any width" {
+  set_time_limit(180s)
+  inlets = puzzle.find(7).sketch.inlets
+  tab = open_bay("/?bay=7")
+  for width in [1920, 1280, 929, 768, 767, 529, 528, 360, 320] {
+    tab.resize(width, 800)
+    (sheet, boxes) = (tab.bounding_box(css(".chart")), tab.bounding_boxes(css(".tag")))
+    scale = sheet.width / 96.0
+    for inlet in inlets {
+      for cells in 3..=8 {
+        corner = (inlet.pool.middle - inlet.heading() * F64(cells) - 1.0) * scale
+        water = BoundingBox {
+          x: sheet.x + corner.x,
+          y: sheet.y + corner.y,
+          width: 2.0 * scale,
+          height: 2.0 * scale,
+        }
+
+        expect not boxes.any(box => box.overlaps(water))
+      }
+    }
+  }
+}
+
 fn expect_clear_tags(tab: BrowserTab, coves: [Cove]) {
   expect covered(tab, coves) == []
   boxes = tab.bounding_boxes(css(".tag"))
@@ -40,7 +64,7 @@ test "no tag covers a mark or another tag, in a window of any size, by day or by
   number = each(8, 2, 3, 13, 94, 219)
   coves = puzzle.find(number).bay.coves
   tab = open_bay("/?bay={number}")
-  for width in [2560, 1280, 1024, 929, 928, 768, 577, 529, 528, 430, 360, 320] {
+  for width in [2560, 1280, 1024, 929, 928, 768, 767, 577, 529, 528, 430, 360, 320] {
     tab.resize(width, 800)
     expect_clear_tags(tab, coves)
   }

@@ -7,7 +7,6 @@ import ../drawing/tags { Form }
 import ../game
 import ../launch
 import ../making/puzzle { Puzzle }
-import ../rules/chart { Spot }
 import ../rules/haul { Haul }
 import ./float_list
 
@@ -41,8 +40,7 @@ pub view ReportLabels(found: Puzzle, scale: F64, form: Form) {
 
 fn landmark_rooms(found: Puzzle, form: Form) -> List<Room> {
   marks = found.bay.marks()
-  tag_reach = Spot { x: form.across, y: form.down }.point()
-  tags.places(found.sketch.inlets, marks, form).map(tag => Room.around(tag.point(), tag_reach))
+  tags.places(found.sketch.inlets, marks, form).map(tag => Room.around(tag.point(), form.reach()))
     + marks.map(mark => Room.around(mark.point(), vec2(0.7, 0.7)))
 }
 
