@@ -27,6 +27,9 @@ table Band | level: F64 | day: Str  | night: Str {
   tops     | 13.0       | "#cfb97d" | "#0b1016"
 }
 
+// A sounding within this many cells of the compass rose's middle could touch it, or its N.
+const rose_room = 6.2
+
 pub fn draw(pen: Pen, printed: Geography, light: Light, shown: Kind) {
   draw_ground(
     pen,
@@ -34,9 +37,10 @@ pub fn draw(pen: Pen, printed: Geography, light: Light, shown: Kind) {
     light,
     if shown == :net and light == :day { printed.marks } else { [] },
   )
-  if light == :day { draw_soundings(pen, printed.ground, light) }
+  rose = emptiest_corner(printed)
+  if light == :day { draw_soundings(pen, printed.ground, rose, light) }
   draw_graticule(pen, light)
-  draw_compass(pen, emptiest_corner(printed), light)
+  draw_compass(pen, rose, light)
   draw_station(pen, printed, light)
   for mark in printed.marks {
     pen.circle(mark.point(), 6.0)
@@ -80,18 +84,14 @@ fn draw_closed_water(pen: Pen, marks: [Spot], light: Light) {
 fn box(from: Point, to: Point) -> List<Point> { [from, vec2(to.x, from.y), to, vec2(from.x, to.y)] }
 
 // The remainders nudge the figures off their grid, as on a chart that was sounded by hand.
-fn draw_soundings(pen: Pen, ground: Terrain, light: Light) {
+fn draw_soundings(pen: Pen, ground: Terrain, rose: Point, light: Light) {
   for down in 3..rows - 4 by 6 {
     for across in 3..columns - 6 by 7 {
       (column, row) = (across + (down * 7 + across) % 5, down + (across * 5) % 3)
       depth = -ground.height(column, row) * 1.8
-      if depth < 4.0 { continue }
-      pen.write(
-        depth.to_fixed(0),
-        vec2(F64(column), F64(row)),
-        "italic 9px Georgia, serif",
-        light.faint,
-      )
+      place = vec2(F64(column), F64(row))
+      if depth < 4.0 or (place - rose).length() < rose_room { continue }
+      pen.write(depth.to_fixed(0), place, "italic 9px Georgia, serif", light.faint)
     }
   }
 }

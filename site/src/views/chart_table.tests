@@ -1,4 +1,5 @@
 import test_tabs { BrowserTab, css, wait }
+import vectors { vec2 }
 import ../making/puzzle
 import ../playing { click_chart, color_at, colors_at, name_cove, open_bay, reload }
 import ../rules/chart { cell_count }
@@ -19,6 +20,21 @@ test "the chart is blue wherever the swarm goes, and buff on an island" {
 
   island = color_at(tab, ".sheet-day", 28.0, 30.0)
   expect island.r > island.g
+}
+
+// Chart 7's rose is on the sea, in the top left corner. It had a sounding at (4, 9).
+test "the compass rose covers no sounding" {
+  set_time_limit(120s)
+  tab = open_bay("/?bay=7")
+  is_sounded = [vec2(4.0, 9.0), vec2(6.0, 15.0)].map(place => {
+    near =
+      List.filled_by(400, index => place + vec2(F64(index % 20 - 10), F64(index / 20 - 10)) * 0.05)
+
+    // The figures are bluer than the rose's ink, and darker than any water.
+    colors_at(tab, ".sheet-day", near).any(color => color.r < 170 and color.b - color.r > 35)
+  })
+
+  expect is_sounded == [false, true]
 }
 
 test "a net survey's chart shades the water within eight cells of each mark, and no other" {
