@@ -125,6 +125,13 @@ fn paint_day(pen: Pen) {
 fn paint_night(pen: Pen, kept: Bay) {
   ripples.draw(pen, kept.waters, night.tick)
   glow.draw_alarm(pen, kept, night.tick)
+  if night.compared is some(cove) and cove != kept.nursery {
+    glow.draw_swarm(pen, kept.trials[cove], :amber, night.tick)
+  }
+
+  glow.draw_swarm(pen, kept.swarm, :teal, night.tick)
+
+  // The floats come last, so that no jellyfish can hide one.
   for index, float in game.floats {
     voyage = float else continue
     pen.faded(
@@ -132,10 +139,4 @@ fn paint_night(pen: Pen, kept: Bay) {
       () => glow.draw_true_voyage(pen, voyage.track, index, night.tick),
     )
   }
-
-  if night.compared is some(cove) and cove != kept.nursery {
-    glow.draw_swarm(pen, kept.trials[cove], :amber, night.tick)
-  }
-
-  glow.draw_swarm(pen, kept.swarm, :teal, night.tick)
 }

@@ -58,3 +58,19 @@ test "at night a float shows where it really is, and the log marks the hour" {
   expect (color.r, color.g, color.b) == (0xd1, 0x43, 0x1d)
   expect ["x", "y"].map(name => tab.attribute(css(".now"), name) else "") == ["172", "52"]
 }
+
+test "at night a float can be seen in the thick of the swarm, or of a trial" {
+  set_time_limit(180s)
+  kept = puzzle.find(1).bay
+  cove = kept.coves[each(kept.nursery, 6)]
+  track = kept.float_track(cove.release()) else panic("it's on land")
+  tab = open_bay()
+  drop_in(tab, cove.name)
+  name_cove(tab, cove.name)
+  for step in [0, 30, 90] {
+    tab.type("Time", "{track.release.tick() + step}")
+    point = track.path[step].point()
+    color = color_at(tab, ".plot", point.x + 0.7, point.y)
+    expect (color.r, color.g, color.b) == (0xd1, 0x43, 0x1d)
+  }
+}
