@@ -64,9 +64,8 @@ pub fn news_text(news: News) -> Text {
   }
 }
 
-pub fn hauls_text(hauls: [Haul]) -> Text {
-  words = hauls.map(haul => if haul is :tide(number) { "tide {number}" } else { "empty" })
-  "Hauls: {words.join(", ")}"
+pub fn haul_text(haul: Haul) -> Text {
+  if haul is :tide(number) { "tide {number}" } else { "empty" }
 }
 
 // How an arrival compares with the clog.

@@ -4,6 +4,7 @@ li, .spares { display: flex; align-items: center; gap: 0.5rem; margin: 0; line-h
 li div { display: grid; flex: 1 }
 small { color: var(--muted-foreground) }
 .hauls { color: var(--glow) }
+.hauls span { white-space: nowrap }
 .spares { gap: 0.25rem }
 
 .buoy {

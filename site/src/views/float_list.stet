@@ -2,6 +2,7 @@
 import ../drawing/plot { float_colors }
 import ../launch
 import ../rules/bay { Bay }
+import ../rules/haul { Haul }
 import ../rules/survey { float_count }
 import ../game
 import ../wording
@@ -37,7 +38,7 @@ pub view FloatList(kept: Bay) {
               <span class="from">{wording.drop_text(game.notes.drops[index], kept.coves)}</span>
               <small class="news">{wording.news_text(heard)}</small>
               if not launch.hauls[index].is_empty() {
-                <small class="hauls">{wording.hauls_text(launch.hauls[index])}</small>
+                <Hauls hauls={launch.hauls[index]}/>
               }
             } else {
               <span class="from">"Aground"</span>
@@ -59,6 +60,15 @@ pub view FloatList(kept: Bay) {
       </p>
     }
   </section>
+}
+
+view Hauls(hauls: [Haul]) {
+  <small class="hauls">
+    for index, haul in hauls key index {
+      if index == 0 { "Hauls: " } else { ", " }
+      <span>{wording.haul_text(haul)}</span>
+    }
+  </small>
 }
 
 view Buoy(index: Size) {

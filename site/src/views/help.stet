@@ -50,7 +50,7 @@ pub view Help(on.close) {
       </li>
       <li>
         <strong>"Read the flags. "</strong>
-        "A report's number is in a ring, and its haul is on the flag beside it: T and the tide, or a dash for an empty net. The lowest so far is gold."
+        "A report's number is in a ring, and its haul is on the flag beside it: T and the tide, or a dash for an empty net. The lowest so far is gold. A crowded ring moves aside, on a line from its spot, until you zoom in."
       </li>
       <li>
         <strong>"Stars are doubled. "</strong>
