@@ -7,6 +7,8 @@ import ./kind { Kind }
 import ./survey { CoveIndex, Refusal, Survey, most_stars }
 
 pub type BayNumber = Int where 1 <= it <= 999_999_999
+
+// Only a net survey can earn more than three.
 type Stars = Int where 0 <= it <= 6
 
 // `stamp` is that of the bay that was surveyed. The first releases saved none. A survey that can
