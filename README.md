@@ -28,6 +28,19 @@ It's written in Stet, whose pages are experimental, and it has been tried only i
 
 On the chart a report's number is in a ring, and its haul is on a flag beside it: T and the tide, or a dash for an empty net. The lowest so far is gold, and so is any that ties with it.
 
+## Night drops
+
+- **A spare float can be dropped at night,** by pointer or keys, as by day. It's refused for the same reasons, and a net survey's closed water stays hatched while a float is left.
+- **It costs no stars.** The stars and the verdict count the floats that were spare when you named the cove. An answer with no drop stays a cove survey's, and so its night drops are too.
+- **Nightfall takes the aim away.** Choosing a cove, by its tag or its mark, then shows its trial. In a cove survey it also aims at the mark, at that cove's hour.
+- **A drop plays the night from its start,** with the whole chart in view, in the tab that made it. The list and the log tell of the float at the day's pace, which is ahead of the night's clock, and pausing doesn't hold them up.
+- **While a float is left, the chart shrinks to make room for the deck,** in a window that has the log beside it. With none left the deck goes, and neither a click on the chart nor its keys aim.
+
+## Crowded floats and reports
+
+- **By day, a float that would overlap an earlier one is drawn beside it,** on a line from its spot. At night each is drawn where it really is.
+- **Consecutive reports of one float share a label,** such as "2–10", if each one's own label would meet the next one's, and they have the same haul or none. So more of them share on a small chart, until you zoom in. A shared label is on a line from its first report, and each report keeps its dot.
+
 ## The rules, and what's proved
 
 - **Floats and jellyfish ride exactly the same currents.** It's proved that every track, whether of a float, the swarm or a trial, is what one function makes of its starting place and hour. A float that starts with one of the swarm stays with it to the end, and a track ends just when it reaches the intake, the chart's edge or the end of the tenth tide. That each step follows the currents accurately is only tested, and the fastest water carries things at most a cell each way in a step.
@@ -43,7 +56,7 @@ On the chart a report's number is in a ring, and its haul is on a flag beside it
 - **A haul comes with its report, and never before.** The compiler checks that a haul is worked out only for a float's reports. The page can get one only by asking what has been heard by some time, and it's proved that this gives no report that isn't yet due. That the page asks with its clock's time, and picks the lowest from just those hauls, is only tested.
 - **A survey keeps the kind of its first drop.** It's proved that a drop gives the survey the kind that it was aimed under, that nothing but a redrawing changes that, and that a survey with no drop counts as a cove survey. Which kind a fresh chart shows, and that a tab follows another, are only tested.
 - **A net survey never holds a drop in closed water.** It's proved that none is taken within eight cells of a mark, and that whatever was saved, a net survey that has one is never given out for that bay. The hatching on the chart is only tested.
-- **Each drop uses exactly one float.** It's proved that a drop takes one of its own bay's five floats, is recorded with its spot and hour, and changes no other bay. It's refused just when it's on land, the intake would catch it at once, no float is left, a cove has been named, the survey is of another bay or the other kind, or the water is closed, and then it takes none. Nothing else that's done to a survey spends a float. That one click makes one drop, where it was aimed, and that a reload or a second tab gives none back, are only tested. So is that the arrow keys cross the intake's ring, and that a float which was saved inside it stays spent and listed.
+- **Each drop uses exactly one float.** It's proved that a drop takes one of its own bay's five floats, is recorded with its spot and hour, and changes no other bay. It's refused just when it's on land, the intake would catch it at once, no float is left, the survey is of another bay or the other kind, or the water is closed, and then it takes none. Nothing else that's done to a survey spends a float. That one click makes one drop, where it was aimed, and that a reload or a second tab gives none back, are only tested. So is that the arrow keys cross the intake's ring, and that a float which was saved inside it stays spent and listed.
 - **The first answer stands.** It's proved that the page names a cove only after you confirm, that nothing but a redrawing alters a survey's answer or its stars, and that naming or ruling out a cove changes no other bay. Only a right answer earns stars: one, two with a float to spare, and three with three, or twice that in a net survey. That the page passes on the bay and cove that you chose, and shows the total, is only tested.
 - **A survey that remembers its bay is never shown over another.** It's proved that a drop, a ruling out or an answer records its bay's *stamp*, and that the survey is then given out or added to only for that stamp. The stamp is a hash of the water, the landmarks, the nursery and where the trials end up. That another bay gets another stamp, and that the page asks for the bay that it shows, are only tested.
 - **A redrawn chart starts afresh, and its stars stay.** It's proved that no change to a survey lowers the total, and that only a redrawing gives a float back or takes an answer away. It's proved that only a survey of another bay is redrawn, and that this leaves five floats, no answer, nothing ruled out, the new stamp, the same total and every other chart as it was. That the page does so as the chart opens, says so, and doesn't repeat it after a reload or in another tab, is only tested.
