@@ -164,16 +164,17 @@ test "each drop uses a float, even while the browser can't save" {
   expect stock(tab) == "1 float left" and tab.count(css(".news")) == 4
 }
 
-test "a tab that missed another's answer can't drop a float, or answer again" {
+test "a tab that missed another's answer can't answer again, and its drop is a night drop" {
   set_time_limit(120s)
   notes = `{"floats_left":5,"drops":[],"ruled_out":[],"answer":5}`
   tab = open_bay()
   tab.store(:local, "career", `{"visits":[[1,{"notes":` + notes + `,"stars":0}]]}`, is_heard: false)
-  if each(true, false) { drop_in(tab, "Echo Cove") } else { name_cove(tab, "Echo Cove") }
+  drops = each(1, 0)
+  if drops == 1 { drop_in(tab, "Echo Cove") } else { name_cove(tab, "Echo Cove") }
   tab.reload()
   wait_for_chart(tab)
   expect tab.has_text(css(".verdict"), "You named Flint Pool")
-  expect tab.count(css(".news")) == 0 and tab.texts(css(".total")) == ["0"]
+  expect tab.count(css(".news")) == drops and tab.texts(css(".total")) == ["0"]
 }
 
 test "nothing panics under random clicks" {

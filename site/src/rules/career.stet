@@ -127,7 +127,7 @@ pub fn Career.drop_float(
   waters: Waters,
 ) {
   spec was = (old self).notes(number)
-  spec is_open = (old self).is_of(number, shown) and was.answer is none and was.floats_left > 0
+  spec is_open = (old self).is_of(number, shown) and was.floats_left > 0
   claim succeeds
     == (is_open and was.allows(drop, aimed, shown.marks) and survey.is_worth_a_float(drop, waters))
   claim if succeeds { @notes(number).kind == aimed }

@@ -109,3 +109,16 @@ test "a save is damaged if it has a net survey with no drop, or a cove survey wi
   expect json.try_decode<Career>(saved.replace(`"stars":3`, `"stars":4`)) is none
   expect json.try_decode<Career>(saved.replace(`"cove"`, `"net"`)) is none
 }
+
+test "an answer that was saved before there were night drops keeps its stars through them" {
+  drop = json.encode(release_at(20_000, 500))
+  notes = `{"floats_left":3,"drops":[` + "{drop},{drop}" + `],"ruled_out":[],"answer":4}`
+  var career = json.decode<Career>(`{"visits":[[1,{"notes":` + notes + `,"stars":3}]]}`)
+  for _ in 0..3 {
+    drop_one(edit career, 1, first)
+    career = json.decode<Career>(json.encode(career))
+    expect career.stars() == 3 and career.notes_on(1, first) is some(found) and found.stars(4) == 3
+  }
+
+  expect drop_one(edit career, 1, first) fails Refusal.no_spares
+}

@@ -16,42 +16,55 @@ pub table Refusal | message: Str {
   near_cove       | "The coves are closed in a net survey. Drop the float over eight cells from every mark."
   other_kind      | "Another tab has made this the other kind of survey. Aim the float again."
   no_floats       | "All your floats are out. It's time to name a cove."
-  closed          | "You've already named a cove in this bay."
+  no_spares       | "All your floats are out."
   other_bay       | "Another tab has drawn this chart differently. Reload the page to go on."
 }
 
+// The last `night_drops` of the drops were made after the answer.
 pub type Survey {
   pub readonly floats_left: Size,
   pub readonly drops: List<Release>,
   pub readonly ruled_out: List<CoveIndex>,
   pub readonly answer: CoveIndex?,
   pub readonly kind: Kind = :cove,
+  night_drops: Size = 0,
 }
   // Every float is either on deck or in the water.
   claim @floats_left + @drops.size == float_count
-  // Only a drop makes a net survey, so an answer that's given with none is a cove survey's.
-  claim if @drops.is_empty() { @kind == :cove }
+  claim @night_drops <= @drops.size and (@night_drops == 0 or @answer is not none)
+  // Only a drop by day makes a net survey, so an answer that's given with none is a cove survey's.
+  claim if @drops.size == @night_drops { @kind == :cove }
   claim every method { @follows(old self) }
 
 pub Survey is Json
 
 // No drop has been taken back or altered, and the kind is still that of the first. If a cove had
-// been named, that answer stands, and nothing has been dropped since.
+// been named, that answer stands, with the kind and the spare floats that it was given with.
 pub spec fn Survey.follows(self, earlier: Survey) -> Bool {
   if not earlier.drops.is_empty() and @kind != earlier.kind { return false }
-
-  if earlier.answer is none {
-    @drops.size >= earlier.drops.size and @drops[..earlier.drops.size] == earlier.drops
-  } else {
-    @drops == earlier.drops and @answer == earlier.answer
+  if @drops.size < earlier.drops.size or @drops[..earlier.drops.size] != earlier.drops {
+    return false
   }
+
+  earlier.answer is none
+    or (@answer == earlier.answer and @kind == earlier.kind and @spared() == earlier.spared())
 }
 
 pub fn Survey.new() -> Survey {
   claim result.floats_left == 5 and result.ruled_out.is_empty() and result.answer is none
 
-  Survey { floats_left: float_count, drops: [], ruled_out: [], answer: none, kind: :cove }
+  Survey {
+    floats_left: float_count,
+    drops: [],
+    ruled_out: [],
+    answer: none,
+    kind: :cove,
+    night_drops: 0,
+  }
 }
+
+// The floats that weren't used by day. Dropping them at night doesn't change it.
+pub fn Survey.spared(self) -> Int { @floats_left + @night_drops }
 
 // The kind that this survey has to be, once it has a drop or an answer.
 pub fn Survey.fixed_kind(self) -> Kind? {
@@ -73,17 +86,18 @@ pub spec fn is_worth_a_float(drop: Release, waters: Waters) -> Bool {
     and (waters.drift(drop).fate != :caught or waters.drift(drop).path.size > 1)
 }
 
-// A drop that's aimed under this kind is of the survey's own, or is its first, and is in open
-// water.
+// A drop that's aimed under this kind is of the survey's own, or is the one that fixes it, and is
+// in open water.
 pub spec fn Survey.allows(self, drop: Release, aimed: Kind, marks: [Spot]) -> Bool {
-  (@drops.is_empty() or @kind == aimed) and not aimed.closes(drop.spot, marks)
+  ((@drops.is_empty() and @answer is none) or @kind == aimed) and not aimed.closes(drop.spot, marks)
 }
 
 // A drop uses exactly one float, and one that's refused uses none.
 pub fn Survey.drop_float(edit self, drop: Release, aimed: Kind, waters: Waters, marks: [Spot]) {
-  spec is_open = old @answer is none and old @floats_left > 0
   claim succeeds
-    == (is_open and (old self).allows(drop, aimed, marks) and is_worth_a_float(drop, waters))
+    == (old @floats_left > 0
+      and (old self).allows(drop, aimed, marks)
+      and is_worth_a_float(drop, waters))
   claim if succeeds {
     @floats_left == old @floats_left - 1 and @drops == old @drops + [drop] and @kind == aimed
   }
@@ -92,8 +106,13 @@ pub fn Survey.drop_float(edit self, drop: Release, aimed: Kind, waters: Waters, 
   claim if fails { identical(self, old self) }
   claim @answer == old @answer and @ruled_out == old @ruled_out
 
-  if @answer is not none { fail Refusal.closed }
-  if @floats_left == 0 { fail Refusal.no_floats }
+  // A drop at night costs no stars.
+  claim every nursery: Size { @stars(nursery) == (old self).stars(nursery) }
+
+  if @floats_left == 0 {
+    fail if @answer is none { Refusal.no_floats } else { Refusal.no_spares }
+  }
+
   if (@fixed_kind() else aimed) != aimed { fail Refusal.other_kind }
   if not waters.chart.is_water(drop.spot) { fail Refusal.on_land }
   if waters.is_at_intake(drop.spot) { fail Refusal.at_intake }
@@ -101,6 +120,7 @@ pub fn Survey.drop_float(edit self, drop: Release, aimed: Kind, waters: Waters, 
   @kind = aimed
   @floats_left -= 1
   @drops.push(drop)
+  if @answer is not none { @night_drops += 1 }
 }
 
 pub fn Survey.is_ruled_out(self, cove: Size) -> Bool { @ruled_out.any(other => other == cove) }
@@ -122,6 +142,7 @@ pub fn Survey.toggle_ruled_out(edit self, cove: CoveIndex) {
 // Only the first answer counts.
 pub fn Survey.name_nursery(edit self, cove: CoveIndex) {
   claim identical(self, Survey { ..old self, answer: some((old @answer) else cove) })
+  claim if old @answer is none { @spared() == @floats_left }
 
   if @answer is none { @answer = cove }
 }
@@ -129,16 +150,16 @@ pub fn Survey.name_nursery(edit self, cove: CoveIndex) {
 pub fn most_stars(played: Kind) -> Int { 3 * played.star_factor }
 
 pub fn Survey.stars(self, nursery: Size) -> Int {
-  spec earned = if @floats_left >= 3 { 3 } else if @floats_left >= 1 { 2 } else { 1 }
+  spec earned = if @spared() >= 3 { 3 } else if @spared() >= 1 { 2 } else { 1 }
   claim 0 <= result <= most_stars(@kind) and (result > 0) == (@answer == nursery)
   claim if @answer == nursery {
     result == (if @kind == :net { 2 * earned } else { earned })
   }
 
-  stars_for(@answer == nursery, @floats_left) * @kind.star_factor
+  stars_for(@answer == nursery, @spared()) * @kind.star_factor
 }
 
-table stars_for(is_right: Bool, floats_left: Size) -> Int {
+table stars_for(is_right: Bool, spared: Size) -> Int {
   false | _     => 0
   true  | 0     => 1
   true  | 1..=2 => 2

@@ -34,12 +34,17 @@ test "a drop on the very rim of the intake's ring costs nothing, and the next sp
   expect survey.floats_left == 4
 }
 
-test "naming a cove ends the survey" {
+test "the first answer stands, and leaves the floats to be dropped" {
   var survey = Survey()
   survey.name_nursery(2)
   survey.name_nursery(3)
   expect survey.answer == 2
-  expect survey.drop_float(release_at(20_000, 500), :cove, waters, []) fails Refusal.closed
+  for _ in 0..5 {
+    survey.drop_float(release_at(20_000, 500), :cove, waters, [])
+  }
+
+  expect survey.answer == 2 and survey.floats_left == 0 and survey.drops.size == 5
+  expect survey.drop_float(release_at(20_000, 500), :cove, waters, []) fails Refusal.no_spares
 }
 
 test "a cove can be ruled out and put back" {
@@ -107,5 +112,49 @@ test "a net survey's stars are doubled, unless it had no drop" {
 
     survey.name_nursery(2)
     expect survey.stars(2) == stars and survey.stars(3) == 0
+  }
+}
+
+test "night drops leave the stars as they were, even once they've been saved" {
+  (played, by_day) = (each(Kind.cove, Kind.net), each(1..=4))
+  var survey = Survey()
+  for _ in 0..by_day {
+    survey.drop_float(release_at(20_000, 500), played, waters, marks)
+  }
+
+  survey.name_nursery(2)
+  earned = survey.stars(2)
+  for _ in by_day..5 {
+    survey.drop_float(release_at(20_000, 500), played, waters, marks)
+    survey = json.decode<Survey>(json.encode(survey))
+    expect survey.stars(2) == earned and survey.spared() == 5 - by_day
+  }
+}
+
+test "an answer with no drop stays a cove survey's at night" {
+  var survey = Survey()
+  survey.name_nursery(2)
+  expect survey.drop_float(release_at(20_000, 500), :net, waters, marks) fails Refusal.other_kind
+  survey.drop_float(release_at(20_000, 500), :cove, waters, marks)
+  expect survey.kind == :cove and survey.stars(2) == 3
+}
+
+test "land, the intake's ring and closed water are refused at night too" {
+  var survey = Survey()
+  survey.drop_float(release_at(20_000, 500), :net, waters, marks)
+  survey.name_nursery(2)
+  expect survey.drop_float(release_at(9_999, 500), :net, waters, marks) fails Refusal.on_land
+  expect survey.drop_float(release_at(61_000, 30_000), :net, waters, marks) fails Refusal.at_intake
+  expect survey.drop_float(release_at(12_000, 42_000), :net, waters, marks) fails Refusal.near_cove
+  expect survey.floats_left == 4
+}
+
+test "a save can't have more night drops than drops, or any before its answer" {
+  var survey = after_drops(2)
+  if each(true, false) { survey.name_nursery(2) }
+  for count in 0..=3 {
+    saved = json.encode(survey).replace(`"night_drops":0`, `"night_drops":` + "{count}")
+    is_lawful = count == 0 or (count <= 2 and survey.answer is not none)
+    expect (json.try_decode<Survey>(saved) is not none) == is_lawful
   }
 }

@@ -28,7 +28,7 @@ pub view Verdict(kept: Bay, answer: Size) {
     </header>
     <p>
       if answer == kept.nursery {
-        "You traced the swarm with {game.notes.floats_left.with_noun("float", "floats")} to spare."
+        "You traced the swarm with {game.notes.spared().with_noun("float", "floats")} to spare."
       } else {
         "You named {kept.coves[answer].name}, where {kept.on_time(answer)} of {kept.trials[answer].size} trial jellyfish fit the log."
       }
@@ -37,7 +37,7 @@ pub view Verdict(kept: Bay, answer: Size) {
       <p class="why muted">
         "A net survey doubles the stars: two for the right cove, four with a float to spare, and six with three."
       </p>
-    } else if answer == kept.nursery and game.notes.drops.is_empty() {
+    } else if answer == kept.nursery and game.notes.spared() == survey.float_count {
       <p class="why muted">"With no float dropped, this counts as a cove survey."</p>
     }
     <div class="row">
