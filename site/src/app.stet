@@ -86,7 +86,8 @@ view Desk(found: Puzzle) {
   <main>
     <div class="table">
       <ChartTable found={found}/>
-      if night.has_fallen { <Player kept={found.bay}/> } else { <Deck kept={found.bay}/> }
+      if night.has_fallen { <Player kept={found.bay}/> }
+      if launch.can_aim { <Deck kept={found.bay}/> }
     </div>
     <aside>
       match game.notes.answer {

@@ -1,6 +1,7 @@
 // Where and when the next float will go in, and the wait for its reports.
 import widgets/toasts
 import ./game
+import ./night
 import ./rules/chart { Point, Spot }
 import ./rules/drift { Release }
 import ./rules/haul { Haul }
@@ -22,6 +23,9 @@ const all_heard = F64(last_tick + ticks_per_tide)
 // Another tab may fix the other kind before the drop, so an aim remembers the one that it was
 // under.
 data Aim { spot: Spot, under: Kind }
+
+// Once the last float has gone, the night is only for watching.
+pub live can_aim = not night.has_fallen or game.notes.floats_left > 0
 
 var aim: Aim? = none
 pub live target: Spot? = @aim?.spot
@@ -57,6 +61,13 @@ task start_afresh {
   (@aim, @hour, @cove, @newest_tick) = (none, 0, none, all_heard)
 }
 
+// Choosing a cove to name it aims at its mark, which isn't a drop that the player means to make.
+task put_aim_away {
+  restart on night.has_fallen, @can_aim
+
+  (@aim, @cove) = (none, none)
+}
+
 pub fn tick_of(index: Size) -> F64 {
   if index == game.floats.size - 1 { @newest_tick } else { all_heard }
 }
@@ -76,7 +87,8 @@ pub fn switch_to(choice: Kind) {
 pub fn choose_cove(index: Size) {
   found = game.current else return
   (@cove, @aim) = (index, none)
-  if game.shown_kind == :net { return }
+  if night.has_fallen { night.compare_with(index) }
+  if game.shown_kind == :net or not @can_aim { return }
 
   set_target(found.bay.coves[index].mark)
   @hour = found.bay.coves[index].hour
@@ -84,7 +96,7 @@ pub fn choose_cove(index: Size) {
 
 pub fn aim_at(point: Point) {
   found = game.current else return
-  if game.notes.answer is not none { return }
+  if not @can_aim { return }
 
   spot = Spot.near(point)
   if found.bay.coves.find_where(near => near.mark.is_within(snap_distance, spot)) is some(index) {
@@ -120,6 +132,7 @@ pub fn drop_float() {
 
   @aim = none
   listen(drop)
+  if night.has_fallen { night.begin_again() }
 }
 
 action listen(drop: Release) {

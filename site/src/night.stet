@@ -12,6 +12,9 @@ pub live has_fallen = game.current is not none and game.notes.answer is not none
 pub var tick = 0.0
 pub var is_playing = true
 
+// How many times a drop has begun the night again. Each brings the whole chart into view.
+pub var restarts = 0
+
 // The cove whose trial release is shown beside the swarm. At first it's the one that was named.
 var picked: Size? = none
 pub live compared: Size? = if @picked is none { game.notes.answer } else { @picked }
@@ -42,6 +45,8 @@ pub fn compare_with(cove: Size) {
   @tick = 0.0
   @is_playing = true
 }
+
+pub fn begin_again() { (@tick, @is_playing, @restarts) = (0.0, true, @restarts + 1) }
 
 task play {
   run while @has_fallen and @is_playing

@@ -11,12 +11,18 @@ import ./rules/tide { TideTime }
 pub fn advice(notes: Survey, shown: Kind, planned: Release?, chosen: Cove?, kept: Bay) -> Text {
   if notes.floats_left == 0 { return "All your floats are out. Choose a cove and name it." }
   if planned is some(drop) { return advice_on_drop(drop, notes, shown, kept) }
+  if notes.answer is not none { return advice_by_night(shown) }
   if shown == :net { return advice_on_nets(notes, chosen) }
   if notes.drops.is_empty() {
     return "You're the harbor biologist, and one of these coves is the nursery. Choose a cove, or any spot of water, to aim your first float."
   }
 
   "A float reports at each high water, and the dotted line only joins its reports. Aim another, or name a cove."
+}
+
+fn advice_by_night(shown: Kind) -> Text {
+  place = if shown == :net { "water outside the hatching" } else { "a cove, or any spot of water" }
+  "Try a drop that you didn't make: choose {place}. It costs no stars."
 }
 
 fn advice_on_nets(notes: Survey, chosen: Cove?) -> Text {

@@ -4,6 +4,7 @@ import ../rules/chart { Point }
 import ../rules/reports { Leg, Voyage }
 import ../rules/tide { last_tick }
 import ./pen { Pen }
+import ./sheet { Light }
 
 pub const float_colors: List<Literal> = ["#d1431d", "#1f66d0", "#17824a", "#8543c9", "#a36400"]
 
@@ -77,11 +78,11 @@ fn diamond(at: Point, size: F64) -> List<Point> {
 }
 
 // It's enlarged too, or a label would hide it.
-pub fn draw_target(pen: Pen, at: Point) {
+pub fn draw_target(pen: Pen, at: Point, light: Light) {
   pen.placed(at, pen.symbol_size, 0.0, () => {
     pen.disc(origin, 15.0, "#ffd16688")
     pen.circle(origin, 15.0)
     for tip in diamond(origin, 2.2) { pen.line([tip * 0.45, tip]) }
-    pen.stroke("#12263a", 2.0)
+    pen.stroke(if light == :day { "#12263a" } else { "#ffd166" }, 2.0)
   })
 }

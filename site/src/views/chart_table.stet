@@ -35,6 +35,7 @@ pub view ChartTable(found: Puzzle) {
 
   task show_whole_night {
     run while night.has_fallen
+    restart on night.restarts
 
     @zoom = Zoom.new()
     Window.scroll_into_view("chart-table")
@@ -97,7 +98,7 @@ view Plot(kept: Bay, symbol_size: F64) {
     tabindex="0"
     aria-label="The chart of the bay, with the reports of {game.floats.size.with_noun("float", "floats")}"
     on.mount={@canvas = element}
-    on.keydown={if not night.has_fallen { keys.press(event) }}
+    on.keydown={if launch.can_aim { keys.press(event) }}
     on.click={launch.aim_at(
       vec2(event.x / event.width * F64(columns), event.y / event.height * F64(rows))
     )}
@@ -119,7 +120,7 @@ fn paint_day(pen: Pen) {
     )
   }
 
-  if launch.target is some(spot) { plot.draw_target(pen, spot.point()) }
+  if launch.target is some(spot) { plot.draw_target(pen, spot.point(), :day) }
 }
 
 fn paint_night(pen: Pen, kept: Bay) {
@@ -139,4 +140,6 @@ fn paint_night(pen: Pen, kept: Bay) {
       () => glow.draw_true_voyage(pen, voyage.track, index, night.tick),
     )
   }
+
+  if launch.target is some(spot) { plot.draw_target(pen, spot.point(), :night) }
 }

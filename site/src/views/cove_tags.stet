@@ -27,9 +27,7 @@ pub view CoveTags(found: Puzzle) {
       style.--whole-y="{whole.y}"
       style.--initial-x="{initial.x}"
       style.--initial-y="{initial.y}"
-      on.click={
-        if night.has_fallen { night.compare_with(index) } else { launch.choose_cove(index) }
-      }
+      on.click={launch.choose_cove(index)}
     >
       {cove.name.first_bytes(1)}<span>{cove.name[1..]}</span>
     </button>

@@ -4,7 +4,7 @@ import ../playing { drop_at, drop_in, name_cove, open_bay, open_net_survey, relo
 
 with test_tabs
 
-test "the right cove wins stars for spare floats, and ends the drops" {
+test "the right cove wins stars for spare floats, and ends the naming" {
   set_time_limit(120s)
   tab = open_bay()
   for cove in ["Abbot Hole", "Flint Pool", "Echo Cove"] { drop_in(tab, cove) }
@@ -12,7 +12,7 @@ test "the right cove wins stars for spare floats, and ends the drops" {
   expect tab.is_visible("Yes, it's Echo Cove!")
   expect tab.is_visible("You traced the swarm with 2 floats to spare.")
   expect tab.attribute(css(".stars"), "aria-label") == "2 of 3 stars"
-  expect not tab.is_visible("Drop float") and not tab.is_visible("This is the nursery")
+  expect tab.is_disabled("Drop float") and not tab.is_visible("This is the nursery")
 }
 
 test "the wrong cove wins nothing, and the trials show why" {

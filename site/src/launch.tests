@@ -1,0 +1,177 @@
+// Drops at night, on chart 7.
+import test_tabs { BrowserTab, css, wait }
+import ./making/puzzle
+import ./playing {
+  click_chart, color_at, drop_at, drop_in, name_cove, open_bay, open_net_survey, reload, stock,
+  tab_to, total,
+}
+
+with test_tabs
+
+// Opens chart 7, drops from each of these marks, and names the last.
+fn night_after(coves: [Str]) -> BrowserTab {
+  tab = open_bay("/?bay=7")
+  for cove in coves { drop_in(tab, cove) }
+  name_cove(tab, coves[coves.size - 1])
+  tab
+}
+
+fn toasts(tab: BrowserTab) -> List<Text> { tab.texts(css(".toast")) }
+
+fn clock(tab: BrowserTab) -> Text { tab.texts(css(".clock")).join("") }
+
+test "a drop from the nursery's mark at night plays from the start, fits the log and is saved" {
+  set_time_limit(180s)
+  tab = night_after(["Ember Cove"])
+  expect tab.is_disabled("Drop float") and tab.has_text(css(".advice"), "It costs no stars")
+  tab.click("Gorse Hole")
+  expect tab.value("Hour of the drop") == "3"
+  tab.type("Time", "300")
+  sight = color_at(tab, ".plot", 35.432 + 1.9, 53.443)
+  expect (sight.r, sight.g, sight.b) == (0xff, 0xd1, 0x66)
+
+  tab.click("Drop float")
+  expect clock(tab) == "Tide 1, hour 0, high water" and tab.is_visible("Pause")
+  expect tab.texts(css(".news"))[1] == "Drifting, tide 1…"
+  wait(4s)
+  expect clock(tab).starts_with("Tide 2")
+  for _ in 0..2 {
+    expect tab.texts(css(".from")) == ["Ember Cove, hour 2", "Gorse Hole, hour 3"]
+    expect tab.texts(css(".news"))[1] == "Intake in tide 4, hour 9"
+    expect tab.texts(css(".timing"))[1] == "Fits the log" and stock(tab) == "3 floats left"
+    expect tab.texts(css("g[transform='translate(249 77.5)'] .arrival")) == ["2"]
+    expect tab.is_visible("It was Gorse Hole")
+    reload(tab)
+  }
+
+  // It went in at tick 18, and the second float is blue.
+  kept = puzzle.find(7).bay
+  track = kept.float_track(kept.coves[6].release()) else panic("it's on land")
+  tab.type("Time", "100")
+  point = track.path[100 - 18].point()
+  color = color_at(tab, ".plot", point.x + 0.7, point.y)
+  expect (color.r, color.g, color.b) == (0x1f, 0x66, 0xd0)
+}
+
+test "at night a net survey's coves are still closed, and a float still has its hauls" {
+  set_time_limit(180s)
+  tab = open_net_survey()
+  drop_at(tab, 58.0, 46.0, 0)
+  name_cove(tab, "Flint Haven")
+  tab.click("Alder Haven")
+  expect tab.is_visible("The amber jellyfish are the trial release from Alder Haven.")
+  expect tab.is_disabled("Drop float")
+
+  tab.type("Time", "300")
+  drop_at(tab, 35.4, 46.0, 0)
+  expect toasts(tab)[0].contains("The coves are closed") and stock(tab) == "4 floats left"
+  expect tab.value("Time") == "300"
+
+  drop_at(tab, 48.0, 30.0, 6)
+  expect tab.texts(css("li:nth-child(2) .hauls")) == []
+  wait(3s)
+  expect tab.texts(css("li:nth-child(2) .hauls")) == ["Hauls: tide 3"]
+  expect tab.texts(css(".news"))[1] == "Intake in tide 2, hour 9" and stock(tab) == "3 floats left"
+}
+
+test "the keys drop floats at night until none is left, and then nothing offers a drop" {
+  set_time_limit(240s)
+  tab = night_after(["Curlew Pool"])
+  drop_at(tab, 73.8, 25.7, 0)
+  expect toasts(tab)[0].contains("would catch it at once") and stock(tab) == "4 floats left"
+
+  tab_to(tab, css(".plot"))
+  for key in ["left", "left", "left", "]", "enter", "enter"] { tab.press(key) }
+  expect stock(tab) == "3 floats left" and tab.texts(css(".from"))[1] == "Open water, hour 1"
+  for _ in 0..3 {
+    for key in ["down", "down", "enter"] { tab.press(key) }
+  }
+
+  expect tab.count(css(".deck, .spares")) == 0 and tab.count(css(".news")) == 5
+  saved = tab.stored(:local, "career")
+  tab.click("Alder Haven")
+  tab.type("Time", "300")
+  click_chart(tab, 35.432, 53.443)
+  for key in ["down", "down", "enter"] { tab.press_in(css(".plot"), key) }
+  expect tab.is_visible("The amber jellyfish are the trial release from Alder Haven.")
+  expect tab.value("Time") == "300" and tab.stored(:local, "career") == saved
+  expect not toasts(tab).any(toast => toast.contains("All your floats"))
+  expect color_at(tab, ".plot", 26.447 + 1.9, 14.904).r < 0xff
+}
+
+test "of two tabs that aim the last float at night, only one drops it" {
+  set_time_limit(240s)
+  one = night_after(["Alder Haven", "Beacon Hole", "Curlew Pool", "Dunlin Cove"])
+  one.click("Gorse Hole")
+  before = one.stored(:local, "career")
+
+  // A test can't hold a tab's news back, so the other has a storage of its own, and is handed the
+  // save without being told.
+  other = test_tabs.open_blank_tab(browser: "other")
+  other.store(:local, "career", before)
+  other.visit("/?bay=7")
+  other.set_frame_rate(5)
+  playing.wait_for_chart(other)
+  other.click("Ember Cove")
+  one.click("Drop float")
+  after = one.stored(:local, "career")
+  other.store(:local, "career", after, is_heard: false)
+  expect stock(other) == "1 float left"
+
+  other.click("Drop float")
+  expect toasts(other)[0].contains("All your floats are out.")
+  expect not toasts(other)[0].contains("name a cove") and other.stored(:local, "career") == after
+  for tab in [one, other] {
+    expect tab.count(css(".deck")) == 0
+      and tab.texts(css(".from")) == [
+        "Alder Haven, hour 5",
+        "Beacon Hole, hour 3",
+        "Curlew Pool, hour 1",
+        "Dunlin Cove, hour 1",
+        "Gorse Hole, hour 3",
+      ]
+  }
+}
+
+test "night drops change neither the stars nor the verdict" {
+  set_time_limit(240s)
+  tab = open_bay("/?bay=7")
+  if each(true, false) { drop_in(tab, "Ember Cove") }
+  name_cove(tab, "Gorse Hole")
+  verdict = tab.texts(css(".verdict"))
+  for _ in 0..4 { drop_in(tab, "Alder Haven") }
+  reload(tab)
+  expect tab.texts(css(".verdict")) == verdict and tab.count(css(".won")) == 3 and total(tab) == "3"
+}
+
+test "floats are told of alike, whether they're dropped by day or by night" {
+  set_time_limit(240s)
+  tab = if each(true, false) { open_net_survey() } else { open_bay("/?bay=7") }
+  var told = List<List<Text>>()
+  for is_night in [false, true] {
+    tab.store(:local, "career", none)
+    drop_at(tab, 58.0, 46.0, 0)
+    if is_night { name_cove(tab, "Flint Haven") }
+
+    // The keys aim exactly, where a click is good only to a pixel.
+    for steps in [3, 6, 9] {
+      for _ in 0..steps { tab.press_in(css(".plot"), "down") }
+      tab.type("Hour of the drop", "{steps}")
+      tab.click("Drop float")
+    }
+
+    wait(8s)
+    told.push(tab.texts(css(".floats li, .arrival")))
+  }
+
+  expect told[0] == told[1] and stock(tab) == "1 float left"
+}
+
+test "at night a click on a mark chooses its cove, as its tag does" {
+  set_time_limit(120s)
+  tab = night_after(["Ember Cove"])
+  click_chart(tab, 27.0, 15.0)
+  expect tab.is_visible("The amber jellyfish are the trial release from Alder Haven.")
+  tab.click("Drop float")
+  expect tab.texts(css(".from"))[1] == "Alder Haven, hour 5"
+}
