@@ -7,7 +7,7 @@ import ../making/shapes { direction, outward }
 import ../making/terrain { Terrain }
 import ../rules/chart { Point, Spot, cell_size, columns, rows }
 import ../rules/drift { intake_reach }
-import ../rules/kind { Kind, closed_reach }
+import ../rules/kind { closed_reach }
 import ./pen { Pen, cell_pixels }
 
 pub table Light | deep: Str | ink: Str  | faint: Str | station: Str {
@@ -30,13 +30,8 @@ table Band | level: F64 | day: Str  | night: Str {
 // A sounding within this many cells of the compass rose's middle could touch it, or its N.
 const rose_room = 6.2
 
-pub fn draw(pen: Pen, printed: Geography, light: Light, shown: Kind) {
-  draw_ground(
-    pen,
-    printed.ground,
-    light,
-    if shown == :net and light == :day { printed.marks } else { [] },
-  )
+pub fn draw(pen: Pen, printed: Geography, light: Light, is_hatched: Bool) {
+  draw_ground(pen, printed.ground, light, if is_hatched { printed.marks } else { [] })
   rose = emptiest_corner(printed)
   if light == :day { draw_soundings(pen, printed.ground, rose, light) }
   draw_graticule(pen, light)

@@ -3,6 +3,11 @@
 /* The swarm crosses the whole chart, so that has to fit in the window, with its zoom buttons. */
 .by-night { width: min(100%, (100svh - 2.75rem) * 3 / 2); margin-inline: auto; scroll-margin-block: 0.25rem }
 
+/* With the player and the deck both under it, it gives up some height so that they fit too. */
+@media (width > 58rem) and (height >= 40rem) {
+  .by-night.over-deck { width: min(100%, (100svh - 18.25rem) * 3 / 2) }
+}
+
 /* The zoom buttons lie over the chart, so those that can do nothing are left off. */
 .frame :global(button:is(:disabled, [aria-disabled="true"])) { display: none }
 .frame :global(:has(> [aria-label="Zoom in"])) { flex-direction: row-reverse }

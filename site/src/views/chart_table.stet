@@ -16,7 +16,6 @@ import ../launch
 import ../making/geography { Geography }
 import ../making/puzzle { Puzzle }
 import ../rules/chart { columns, rows }
-import ../rules/kind { Kind }
 import ../rules/survey { Survey }
 import ./cove_tags { CoveTags }
 import ./float_list
@@ -32,6 +31,7 @@ pub view ChartTable(found: Puzzle) {
   // has them laid out again.
   live scale = (max(full_width / (@width * @zoom.scale), 1.0) * 10.0).ceil() / 10.0
   live printed = Geography.of(found)
+  live is_net = game.shown_kind == :net
 
   task show_whole_night {
     run while night.has_fallen
@@ -46,12 +46,17 @@ pub view ChartTable(found: Puzzle) {
       .observe(element)
   }
 
-  <div id="chart-table" class.by-night={night.has_fallen} on.mount={measure(element)}>
+  <div
+    id="chart-table"
+    class.by-night={night.has_fallen}
+    class.over-deck={launch.can_aim}
+    on.mount={measure(element)}
+  >
     <Zoomable label="Chart" class="frame" zoom={edit @zoom}>
       <div class="chart">
-        <Sheet printed={@printed} light={:day} shown={game.shown_kind} key={game.shown_kind}/>
+        <Sheet printed={@printed} light={:day} is_hatched={@is_net}/>
         if night.has_fallen {
-          <Sheet printed={@printed} light={:night} shown={game.shown_kind}/>
+          <Sheet printed={@printed} light={:night} is_hatched={@is_net and launch.can_aim}/>
         }
         <Plot kept={found.bay} symbol_size={plot.symbol_size(@scale)}/>
         if not night.has_fallen {
@@ -63,13 +68,22 @@ pub view ChartTable(found: Puzzle) {
   </div>
 }
 
-view Sheet(printed: Geography, light: Light, shown: Kind) {
+view Sheet(printed: Geography, light: Light, is_hatched: Bool) {
+  var canvas: HTMLCanvasElement? = none
+
+  task print {
+    restart on @canvas is none, is_hatched
+
+    pen = Pen.on_blank(@canvas else return) else return
+    sheet.draw(pen, printed, light, is_hatched)
+  }
+
   <canvas
     class="sheet-{light.name}"
     width={canvas_width}
     height={canvas_height}
     aria-hidden="true"
-    on.mount={if Pen.on_blank(element) is some(pen) { sheet.draw(pen, printed, light, shown) }}
+    on.mount={@canvas = element}
   ></canvas>
 }
 

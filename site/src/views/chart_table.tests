@@ -1,7 +1,9 @@
 import test_tabs { BrowserTab, css, wait }
 import vectors { vec2 }
 import ../making/puzzle
-import ../playing { click_chart, color_at, colors_at, name_cove, open_bay, reload }
+import ../playing {
+  click_chart, color_at, colors_at, drop_at, drop_in, name_cove, open_bay, open_net_survey, reload,
+}
 import ../rules/chart { cell_count }
 import ../rules/drift { Release }
 
@@ -165,4 +167,45 @@ test "the whole chart is in view when an answered chart's night begins again" {
   name_cove(tab, "Echo Cove")
   reload(tab)
   expect_whole_chart(tab, 568, 320)
+}
+
+test "a drop at night brings the whole chart back into view" {
+  set_time_limit(180s)
+  tab = open_bay()
+  tab.resize(844, 390)
+  name_cove(tab, "Echo Cove")
+  tab.click("Flint Pool")
+  tab.click("Zoom in")
+  wait(1s)
+  tab.click("Drop float")
+  expect_whole_chart(tab, 844, 390)
+}
+
+test "at night the chart, the player and the deck's button all fit in a laptop's window" {
+  set_time_limit(180s)
+  tab = open_bay()
+  name_cove(tab, "Echo Cove")
+  for (width, height) in [(1024, 768), (1280, 720), (1920, 1080), (1366, 768)] {
+    tab.resize(width, height)
+    button = tab.bounding_box("Drop float")
+    expect_whole_chart(tab, width, height)
+    expect button.y + button.height <= F64(height)
+  }
+
+  for _ in 0..5 { drop_in(tab, "Echo Cove") }
+  expect tab.bounding_box(css(".chart")).width == tab.bounding_box(css(".player")).width
+}
+
+test "at night the closed water is hatched for as long as a float is left" {
+  set_time_limit(180s)
+  tab = open_net_survey()
+  for index in 0..4 { drop_at(tab, 72.0 - 3.0 * F64(index), 42.0, 7) }
+  name_cove(tab, "Gorse Hole")
+
+  // Only the first is within eight cells of Gorse Hole's mark.
+  points = [vec2(35.4, 46.5), vec2(35.4, 43.0)]
+  hatched = colors_at(tab, ".sheet-night", points)
+  drop_at(tab, 48.0, 30.0, 6)
+  plain = colors_at(tab, ".sheet-night", points)
+  expect hatched[0].g > plain[0].g + 5 and hatched[1] == plain[1]
 }

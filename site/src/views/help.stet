@@ -30,6 +30,10 @@ pub view Help(on.close) {
         <strong>"Name the nursery. "</strong>
         "The right cove earns one star, two if you have a float to spare, and three if you have three."
       </li>
+      <li>
+        <strong>"Try your spare floats. "</strong>
+        "Once night has fallen you can drop any that are left, and watch them ride with the swarm. That costs no stars."
+      </li>
     </ol>
     <h3>"Net surveys"</h3>
     <p>
