@@ -1,11 +1,13 @@
 // Where the reports' labels go, so that none hides another. A label is a ring with the report's
-// number, and in a net survey a flag to the right of that with its haul.
+// number, and in a net survey a flag to the right of that with its haul. Consecutive reports that
+// crowd each other share one, whose ring is stretched to hold their first and last numbers.
 import vectors { vec2 }
 import ../making/shapes { direction }
 import ../rules/chart { Point, columns, rows }
 import ../rules/haul { Haul }
 import ../rules/reports { Leg }
 import ./pen { cell_pixels }
+import ./plot
 
 // These sizes are in the screen's pixels, or more on a chart that's over 960 wide.
 pub const ring_radius = 9.0
@@ -13,8 +15,27 @@ const gap = 1.0
 const search_step = 4.0
 const search_steps = 60
 
-// `place` is the middle of its ring, which is at the `report` itself unless that's taken.
-pub data Label { float: Size, number: Int, haul: Haul?, report: Point, place: Point }
+// It stands for the reports from `first` to `last`. `place` is the middle of its ring before any
+// stretching, which is at the first `report` itself unless that's taken.
+pub data Label { float: Size, first: Int, last: Int, haul: Haul?, report: Point, place: Point }
+
+fn Label.of(float: Size, from: Leg, to: Leg) -> Label {
+  (some(first), some(last)) = (from.number, to.number) else panic("an arrival has no label")
+  Label { float, first, last, haul: from.haul, report: from.end(), place: from.end() }
+}
+
+pub fn Label.is_shared(self) -> Bool { @first != @last }
+
+pub fn Label.numbers(self) -> Text {
+  if @is_shared() { "{@first}–{@last}" } else { "{@first}" }
+}
+
+// How far its ring is stretched to the right.
+pub fn Label.stretch(self) -> F64 {
+  if not @is_shared() { 0.0 } else if @last < 10 { 14.0 } else { 22.0 }
+}
+
+fn Label.room(self, pixel: F64) -> Room { room_for(@stretch() + flag_width(@haul), pixel) }
 
 // A rectangle of the chart, in cells.
 pub data Room { from: Point, to: Point }
@@ -22,6 +43,8 @@ pub data Room { from: Point, to: Point }
 pub fn Room.around(middle: Point, reach: Point) -> Room {
   Room { from: middle - reach, to: middle + reach }
 }
+
+fn Room.moved_by(self, offset: Point) -> Room { Room { from: @from + offset, to: @to + offset } }
 
 fn Room.meets(self, other: Room) -> Bool {
   @from.x < other.to.x and other.from.x < @to.x and @from.y < other.to.y and other.from.y < @to.y
@@ -41,38 +64,87 @@ pub table flag_width(haul: Haul?) -> F64 {
 
 // `scale` is how much the labels are enlarged, and `taken` has what they must keep off.
 pub fn lay_out(heard: [List<Leg>], scale: F64, take taken: List<Room>) -> List<Label> {
-  var labels = List<Label>()
+  pixel = scale / cell_pixels
+  var labels = List<Label>(), lone_dots = List<Room>()
   for float, legs in heard {
-    for leg in legs {
-      number = leg.number else continue
-      labels.push(Label { float, number, haul: leg.haul, report: leg.end(), place: leg.end() })
+    reports = legs.filter(leg => leg.number is not none)
+    for run in runs(reports, pixel) {
+      label = Label.of(float, reports[run.from], reports[run.to - 1])
+      dots = dot_rooms(reports[run.from..run.to], scale)
+      if label.is_shared() { taken.append(dots) } else { lone_dots.append(dots) }
+      labels.push(label)
     }
   }
 
   // It's the low hauls whose places matter most, so they choose first.
   labels.sort_by(label => if label.haul is some(:tide(number)) { number } else { Int.max_value() })
-  pixel = scale / cell_pixels
   for edit label in labels {
+    // A lone report's ring can stand for its dot, but a shared label keeps off every dot.
+    avoided = if label.is_shared() { taken + lone_dots } else { taken }
+    room = label.room(pixel)
+
     // On a chart that's full, it overlaps the others until the player zooms in.
-    label.place = nearest_free(label.report, label.haul, pixel, taken) else label.report
-    taken.push(room_for(label.place, label.haul, pixel))
+    label.place = nearest_free(label.report, room, pixel, avoided) else label.report
+    taken.push(room.moved_by(label.place))
   }
 
   labels
 }
 
-fn room_for(place: Point, haul: Haul?, pixel: F64) -> Room {
-  reach = vec2(ring_radius + gap, ring_radius + gap) * pixel
-  Room { from: place - reach, to: place + reach + vec2(flag_width(haul) * pixel, 0.0) }
+fn dot_rooms(legs: [Leg], scale: F64) -> List<Room> {
+  legs.map(leg => Room.around(leg.end(), plot.dot_reach(scale)))
 }
 
-// Looks round wider and wider circles.
-fn nearest_free(report: Point, haul: Haul?, pixel: F64, taken: [Room]) -> Point? {
+// The positions of some reports that share a label, up to but not including `to`.
+data Run { from: Size, to: Size }
+
+fn runs(reports: [Leg], pixel: F64) -> List<Run> {
+  // Each report has exactly one label.
+  claim (result.first()?.from else 0) == 0 and (result.last()?.to else 0) == reports.size
+  claim every i in 1..result.size { result[i].from == result[i - 1].to }
+  claim every run in result { run.from < run.to <= reports.size }
+
+  // A label's haul is true of every report that it numbers.
+  claim every run in result {
+    every i in run.from..run.to { reports[i].haul == reports[run.from].haul }
+  }
+
+  // A label goes on for just as long as its reports are alike and crowded.
+  claim every run in result {
+    (run.to == reports.size or not can_share(reports[run.to - 1], reports[run.to], pixel))
+      and every i in run.from + 1..run.to { can_share(reports[i - 1], reports[i], pixel) }
+  }
+
+  var found = List<Run>(), from = 0
+  for to in 1..=reports.size {
+    if to == reports.size or not can_share(reports[to - 1], reports[to], pixel) {
+      found.push(Run { from, to })
+      from = to
+    }
+  }
+
+  found
+}
+
+// Two reports crowd each other if their own labels would meet.
+fn can_share(one: Leg, next: Leg, pixel: F64) -> Bool {
+  room = room_for(flag_width(one.haul), pixel)
+  one.haul == next.haul and room.moved_by(one.end()).meets(room.moved_by(next.end()))
+}
+
+// The room for a ring at the origin, and for `extra` pixels to the right of it.
+fn room_for(extra: F64, pixel: F64) -> Room {
+  reach = vec2(ring_radius + gap, ring_radius + gap) * pixel
+  Room { from: -reach, to: reach + vec2(extra * pixel, 0.0) }
+}
+
+// Looks round wider and wider circles. `needed` is the room to find, measured from the result.
+fn nearest_free(wish: Point, needed: Room, pixel: F64, taken: [Room]) -> Point? {
   for step in 0..search_steps {
     turns = max(8 * step, 1)
     for turn in 0..turns {
-      place = report + direction(F64(turn) / F64(turns)) * (F64(step) * search_step * pixel)
-      room = room_for(place, haul, pixel)
+      place = wish + direction(F64(turn) / F64(turns)) * (F64(step) * search_step * pixel)
+      room = needed.moved_by(place)
       if room.is_on_chart() and not taken.any(other => other.meets(room)) { return place }
     }
   }

@@ -4,6 +4,24 @@ fn report_at(point: Point, haul: Haul?) -> Leg {
   Leg { route: [point, point], end_tick: 72, number: 1, haul }
 }
 
+fn room_of(label: Label, scale: F64) -> Room {
+  label.room(scale / cell_pixels).moved_by(label.place)
+}
+
+// A float's reports, each with its distance east along one row, and its haul.
+fn along_row(stops: [(F64, Haul?)]) -> List<Leg> {
+  List.filled_by(stops.size, index => Leg {
+    ..report_at(vec2(stops[index].0, 30.0), stops[index].1),
+    number: index + 1,
+  })
+}
+
+fn numbers(heard: [List<Leg>], scale: F64) -> List<Text> {
+  lay_out(heard, scale, [])
+    .sorted_by(label => (label.float, label.first))
+    .map(label => label.numbers())
+}
+
 test "a label stays on its report unless that's taken, and the lowest haul has first choice" {
   (shared, apart) = (vec2(40.0, 30.0), vec2(70.0, 30.0))
   legs: List<Leg> = [
@@ -21,14 +39,62 @@ test "an arrival has no label" {
   expect lay_out([[Leg { ..report_at(vec2(9.0, 9.0), none), number: none }]], 1.0, []).is_empty()
 }
 
-test "on a phone, a float's ten labels stay on the chart and apart, even from one spot" (
+test "on a phone, ten labels stay on the chart and apart, even from one spot" (
   spot: Spot,
   haul: Haul?,
 ) {
-  laid_out = lay_out([List.filled(10, report_at(spot.point(), haul))], 2.8, [])
-  rooms = laid_out.map(label => room_for(label.place, haul, 2.8 / cell_pixels))
+  // Each is a float's only report, so that none can share.
+  laid_out = lay_out(List.filled(10, List.filled(1, report_at(spot.point(), haul))), 2.8, [])
+  rooms = laid_out.map(label => room_of(label, 2.8))
   expect rooms.size == 10
   for room in rooms {
     expect room.is_on_chart() and rooms.count(other => other.meets(room)) == 1
+  }
+}
+
+test "reports share a label only while they crowd each other, and more do on a small chart" {
+  legs =
+    along_row([(10.0, none), (20.0, none), (21.9, none), (20.5, none), (22.6, none), (10.0, none)])
+  expect numbers([legs], 1.0) == ["1", "2–4", "5", "6"]
+  expect numbers([legs], 2.8) == ["1", "2–5", "6"]
+}
+
+test "reports on one spot don't share across a change of haul, with another float or with an arrival" {
+  hauls: List<Haul> = [:empty, :empty, :tide(3), :tide(3), :tide(4), :empty]
+  expect numbers([along_row(hauls.map(haul => (40.0, some(haul))))], 1.0)
+    == ["1–2", "3–4", "5", "6"]
+
+  one = along_row([(40.0, none)])
+  expect numbers([one, one + [Leg { ..one[0], number: none }]], 1.0) == ["1", "1"]
+}
+
+type Step = Int where -40 <= it <= 40
+type Stops = List<(Step, Bool)> where it.size <= 10
+
+test "each report is numbered once, with its own haul, and a shared label leaves its dots clear" (
+  stops: Stops,
+  is_phone: Bool,
+) {
+  scale = if is_phone { 2.8 } else { 1.0 }
+  legs = along_row(
+    stops.map(
+      ((step, is_empty)) => (
+        48.0 + F64(step) / 10.0,
+        some(if is_empty { Haul.empty } else { Haul.tide(10) }),
+      )
+    )
+  )
+  laid_out = lay_out([legs], scale, [])
+  for index, dot in dot_rooms(legs, scale) {
+    [own] = laid_out.filter(label => label.first <= index + 1 <= label.last)
+      else panic("it hasn't one label")
+    expect own.haul == legs[index].haul
+    for label in laid_out {
+      if own.is_shared() or label.is_shared() { expect not room_of(label, scale).meets(dot) }
+    }
+  }
+
+  for label in laid_out {
+    expect laid_out.count(other => room_of(other, scale).meets(room_of(label, scale))) == 1
   }
 }

@@ -3,7 +3,7 @@ import vectors { vec2 }
 import ../rules/chart { Point }
 import ../rules/reports { Leg, Voyage }
 import ../rules/tide { last_tick }
-import ./pen { Pen }
+import ./pen { Pen, cell_pixels }
 import ./sheet { Light }
 
 pub const float_colors: List<Literal> = ["#d1431d", "#1f66d0", "#17824a", "#8543c9", "#a36400"]
@@ -13,6 +13,7 @@ const drawing_ticks = 22.0
 const ripple_ticks = 60.0
 
 const float_radius = 1.35
+const dot_radius = 0.35
 
 const origin: Point = vec2(0.0, 0.0)
 
@@ -23,6 +24,8 @@ const figure_middle: Point = vec2(0.0, 0.06)
 pub fn symbol_size(scale: F64) -> F64 { max(0.8 * scale, 1.0) }
 
 pub fn float_reach(scale: F64) -> Point { vec2(float_radius, float_radius) * symbol_size(scale) }
+
+pub fn dot_reach(scale: F64) -> Point { vec2(dot_radius, dot_radius) * symbol_size(scale) }
 
 // Draws as much of a voyage as has been reported by `tick`.
 pub fn draw_voyage(pen: Pen, voyage: Voyage, index: Size, tick: F64) {
@@ -54,7 +57,7 @@ fn draw_report(pen: Pen, leg: Leg, color: Str, age: F64) {
   }
 
   pen.placed(at, pen.symbol_size, 0.0, () => {
-    if leg.number is not none { pen.disc(origin, 3.5, color) } else { draw_cross(pen, color) }
+    if leg.number is not none { pen.disc(origin, dot_radius * cell_pixels, color) } else { draw_cross(pen, color) }
   })
 }
 

@@ -24,7 +24,7 @@ pub view Help(on.close) {
       </li>
       <li>
         <strong>"Think about the coves it passed. "</strong>
-        "If it came too late, try one further along its route. If it came too early, look upstream. Reports that circle mean an eddy."
+        "If it came too late, try one further along its route. If it came too early, look upstream. Reports that circle mean an eddy, and where they crowd they share a label, such as 2–10."
       </li>
       <li>
         <strong>"Name the nursery. "</strong>

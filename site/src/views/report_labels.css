@@ -1,6 +1,6 @@
 .labels { position: absolute; inset: 0; width: 100%; height: 100%; pointer-events: none; user-select: none }
 text { font-size: 12px; font-weight: 700; letter-spacing: -0.03em; text-anchor: middle }
-circle { fill: #fff; stroke-width: 1.5 }
+.ring { fill: #fff; stroke-width: 1.5 }
 
 .haul rect { fill: #12263a; stroke: #12263a }
 .haul text { fill: var(--glow) }

@@ -20,7 +20,7 @@ pub view ReportLabels(found: Puzzle, scale: F64, form: Form) {
 
   // The list of floats tells a screen reader of the hauls.
   <svg class="labels" viewBox="0 0 960 640" aria-hidden="true">
-    for label in @laid_out key (label.float, label.number) {
+    for label in @laid_out key (label.float, label.first) {
       (from, to) = (label.report * cell_pixels, label.place * cell_pixels)
       <line
         x1={from.x}
@@ -32,7 +32,7 @@ pub view ReportLabels(found: Puzzle, scale: F64, form: Form) {
         opacity={float_list.opacity(label.float)}
       />
     }
-    for label in @laid_out key (label.float, label.number) {
+    for label in @laid_out key (label.float, label.first) {
       <Badge label={label} scale={scale} is_lowest={@lowest is some(best) and label.haul == best}/>
     }
   </svg>
@@ -46,7 +46,8 @@ fn landmark_rooms(found: Puzzle, form: Form) -> List<Room> {
 
 view Badge(label: Label, scale: F64, is_lowest: Bool) {
   (middle, color) = (label.place * cell_pixels, float_colors[label.float])
-  flag = labels.flag_width(label.haul)
+  (stretch, flag) = (label.stretch(), labels.flag_width(label.haul))
+  radius = ring_radius - 0.75
 
   <g
     class="report"
@@ -55,12 +56,20 @@ view Badge(label: Label, scale: F64, is_lowest: Bool) {
   >
     if label.haul is some(netted) {
       <g class="haul" class.nothing={netted == :empty} class.lowest={is_lowest}>
-        <rect y="-8" width={ring_radius + flag - 0.5} height="16" rx="3"/>
-        <text x={ring_radius + flag / 2.0 - 0.5} y="4.3">{flag_text(netted)}</text>
+        <rect x={stretch} y="-8" width={ring_radius + flag - 0.5} height="16" rx="3"/>
+        <text x={stretch + ring_radius + flag / 2.0 - 0.5} y="4.3">{flag_text(netted)}</text>
       </g>
     }
-    <circle r={ring_radius - 0.75} style.stroke={color}/>
-    <text class="figure" y="4.3" style.fill={color}>"{label.number}"</text>
+    <rect
+      class="ring"
+      x={-radius}
+      y={-radius}
+      width={2.0 * radius + stretch}
+      height={2.0 * radius}
+      rx={radius}
+      style.stroke={color}
+    />
+    <text class="figure" x={stretch / 2.0} y="4.3" style.fill={color}>{label.numbers()}</text>
   </g>
 }
 

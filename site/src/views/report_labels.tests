@@ -1,10 +1,21 @@
 import test_tabs { BrowserTab, css, wait }
-import ../playing { drop_at, name_cove, open_bay, open_net_survey }
+import ../making/puzzle
+import ../rules/fixtures { release_at }
+import ../rules/reports { Voyage }
+import ../playing { colors_at, drop_at, name_cove, open_bay, open_net_survey }
 
 with test_tabs
 
 // Each label's haul and then its number, in no special order.
 fn shown(tab: BrowserTab) -> List<Text> { tab.texts(css(".report")).sorted() }
+
+// How many reports the labels stand for.
+fn reports_numbered(tab: BrowserTab) -> Int {
+  tab.texts(css(".figure")).sum(figure => {
+    ends = figure.split_text("–").filter_map(end => end.to_int())
+    ends[ends.size - 1] - ends[0] + 1
+  })
+}
 
 test "each haul is flagged as its report comes, and the lowest so far stands out" {
   set_time_limit(180s)
@@ -34,7 +45,7 @@ test "a label's ring is where its float reported" {
   tab = open_net_survey()
   drop_at(tab, 48.0, 30.0, 6)
   wait(10s)
-  (ring, sheet) = (tab.bounding_box(css(".report circle")), tab.bounding_box(css(".chart")))
+  (ring, sheet) = (tab.bounding_box(css(".ring")), tab.bounding_box(css(".chart")))
   middle = vec2(ring.x + ring.width / 2.0 - sheet.x, ring.y + ring.height / 2.0 - sheet.y)
   expect (middle * (96.0 / sheet.width) - vec2(66.0, 19.0)).length() < 1.0 and shown(tab) == ["T31"]
 }
@@ -55,10 +66,42 @@ test "numbers and hauls are large and uncovered in any window, even where floats
     wait(1s)
     boxes = tab.bounding_boxes(css(".report"))
     others = boxes + tab.bounding_boxes(css(".tag"))
-    expect boxes.size >= 35
+    expect reports_numbered(tab) >= 35
     for box in boxes { expect others.count(other => other.overlaps(box)) == 1 }
 
     // A line of text is a little taller than its font's size, which is at least 12 pixels.
     expect tab.bounding_boxes(css(".report text")).all(text => text.height >= 13.0)
   }
+}
+
+test "an eddy's ten reports share a label and keep their dots, and unlike hauls keep their labels" {
+  set_time_limit(180s)
+  voyage = Voyage.of(release_at(22_000, 42_000, hour: 6), :net, puzzle.find(7).bay)
+    else panic("it's on land")
+  dots = voyage.heard(720).map(leg => leg.end())
+  tab = open_net_survey()
+  tab.resize(1366, 768)
+  drop_at(tab, 22.0, 42.0, 6)
+
+  // A label numbers only the reports that have come.
+  wait(3s)
+  expect 1 < reports_numbered(tab) < 10
+  expect reports_numbered(tab) == tab.count(css(".hauls span"))
+
+  wait(7s)
+  expect tab.texts(css(".figure")) == ["1–10"] and tab.texts(css(".haul")) == ["–"]
+  expect tab.texts(css(".hauls span")) == List.filled(10, Text("empty"))
+  expect colors_at(tab, ".plot", dots).count(color => (color.r, color.a) == (0xd1, 255)) == 10
+  (box, sheet) = (tab.bounding_box(css(".report")), tab.bounding_box(css(".chart")))
+  for dot in dots {
+    at = dot * (sheet.width / 96.0) + vec2(sheet.x, sheet.y)
+    expect not (box.x - 3.0 < at.x < box.x + box.width + 3.0
+      and box.y - 3.0 < at.y < box.y + box.height + 3.0)
+  }
+
+  expect tab.bounding_box(css(".figure")).width < tab.bounding_box(css(".ring")).width - 4.0
+
+  drop_at(tab, 58.0, 46.0, 0)
+  wait(10s)
+  expect shown(tab) == ["T23", "T92", "–1", "–1–10"]
 }
