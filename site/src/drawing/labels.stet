@@ -1,6 +1,6 @@
-// Where the reports' labels go, so that none hides another. A label is a ring with the report's
-// number, and in a net survey a flag to the right of that with its haul. Consecutive reports that
-// crowd each other share one, whose ring is stretched to hold their first and last numbers.
+// Where the floats and the reports' labels go, so that none hides another. A label is a ring with
+// the report's number, and in a net survey a flag to the right of that with its haul. Consecutive
+// reports that crowd each other share one, whose ring is stretched to hold two numbers.
 import vectors { vec2 }
 import ../making/shapes { direction }
 import ../rules/chart { Point, columns, rows }
@@ -91,8 +91,32 @@ pub fn lay_out(heard: [List<Leg>], scale: F64, take taken: List<Room>) -> List<L
   labels
 }
 
-fn dot_rooms(legs: [Leg], scale: F64) -> List<Room> {
+pub fn dot_rooms(legs: [Leg], scale: F64) -> List<Room> {
   legs.map(leg => Room.around(leg.end(), plot.dot_reach(scale)))
+}
+
+// Where each float is drawn by day. That's its own spot, unless it would overlap an earlier float
+// there. Then it's the nearest place that's clear of the other floats and of what's `taken`.
+pub fn float_places(spots: [Point], scale: F64, take taken: List<Room>) -> List<Point> {
+  reach = plot.float_reach(scale)
+  var places: List<Point> = spots, unmoved = List<Point>(), crowded = List<Size>()
+  for index, spot in spots {
+    // A float is a diamond.
+    if unmoved.any(other => (other.x - spot.x).abs() + (other.y - spot.y).abs() < 2.0 * reach.x) {
+      crowded.push(index)
+    } else {
+      unmoved.push(spot)
+      taken.push(Room.around(spot, reach))
+    }
+  }
+
+  room = Room { from: -reach, to: reach }
+  for index in crowded {
+    places[index] = nearest_free(spots[index], room, scale / cell_pixels, taken) else spots[index]
+    taken.push(room.moved_by(places[index]))
+  }
+
+  places
 }
 
 // The positions of some reports that share a label, up to but not including `to`.

@@ -27,9 +27,13 @@ pub fn float_reach(scale: F64) -> Point { vec2(float_radius, float_radius) * sym
 
 pub fn dot_reach(scale: F64) -> Point { vec2(dot_radius, dot_radius) * symbol_size(scale) }
 
-// Draws as much of a voyage as has been reported by `tick`.
-pub fn draw_voyage(pen: Pen, voyage: Voyage, index: Size, tick: F64) {
+// Draws as much of a voyage as has been reported by `tick`, and a line from the drop to `place`,
+// where its float will be drawn.
+pub fn draw_voyage(pen: Pen, voyage: Voyage, index: Size, place: Point, tick: F64) {
   color = float_colors[index]
+  pen.line([voyage.track.release.spot.point(), place])
+  pen.stroke(color, 1.5 * pen.symbol_size)
+
   heard = voyage.heard(tick.to_int_clamped(0, last_tick))
   for leg in heard {
     pen.line(first_part(leg.route, (tick - F64(leg.end_tick)) / drawing_ticks))
@@ -37,7 +41,6 @@ pub fn draw_voyage(pen: Pen, voyage: Voyage, index: Size, tick: F64) {
 
   pen.stroke(color, 2.0 * pen.symbol_size, dashes: [0.1, 4.5 * pen.symbol_size])
   for leg in heard { draw_report(pen, leg, color, tick - F64(leg.end_tick)) }
-  draw_float(pen, voyage.track.release.spot.point(), index)
 }
 
 fn first_part(route: [Point], share: F64) -> List<Point> {

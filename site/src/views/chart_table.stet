@@ -2,6 +2,7 @@
 import browser
 import vectors { vec2 }
 import extra/zoomable { Zoom, Zoomable }
+import ../drawing/labels
 import ../drawing/pen { Pen, canvas_height, canvas_width }
 import ../drawing/plot
 import ../drawing/ripples
@@ -15,7 +16,7 @@ import ../keys
 import ../launch
 import ../making/geography { Geography }
 import ../making/puzzle { Puzzle }
-import ../rules/chart { columns, rows }
+import ../rules/chart { Point, columns, rows }
 import ../rules/survey { Survey }
 import ./cove_tags { CoveTags }
 import ./float_list
@@ -32,6 +33,13 @@ pub view ChartTable(found: Puzzle) {
   live scale = (max(full_width / (@width * @zoom.scale), 1.0) * 10.0).ceil() / 10.0
   live printed = Geography.of(found)
   live is_net = game.shown_kind == :net
+  live form = Form.at_width(@width)
+  live landmarks = report_labels.landmark_rooms(found, @form)
+  live float_places = labels.float_places(
+    game.notes.drops.map(drop => drop.spot.point()),
+    @scale,
+    @landmarks + launch.heard.flat_map(legs => labels.dot_rooms(legs, @scale)),
+  )
 
   task show_whole_night {
     run while night.has_fallen
@@ -58,9 +66,9 @@ pub view ChartTable(found: Puzzle) {
         if night.has_fallen {
           <Sheet printed={@printed} light={:night} is_hatched={@is_net and launch.can_aim}/>
         }
-        <Plot kept={found.bay} symbol_size={plot.symbol_size(@scale)}/>
+        <Plot kept={found.bay} float_places={@float_places} symbol_size={plot.symbol_size(@scale)}/>
         if not night.has_fallen {
-          <ReportLabels found={found} scale={@scale} form={Form.at_width(@width)}/>
+          <ReportLabels landmarks={@landmarks} float_places={@float_places} scale={@scale}/>
         }
         <CoveTags found={found}/>
       </div>
@@ -87,13 +95,14 @@ view Sheet(printed: Geography, light: Light, is_hatched: Bool) {
   ></canvas>
 }
 
-view Plot(kept: Bay, symbol_size: F64) {
+view Plot(kept: Bay, float_places: [Point], symbol_size: F64) {
   var canvas: HTMLCanvasElement? = none
   live ticks = List.filled_by(game.floats.size, index => launch.tick_of(index))
 
   task paint {
     restart on @canvas is none,
       @ticks,
+      float_places,
       symbol_size,
       launch.target,
       float_list.singled_out,
@@ -101,7 +110,7 @@ view Plot(kept: Bay, symbol_size: F64) {
       night.compared
 
     pen = Pen.on_blank(@canvas else return, symbol_size: symbol_size) else return
-    paint_plot(pen, kept, game.notes)
+    paint_plot(pen, kept, game.notes, float_places)
   }
 
   <canvas
@@ -119,19 +128,25 @@ view Plot(kept: Bay, symbol_size: F64) {
   ></canvas>
 }
 
-fn paint_plot(pen: Pen, kept: Bay, notes: Survey) {
+fn paint_plot(pen: Pen, kept: Bay, notes: Survey, float_places: [Point]) {
   claim before paint_night(_, _) { notes.answer is not none }
 
-  if notes.answer is none { paint_day(pen) } else { paint_night(pen, kept) }
+  if notes.answer is none { paint_day(pen, float_places) } else { paint_night(pen, kept) }
 }
 
-fn paint_day(pen: Pen) {
+fn paint_day(pen: Pen, float_places: [Point]) {
   for index, float in game.floats {
     voyage = float else continue
     pen.faded(
       float_list.opacity(index),
-      () => plot.draw_voyage(pen, voyage, index, launch.tick_of(index)),
+      () => plot.draw_voyage(pen, voyage, index, float_places[index], launch.tick_of(index)),
     )
+  }
+
+  // The floats come after all the voyages, so that no line or dot can hide a number.
+  for index, float in game.floats {
+    if float is none { continue }
+    pen.faded(float_list.opacity(index), () => plot.draw_float(pen, float_places[index], index))
   }
 
   if launch.target is some(spot) { plot.draw_target(pen, spot.point(), :day) }

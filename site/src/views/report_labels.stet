@@ -4,18 +4,16 @@ import ../drawing/labels { Label, Room, ring_radius }
 import ../drawing/pen { cell_pixels }
 import ../drawing/plot { float_colors }
 import ../drawing/tags { Form }
-import ../game
 import ../launch
 import ../making/puzzle { Puzzle }
+import ../rules/chart { Point }
 import ../rules/haul { Haul }
 import ./float_list
 
-// `form` is that of the coves' tags.
-pub view ReportLabels(found: Puzzle, scale: F64, form: Form) {
-  live landmarks = landmark_rooms(found, form)
-  live floats =
-    game.notes.drops.map(drop => Room.around(drop.spot.point(), plot.float_reach(scale)))
-  live laid_out = labels.lay_out(launch.heard, scale, @landmarks + @floats)
+// The labels keep off the `landmarks`, and the floats that are drawn at `float_places`.
+pub view ReportLabels(landmarks: [Room], float_places: [Point], scale: F64) {
+  live floats = float_places.map(place => Room.around(place, plot.float_reach(scale)))
+  live laid_out = labels.lay_out(launch.heard, scale, landmarks + @floats)
   live lowest = haul.lowest(launch.hauls.flat_map(hauls => hauls))
 
   // The list of floats tells a screen reader of the hauls.
@@ -38,7 +36,8 @@ pub view ReportLabels(found: Puzzle, scale: F64, form: Form) {
   </svg>
 }
 
-fn landmark_rooms(found: Puzzle, form: Form) -> List<Room> {
+// `form` is that of the coves' tags.
+pub fn landmark_rooms(found: Puzzle, form: Form) -> List<Room> {
   marks = found.bay.marks()
   tags.places(found.sketch.inlets, marks, form).map(tag => Room.around(tag.point(), form.reach()))
     + marks.map(mark => Room.around(mark.point(), vec2(0.7, 0.7)))

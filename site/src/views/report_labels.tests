@@ -1,5 +1,6 @@
 import test_tabs { BrowserTab, css, wait }
 import ../making/puzzle
+import ../rules/chart { Point }
 import ../rules/fixtures { release_at }
 import ../rules/reports { Voyage }
 import ../playing { colors_at, drop_at, name_cove, open_bay, open_net_survey }
@@ -104,4 +105,34 @@ test "an eddy's ten reports share a label and keep their dots, and unlike hauls 
   drop_at(tab, 58.0, 46.0, 0)
   wait(10s)
   expect shown(tab) == ["T23", "T92", "–1", "–1–10"]
+}
+
+// Whether a whole float of this color is drawn here, with a white number on it and no label or tag
+// over it.
+fn shows_float(tab: BrowserTab, at: Point, color: Str) -> Bool {
+  tips = [vec2(0.8, 0.0), vec2(-0.8, 0.0), vec2(0.0, 0.8), vec2(0.0, -0.8)].map(tip => at + tip)
+  across = List.filled_by(13, index => at + vec2(F64(index - 6) * 0.05, 0.0))
+  sheet = tab.bounding_box(css(".chart"))
+  pixels = tips.map(tip => tip * (sheet.width / 96.0) + vec2(sheet.x, sheet.y))
+  is_covered = tab.bounding_boxes(css(".report, .tag")).any(box => {
+    pixels.any(tip => box.x < tip.x < box.x + box.width and box.y < tip.y < box.y + box.height)
+  })
+
+  not is_covered
+    and colors_at(tab, ".plot", tips)
+      .all(tip => "#{tip.r.hex(2)}{tip.g.hex(2)}{tip.b.hex(2)}" == color)
+    and colors_at(tab, ".plot", across).any(ink => ink.g > 220 and ink.a == 255)
+}
+
+test "a second float on the same spot is drawn beside the first, and both numbers show" {
+  set_time_limit(180s)
+  tab = open_net_survey()
+  tab.resize(1366, 768)
+  for hour in [0, 6] {
+    drop_at(tab, 48.0, 30.0, hour)
+    wait(10s)
+  }
+
+  expect shows_float(tab, vec2(48.0, 30.0), "#d1431d")
+  expect shows_float(tab, vec2(50.9, 30.0), "#1f66d0")
 }
