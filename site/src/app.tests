@@ -75,7 +75,9 @@ test "the page fits a phone, by day and by night, and its help opens and closes"
   tab.resize(360, 740)
   tab.click("How to play")
   expect tab.is_visible("Eight coves, five floats")
-  for rule in ["coves are closed", "sets the reports", "has a haul", "Stars are doubled", "costs no stars"] {
+  for rule in [
+    "coves are closed", "sets the reports", "has a haul", "Stars are doubled", "costs no stars",
+  ] {
     expect tab.has_text(css("dialog"), rule)
   }
 

@@ -50,6 +50,8 @@ fn Room.meets(self, other: Room) -> Bool {
   @from.x < other.to.x and other.from.x < @to.x and @from.y < other.to.y and other.from.y < @to.y
 }
 
+fn Room.meets_any(self, others: [Room]) -> Bool { others.any(other => @meets(other)) }
+
 fn Room.is_on_chart(self) -> Bool {
   @from.x >= 0.0 and @from.y >= 0.0 and @to.x <= F64(columns) and @to.y <= F64(rows)
 }
@@ -80,11 +82,11 @@ pub fn lay_out(heard: [List<Leg>], scale: F64, take taken: List<Room>) -> List<L
   labels.sort_by(label => if label.haul is some(:tide(number)) { number } else { Int.max_value() })
   for edit label in labels {
     // A lone report's ring can stand for its dot, but a shared label keeps off every dot.
-    avoided = if label.is_shared() { taken + lone_dots } else { taken }
+    dots = if label.is_shared() { lone_dots[..] } else { [] }
     room = label.room(pixel)
 
     // On a chart that's full, it overlaps the others until the player zooms in.
-    label.place = nearest_free(label.report, room, pixel, avoided) else label.report
+    label.place = nearest_free(label.report, room, pixel, taken, dots) else label.report
     taken.push(room.moved_by(label.place))
   }
 
@@ -112,7 +114,8 @@ pub fn float_places(spots: [Point], scale: F64, take taken: List<Room>) -> List<
 
   room = Room { from: -reach, to: reach }
   for index in crowded {
-    places[index] = nearest_free(spots[index], room, scale / cell_pixels, taken) else spots[index]
+    places[index] =
+      nearest_free(spots[index], room, scale / cell_pixels, taken, []) else spots[index]
     taken.push(room.moved_by(places[index]))
   }
 
@@ -163,13 +166,15 @@ fn room_for(extra: F64, pixel: F64) -> Room {
 }
 
 // Looks round wider and wider circles. `needed` is the room to find, measured from the result.
-fn nearest_free(wish: Point, needed: Room, pixel: F64, taken: [Room]) -> Point? {
+fn nearest_free(wish: Point, needed: Room, pixel: F64, taken: [Room], dots: [Room]) -> Point? {
   for step in 0..search_steps {
     turns = max(8 * step, 1)
     for turn in 0..turns {
       place = wish + direction(F64(turn) / F64(turns)) * (F64(step) * search_step * pixel)
       room = needed.moved_by(place)
-      if room.is_on_chart() and not taken.any(other => other.meets(room)) { return place }
+      if room.is_on_chart() and not room.meets_any(taken) and not room.meets_any(dots) {
+        return place
+      }
     }
   }
 

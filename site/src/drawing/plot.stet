@@ -60,7 +60,11 @@ fn draw_report(pen: Pen, leg: Leg, color: Str, age: F64) {
   }
 
   pen.placed(at, pen.symbol_size, 0.0, () => {
-    if leg.number is not none { pen.disc(origin, dot_radius * cell_pixels, color) } else { draw_cross(pen, color) }
+    if leg.number is not none {
+      pen.disc(origin, dot_radius * cell_pixels, color)
+    } else {
+      draw_cross(pen, color)
+    }
   })
 }
 
