@@ -41,10 +41,8 @@ pub live is_other_bay = @current is not none and @saved_notes is none
 // This chart's survey was started afresh as the chart opened.
 pub var was_redrawn = false
 
-// There's one for each drop. It's none if that spot is now land, which can happen to a survey that
-// doesn't remember its bay.
 pub live floats: List<Voyage?> = match @current {
-  some(found) => @notes.drops.map(drop => Voyage.of(drop, @notes.kind, found.bay))
+  some(found) => @notes.voyages(found.bay)
   none => []
 }
 

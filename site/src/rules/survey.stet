@@ -1,9 +1,10 @@
 // All that the player has done in one bay.
 import json { Json }
-import ./bay { cove_count }
+import ./bay { Bay, cove_count }
 import ./chart { Spot }
 import ./drift { Release, Waters }
 import ./kind { Kind }
+import ./reports { Voyage }
 
 pub const float_count = 5
 
@@ -123,6 +124,12 @@ pub fn Survey.drop_float(edit self, drop: Release, aimed: Kind, waters: Waters, 
   if @answer is not none { @night_drops += 1 }
 }
 
+// There's one for each drop. It's none if that spot is now land, which can happen to a survey that
+// doesn't remember its bay.
+pub fn Survey.voyages(self, kept: Bay) -> List<Voyage?> {
+  @drops.map(drop => Voyage.of(drop, @kind, kept))
+}
+
 pub fn Survey.is_ruled_out(self, cove: Size) -> Bool { @ruled_out.any(other => other == cove) }
 
 // Crosses a cove off, or puts it back if it's crossed off already.
@@ -164,4 +171,25 @@ table stars_for(is_right: Bool, spared: Size) -> Int {
   true  | 0     => 1
   true  | 1..=2 => 2
   true  | _     => 3
+}
+
+// A drop of the survey's kind is taken or refused at night as it would have been by day, and then
+// every float has the same track, reports, hauls and fate.
+pub proof fn night_drop_is_as_by_day(earlier: Survey, cove: CoveIndex, drop: Release, kept: Bay) {
+  claim identical(
+    voyages_after(earlier, cove, drop, kept),
+    voyages_after(earlier, none, drop, kept),
+  )
+}
+
+spec fn voyages_after(
+  earlier: Survey,
+  named: CoveIndex?,
+  drop: Release,
+  kept: Bay,
+) -> List<Voyage?> {
+  var notes = earlier
+  if named is some(cove) { notes.name_nursery(cove) }
+  notes.drop_float(drop, earlier.kind, kept.waters, kept.marks()) catch _ {}
+  notes.voyages(kept)
 }
