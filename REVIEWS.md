@@ -9,7 +9,7 @@ I found four small bugs, all in the controls or the drawing. I saw no wrong trac
 - **The built site in Chromium,** by mouse, touch and keys, in both kinds of survey. That took in double clicks, a held Enter, zooming and panning, 25 quick changes of chart, and odd values of `?bay=`.
 - **The night** in 13 windows from 320 by 320 to 1920 by 1080. The whole chart was in view as it opened, after a night drop, and after the last float.
 - **Saves:** reloads, two real tabs dropping at once, a save that's cut short or empty, full storage, and three older releases in a second tab, two of them also as a rollback.
-- **600 bays,** charts 1 to 300 and the last 300, with their tags in all three forms and 12 tries at a drop in each. The nursery's distance from the intake doesn't give it away: it's the farthest cove in 46 of them.
+- **600 bays,** charts 1 to 300 and the last 300, with their tags in all three forms and 12 tries at a drop in each. The nursery's distance from the intake doesn't give it away: it's the farthest cove in 42 of them.
 
 ### Bugs, worst first
 
