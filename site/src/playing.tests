@@ -24,6 +24,17 @@ pub fn open_net_survey(address: Str = "/?bay=7") -> BrowserTab {
   tab
 }
 
+// Opens chart 7 in a window of this size, on a device that has a touch screen or a mouse.
+pub fn open_sized(width: Int, height: Int, has_touch: Bool = false) -> BrowserTab {
+  tab = open_blank_tab()
+  if has_touch { tab.add_touch_screen() }
+  tab.resize(width, height)
+  tab.visit("/?bay=7")
+  tab.set_frame_rate(5)
+  wait_for_chart(tab)
+  tab
+}
+
 // Opens the page in a browser that already has this save.
 pub fn open_saved(save: Str, address: Str) -> BrowserTab {
   tab = open_blank_tab()

@@ -1,0 +1,67 @@
+// Scrolling a phone's page with a finger, on chart 7.
+import test_tabs { BrowserTab, css, wait }
+import ./playing { name_cove, open_sized }
+
+with test_tabs
+
+const dial = "Hour of the drop"
+
+fn open_phone() -> BrowserTab { open_sized(390, 844, has_touch: true) }
+
+fn scrolled(tab: BrowserTab) -> F64 { -tab.bounding_box(css("html")).y }
+
+// Puts a finger on the target, this share of the way along it.
+fn touch(tab: BrowserTab, target: Str, along: F64) -> (F64, F64) {
+  box = tab.bounding_box(target)
+  (x, y) = (box.width * along, box.height / 2.0)
+  tab.finger_down(target, x, y)
+  (x, y)
+}
+
+fn swipe_up(tab: BrowserTab, target: Str, along: F64) {
+  before = scrolled(tab)
+  (x, y) = touch(tab, target, along)
+  tab.finger_move(target, x, y - 60.0)
+  tab.finger_up()
+  expect scrolled(tab) > before
+}
+
+fn bar(hour: Int) -> F64 { (F64(hour) + 0.5) / 12.0 }
+
+test "a swipe from the dial scrolls and leaves the hour, and a tap or a sideways drag sets it" {
+  set_time_limit(120s)
+  tab = open_phone()
+  tab.tap("Gorse Hole")
+  swipe_up(tab, dial, bar(10))
+  expect tab.value(dial) == "3" and tab.texts(css(".chosen-hour strong")) == ["hour 3"]
+  tab.tap("Drop float")
+  wait(5s)
+  expect tab.texts(css(".news, .timing")) == ["Intake in tide 4, hour 9", "Fits the log"]
+
+  _ = touch(tab, dial, bar(10))
+  tab.finger_up()
+  expect tab.value(dial) == "10" and tab.texts(css(".chosen-hour strong")) == ["hour 10"]
+
+  (_, y) = touch(tab, dial, bar(10))
+  tab.finger_move(dial, tab.bounding_box(dial).width * bar(5), y)
+  expect tab.texts(css(".chosen-hour strong")) == ["hour 5"]
+  tab.finger_up()
+  expect tab.value(dial) == "5" and tab.texts(css(".chosen-hour strong")) == ["hour 5"]
+}
+
+test "a swipe from the Time slider scrolls, and leaves the night playing or paused" {
+  set_time_limit(120s)
+  tab = open_phone()
+  name_cove(tab, "Ember Cove")
+  wait(1100ms)
+  swipe_up(tab, "Time", 0.9)
+  wait(1s)
+  expect tab.is_visible("Pause") and tab.texts(css(".clock")) == ["Tide 1, hour 8, early flood"]
+
+  tab.tap("Pause")
+  time = tab.value("Time")
+  swipe_up(tab, "Time", 0.9)
+  wait(1s)
+  expect tab.is_visible("Play") and tab.value("Time") == time
+  expect tab.texts(css(".clock")) == ["Tide 1, hour 8, early flood"]
+}
