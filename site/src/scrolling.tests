@@ -1,6 +1,8 @@
 // Scrolling a phone's page with a finger, on chart 7.
 import test_tabs { BrowserTab, css, wait }
+import vectors { vec2 }
 import ./playing { name_cove, open_sized }
+import ./rules/chart { Point }
 
 with test_tabs
 
@@ -64,4 +66,43 @@ test "a swipe from the Time slider scrolls, and leaves the night playing or paus
   wait(1s)
   expect tab.is_visible("Play") and tab.value("Time") == time
   expect tab.texts(css(".clock")) == ["Tide 1, hour 8, early flood"]
+}
+
+// Each has the places that a finger goes through, from where it lands. They're straight up, down at
+// a slant, and up after the finger has rolled to one side.
+const swipes: List<List<Point>> = [
+  [vec2(0.0, -60.0)],
+  [vec2(-45.0, 60.0)],
+  [vec2(-11.0, 0.0), vec2(-11.0, -60.0)],
+]
+
+// The aim, the hour and the night, in the page's words and as its sliders have them.
+fn settings(tab: BrowserTab) -> List<Text> {
+  sliders = [dial, "Time"].filter(slider => tab.is_visible(slider))
+  tab.texts(css(".advice, .chosen-hour, .stock, .player")) + sliders.map(name => tab.value(name))
+}
+
+test "scrolling from any control, by finger or wheel, changes no aim, hour or night" {
+  set_time_limit(240s)
+  scene = each("day", "playing", "paused")
+  tab = open_phone()
+  if scene != "day" { name_cove(tab, "Ember Cove") }
+  tab.tap("Gorse Hole")
+  if scene == "paused" { tab.type("Time", "100") }
+
+  // In a short window, the page has room to scroll each way.
+  tab.resize(390, 400)
+  (page, before) = (css("html"), settings(tab))
+  offset = scrolled(tab)
+  for box in tab.bounding_boxes(css("main :is(a, button, input, .plot)")) {
+    start = vec2(box.x + box.width * 0.8, box.y + offset + box.height / 2.0)
+    for swipe in swipes {
+      tab.scroll_by(page, 0.0, max(start.y - 200.0, 20.0) - scrolled(tab))
+      from = scrolled(tab)
+      tab.finger_down(page, start.x, start.y)
+      for step in swipe { tab.finger_move(page, start.x + step.x, start.y + step.y) }
+      tab.finger_up()
+      expect scrolled(tab) != from and settings(tab) == before
+    }
+  }
 }
