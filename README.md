@@ -41,6 +41,10 @@ On the chart a report's number is in a ring, and its haul is on a flag beside it
 - **By day, a float that would overlap an earlier one is drawn beside it,** on a line from its spot. At night each is drawn where it really is.
 - **Consecutive reports of one float share a label,** such as "2–10", if each one's own label would meet the next one's, and they have the same haul or none. So more of them share on a small chart, until you zoom in. A shared label is on a line from its first report, and each report keeps its dot.
 
+## The controls
+
+- **Scrolling the page never changes the aim, the hour or the night.** A finger sets the hour dial or the Time slider when it lifts from a tap, or once it's plainly dragging sideways.
+
 ## The rules, and what's proved
 
 The proofs are about the game's rules, and stop short of the screen. These gaps are shared by all the rules below:

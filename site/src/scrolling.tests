@@ -33,6 +33,7 @@ fn bar(hour: Int) -> F64 { (F64(hour) + 0.5) / 12.0 }
 test "a swipe from the dial scrolls and leaves the hour, and a tap or a sideways drag sets it" {
   set_time_limit(120s)
   tab = open_phone()
+  expect tab.bounding_box(dial).overlaps(tab.bounding_box(css(".dial text.chosen")))
   tab.tap("Gorse Hole")
   swipe_up(tab, dial, bar(10))
   expect tab.value(dial) == "3" and tab.texts(css(".chosen-hour strong")) == ["hour 3"]
@@ -49,12 +50,19 @@ test "a swipe from the dial scrolls and leaves the hour, and a tap or a sideways
   expect tab.texts(css(".chosen-hour strong")) == ["hour 5"]
   tab.finger_up()
   expect tab.value(dial) == "5" and tab.texts(css(".chosen-hour strong")) == ["hour 5"]
+
+  // A drag at a slant counts where it ends, even if that's the hour that it already was.
+  _ = touch(tab, dial, bar(10))
+  tab.finger_move(dial, tab.bounding_box(dial).width * bar(5), y - 55.0)
+  tab.finger_up()
+  expect tab.value(dial) == "5" and tab.texts(css(".chosen-hour strong")) == ["hour 5"]
 }
 
 test "a swipe from the Time slider scrolls, and leaves the night playing or paused" {
   set_time_limit(120s)
   tab = open_phone()
   name_cove(tab, "Ember Cove")
+  expect tab.bounding_box("Time").width == tab.bounding_box(css(".key")).width
   wait(1100ms)
   swipe_up(tab, "Time", 0.9)
   wait(1s)

@@ -6,7 +6,7 @@
 .dial:has(:focus-visible) { outline: 2px solid var(--glow); outline-offset: 4px }
 .dial strong { color: var(--foreground) }
 .dial svg { width: 100% }
-.dial input { position: absolute; inset: 1.2rem 0 0; width: 100%; height: calc(100% - 1.2rem); margin: 0; opacity: 0; cursor: pointer }
+.hours { position: absolute; inset: 1.2rem 0 0; width: 100%; height: calc(100% - 1.2rem); margin: 0; opacity: 0; cursor: pointer }
 rect { fill: #1d4160 }
 rect.chosen { fill: var(--gold) }
 text { font-size: 10px; text-anchor: middle; fill: #cfe0ee }

@@ -6,6 +6,7 @@ import ../rules/bay { Bay }
 import ../rules/survey { Refusal }
 import ../wording
 import ../rules/tide { hours_per_tide, ticks_per_hour }
+import ./slider { Slider }
 
 pub view Deck(kept: Bay) {
   chosen = launch.cove.map(index => kept.coves[index])
@@ -52,13 +53,13 @@ view HourDial() {
         <text class.chosen={hour == launch.hour} x={hour * 20 + 10} y="45">"{hour}"</text>
       }
     </svg>
-    <input
-      type="range"
+    <Slider
+      class="hours"
       aria-label="Hour of the drop"
       min="0"
       max={hours_per_tide - 1}
-      value={launch.hour}
-      on.input={launch.set_hour(value)}
+      position={launch.hour}
+      on.slide={launch.set_hour(value)}
     />
   </div>
 }

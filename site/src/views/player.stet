@@ -3,6 +3,7 @@ import icons { Icon }
 import ../night
 import ../rules/bay { Bay }
 import ../rules/tide { last_tick }
+import ./slider { Slider }
 
 pub view Player(kept: Bay) {
   time = night.time
@@ -20,13 +21,13 @@ pub view Player(kept: Bay) {
     </button>
     <p class="clock">"Tide {time.tide}, hour {time.hour}, {tide.stage_name(time.hour)}"</p>
     <p class="caught">"{caught} of {kept.swarm.size} at the intake"</p>
-    <input
-      type="range"
+    <Slider
+      class="time"
       aria-label="Time"
       min="0"
       max={last_tick}
-      value={night.whole_tick}
-      on.input={night.skip_to(value)}
+      position={night.whole_tick}
+      on.slide={night.skip_to(value)}
     />
     <small class="key muted">
       if night.compared is some(cove) and cove != kept.nursery {
