@@ -44,6 +44,7 @@ On the chart a report's number is in a ring, and its haul is on a flag beside it
 ## The controls
 
 - **Scrolling the page never changes the aim, the hour or the night.** A finger sets the hour dial or the Time slider when it lifts from a tap, or once it's plainly dragging sideways.
+- **A double click or tap on a button does nothing to a slider that moves into its place,** as one may when night falls or a float is dropped at night.
 
 ## The rules, and what's proved
 

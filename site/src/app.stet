@@ -1,7 +1,9 @@
 // A game in which the player drops floats into a tidal bay, to find where its jellyfish come from.
+import browser
 import widgets/dialog
 import widgets/toasts
 import widgets/tooltips
+import ./double_press
 import ./game
 import ./keys
 import ./making/puzzle { Puzzle }
@@ -55,7 +57,7 @@ claim never uses Career.name_nursery except [Naming]
 claim never uses Career.redraw except [game.make_bay]
 
 view Page() {
-  <div class="office dark">
+  <div class="office dark" on.mount={double_press.watch(element)}>
     <Masthead/>
     if game.is_save_unreadable {
       <p class="alert warning" role="alert">

@@ -26,16 +26,16 @@ test "a double click on the night's last drop plays the night, and a later click
 fn press_twice(tab: BrowserTab, button: Str, down: F64, has_touch: Bool) {
   tab.hover(button)
   box = tab.bounding_box(button)
+  (x, y) = (box.width / 2.0, box.height * down)
   if not has_touch {
-    tab.point_at(button, box.width / 2.0, box.height * down)
+    tab.point_at(button, x, y)
     return tab.double_click(button)
   }
 
-  for _ in 0..2 {
-    page = tab.bounding_box(css("html"))
-    tab.finger_down(css("html"), box.x + box.width / 2.0, box.y + box.height * down - page.y)
-    tab.finger_up()
-  }
+  tab.finger_down(button, x, y)
+  tab.finger_up()
+  tab.finger_down(css("html"), box.x + x, box.y + y - tab.bounding_box(css("html")).y)
+  tab.finger_up()
 }
 
 // These are the presses that rearrange the page, each with the drops that come before it.

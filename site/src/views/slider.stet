@@ -1,6 +1,7 @@
 // A slider that a finger can scroll the page from. The browser's own takes a value as soon as it's
 // touched, so this one holds that back until the touch turns out to be a tap or a sideways drag.
 import vectors { Vec2, vec2 }
+import ../double_press
 
 // By the time a finger has gone this many pixels, the browser has decided whether to scroll.
 const slack = 16.0
@@ -8,14 +9,20 @@ const slack = 16.0
 type Grip =
   | free  // The slider takes each value as it comes.
   | unsure(from: Vec2<F64>, held: Int?)
-  | ignored
+  | ignored  // The page is scrolling, or the touch was meant for a button.
 
 pub view Slider(position: Int, on.slide: Int, ...input) {
   var grip = Grip.free
   live thumb: Int = if @grip is :unsure(_, some(held)) { held } else { position }
 
   fn press(event: PointerEvent) {
-    @grip = if event.touch or event.pen { :unsure(place_of(event), none) } else { :free }
+    @grip = if not (event.touch or event.pen) {
+      :free
+    } else if double_press.is_second_half(event) {
+      :ignored
+    } else {
+      :unsure(place_of(event), none)
+    }
   }
 
   fn offer(chosen: Int) {
@@ -36,6 +43,7 @@ pub view Slider(position: Int, on.slide: Int, ...input) {
     type="range"
     value={@thumb}
     on.input={offer(value)}
+    on.mousedown={if double_press.is_second_half(event) { event.prevent_default() }}
     on.pointerdown={press(event)}
     on.pointermove={
       if @grip is :unsure(from, _) and is_sideways(place_of(event) - from) { accept() }
