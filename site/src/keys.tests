@@ -1,5 +1,8 @@
-import test_tabs { css }
-import ./playing { click_chart, drop_in, name_cove, open_bay, open_net_survey, stock }
+import test_tabs { BoundingBox, BrowserTab, css, wait }
+import vectors { vec2 }
+import ./making/puzzle
+import ./playing { click_chart, drop_in, name_cove, open_bay, open_net_survey, open_sized, stock }
+import ./rules/chart { Point }
 
 with test_tabs
 
@@ -58,4 +61,65 @@ test "Tab reaches every tip, every float and every cove, by day and by night" {
   }
 
   expect reached == tab.count(css(pointable))
+}
+
+fn zoom_in(tab: BrowserTab, times: Int) {
+  for _ in 0..times { tab.click("Zoom in") }
+  wait(1s)
+}
+
+// The wait is for the chart to finish gliding.
+fn press_and_wait(tab: BrowserTab, key: Str) {
+  tab.press(key)
+  wait(400ms)
+}
+
+// Where a point of the chart is drawn.
+fn box_at(tab: BrowserTab, point: Point) -> BoundingBox {
+  plot = tab.bounding_box(css(".plot"))
+  cell = plot.width / 96.0
+  BoundingBox { x: plot.x + point.x * cell, y: plot.y + point.y * cell, width: 0.0, height: 0.0 }
+}
+
+// To within a pixel, all of the box is in the frame and in a window this high, and its middle isn't
+// under a zoom button. A box that's wider than the frame has only to fill it.
+fn is_in_view(tab: BrowserTab, box: BoundingBox, window_height: Int) -> Bool {
+  frame = tab.bounding_box(css(".zoomable-frame"))
+  across = min(box.x + box.width, frame.x + frame.width) - max(box.x, frame.x)
+  (top, bottom) = (max(frame.y, 0.0), min(frame.y + frame.height, F64(window_height)))
+  (x, y) = (box.x + box.width / 2.0, box.y + box.height / 2.0)
+  middle = BoundingBox { x, y, width: 1.0, height: 1.0 }
+  across > min(box.width, frame.width) - 1.0
+    and min(box.y + box.height, bottom) - max(box.y, top) > min(box.height, bottom - top) - 1.0
+    and not tab.bounding_boxes(css(".frame button:not(.tag)"))
+      .any(button => button.overlaps(middle))
+}
+
+test "a zoomed chart pans to show the keys' aim, and each tag that Tab reaches" {
+  set_time_limit(180s)
+  kept = puzzle.find(7).bay
+  tab = open_sized(1366, 768)
+  zoom_in(tab, 2)
+  width = tab.bounding_box(css(".plot")).width
+  tab.focus(css(".plot"))
+  for step in 1..=3 {
+    press_and_wait(tab, "down")
+    aim = kept.waters.intake.point() + vec2(0.0, 1.5 * F64(step))
+    expect is_in_view(tab, box_at(tab, aim), 768)
+    expect (tab.bounding_box(css(".plot")).width - width).abs() < 0.01
+  }
+
+  tab.press("enter")
+  expect stock(tab) == "4 floats left"
+  saved = tab.stored(:local, "career") else panic("nothing was saved")
+  expect saved.contains(`{"x":73789,"y":30166}`)
+
+  for cove in kept.coves {
+    press_and_wait(tab, "tab")
+    expect tab.is_focused(cove.name) and is_in_view(tab, tab.bounding_box(cove.name), 768)
+  }
+
+  press_and_wait(tab, "enter")
+  expect tab.has_text(css(".advice"), "Hermit Haven empties at hour")
+  expect is_in_view(tab, box_at(tab, kept.coves[7].mark.point()), 768)
 }
