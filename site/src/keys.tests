@@ -2,7 +2,7 @@ import test_tabs { BoundingBox, BrowserTab, css, wait }
 import vectors { vec2 }
 import ./making/puzzle
 import ./playing { click_chart, drop_in, name_cove, open_bay, open_net_survey, open_sized, stock }
-import ./rules/chart { Point }
+import ./rules/chart { Point, Spot }
 
 with test_tabs
 
@@ -122,4 +122,73 @@ test "a zoomed chart pans to show the keys' aim, and each tag that Tab reaches" 
   press_and_wait(tab, "enter")
   expect tab.has_text(css(".advice"), "Hermit Haven empties at hour")
   expect is_in_view(tab, box_at(tab, kept.coves[7].mark.point()), 768)
+}
+
+test "what the keys reach is in view, at any zoom, in any window, by day or night" {
+  set_time_limit(300s)
+  (width, height, zooms, is_night) = each(
+    (1366, 768, 1, true),
+    (1366, 768, 3, false),
+    (700, 900, 3, true),
+    (390, 844, 2, false),
+    (844, 390, 0, false),
+    (844, 390, 2, false),
+  )
+  kept = puzzle.find(7).bay
+  tab = open_sized(width, height)
+  if is_night { name_cove(tab, "Ember Cove") }
+  zoom_in(tab, zooms)
+  zoomed = tab.bounding_box(css(".plot")).width
+  tab.focus(css(".plot"))
+  for cove in kept.coves {
+    press_and_wait(tab, "tab")
+    expect tab.is_focused(cove.name) and is_in_view(tab, tab.bounding_box(cove.name), height)
+    press_and_wait(tab, "enter")
+    expect is_in_view(tab, box_at(tab, cove.mark.point()), height)
+  }
+
+  for _ in kept.coves { tab.press("shift+tab") }
+  var aim = kept.coves[7].mark
+  for (key, heading) in [
+    ("down", vec2(0.0, 1.5)),
+    ("up", vec2(0.0, -1.5)),
+    ("right", vec2(1.5, 0.0)),
+    ("left", vec2(-1.5, 0.0)),
+  ] {
+    for _ in 0..9 {
+      press_and_wait(tab, key)
+      next = Spot.near(aim.point() + heading)
+      if kept.waters.chart.is_water(next) { aim = next }
+      expect is_in_view(tab, box_at(tab, aim.point()), height)
+    }
+  }
+
+  expect (tab.bounding_box(css(".plot")).width - zoomed).abs() < 0.01
+}
+
+test "the chart stays still for an aim that's well in view, a click, or a drop after a pan" {
+  set_time_limit(180s)
+  tab = open_sized(1366, 768)
+  zoom_in(tab, 1)
+  start = tab.bounding_box(css(".plot"))
+  click_chart(tab, 48.0, 30.0)
+  for key in ["down", "right", "up", "left"] { press_and_wait(tab, key) }
+  click_chart(tab, 70.0, 34.0)
+  wait(1s)
+  expect tab.bounding_box(css(".plot")) == start
+
+  // This leaves the aim out of view, and Gorse Hole's tag at the frame's very edge.
+  cell = start.width / 96.0
+  tab.point_at(css(".plot"), 48.0 * cell, 45.0 * cell)
+  tab.pointer_down()
+  tab.point_at(css(".plot"), 68.0 * cell, 31.0 * cell)
+  tab.pointer_up()
+  wait(1s)
+  panned = tab.bounding_box(css(".plot"))
+  expect not is_in_view(tab, box_at(tab, vec2(70.0, 34.0)), 768)
+  for key in ["]", "enter"] { tab.press_in(css(".plot"), key) }
+  tab.click("Gorse Hole")
+  wait(1s)
+  expect tab.texts(css(".from")) == ["Open water, hour 1"] and tab.is_visible("Is it Gorse Hole?")
+  expect tab.bounding_box(css(".plot")) == panned
 }
