@@ -45,6 +45,7 @@ On the chart a report's number is in a ring, and its haul is on a flag beside it
 
 - **Scrolling the page never changes the aim, the hour or the night.** A finger sets the hour dial or the Time slider when it lifts from a tap, or once it's plainly dragging sideways.
 - **A double click or tap on a button does nothing to a slider that moves into its place,** as one may when night falls or a float is dropped at night.
+- **The chart follows the keys.** After an arrow on the chart, or Enter on a tag, it pans just far enough to show the aim, at the same zoom. It does the same for a tag that Tab reaches. It stays still if that's already a tenth of the frame from every edge, and the page scrolls too if the window is too short. Nothing else pans it, so you can pan away from your aim and drop.
 
 ## The rules, and what's proved
 

@@ -18,8 +18,9 @@ pub const commands: List<Command<Order>> = [
 
 var listener = shortcuts.Listener()
 
-pub fn press(event: KeyEvent) {
-  order = @listener.press(event, commands) else return
+// Carries out the key's order, if it has one, and says which it was.
+pub fn press(event: KeyEvent) -> Order? {
+  order = try @listener.press(event, commands)
 
   // The frame round the chart would otherwise pan with the same arrows.
   event.stop_propagation()
@@ -32,4 +33,6 @@ pub fn press(event: KeyEvent) {
     :later => launch.set_hour((launch.hour + 1) % hours_per_tide)
     :drop => launch.drop_float()
   }
+
+  order
 }

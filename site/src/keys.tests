@@ -140,9 +140,16 @@ test "what the keys reach is in view, at any zoom, in any window, by day or nigh
   zoom_in(tab, zooms)
   zoomed = tab.bounding_box(css(".plot")).width
   tab.focus(css(".plot"))
+  frame = tab.bounding_box(css(".zoomable-frame"))
   for cove in kept.coves {
     press_and_wait(tab, "tab")
     expect tab.is_focused(cove.name) and is_in_view(tab, tab.bounding_box(cove.name), height)
+
+    // The page has no need to scroll, if all of the frame is in the window.
+    if frame.y >= 0.0 and frame.y + frame.height <= F64(height) {
+      expect tab.bounding_box(css(".zoomable-frame")) == frame
+    }
+
     press_and_wait(tab, "enter")
     expect is_in_view(tab, box_at(tab, cove.mark.point()), height)
   }

@@ -14,6 +14,7 @@ const ripple_ticks = 60.0
 
 const float_radius = 1.35
 const dot_radius = 0.35
+const target_radius = 1.5
 
 const origin: Point = vec2(0.0, 0.0)
 
@@ -26,6 +27,8 @@ pub fn symbol_size(scale: F64) -> F64 { max(0.8 * scale, 1.0) }
 pub fn float_reach(scale: F64) -> Point { vec2(float_radius, float_radius) * symbol_size(scale) }
 
 pub fn dot_reach(scale: F64) -> Point { vec2(dot_radius, dot_radius) * symbol_size(scale) }
+
+pub fn target_reach(scale: F64) -> Point { vec2(target_radius, target_radius) * symbol_size(scale) }
 
 // Draws as much of a voyage as has been reported by `tick`, and a line from the drop to `place`,
 // where its float will be drawn.
@@ -90,8 +93,8 @@ fn diamond(at: Point, size: F64) -> List<Point> {
 // It's enlarged too, or a label would hide it.
 pub fn draw_target(pen: Pen, at: Point, light: Light) {
   pen.placed(at, pen.symbol_size, 0.0, () => {
-    pen.disc(origin, 15.0, "#ffd16688")
-    pen.circle(origin, 15.0)
+    pen.disc(origin, target_radius * cell_pixels, "#ffd16688")
+    pen.circle(origin, target_radius * cell_pixels)
     for tip in diamond(origin, 2.2) { pen.line([tip * 0.45, tip]) }
     pen.stroke(if light == :day { "#12263a" } else { "#ffd166" }, 2.0)
   })

@@ -1,8 +1,10 @@
 // The chart, and all that's plotted on it.
 import browser
+import page
 import vectors { vec2 }
 import extra/zoomable { Zoom, Zoomable }
-import ../drawing/labels
+import ../drawing/framing { Span }
+import ../drawing/labels { Room }
 import ../drawing/pen { Pen, canvas_height, canvas_width }
 import ../drawing/plot
 import ../drawing/ripples
@@ -24,9 +26,16 @@ import ./report_labels { ReportLabels }
 
 const full_width = 960.0
 
+// The page scrolls to keep what the keys reach this many pixels inside the window.
+const window_margin = 4
+
 pub view ChartTable(found: Puzzle) {
   var zoom = Zoom.new()
   var width = full_width
+
+  // How far the page was scrolled when it was last drawn. Tab scrolls it to where a tag lies before
+  // the pan, which may be far outside the frame, and `show` undoes that.
+  var scrolled = window.scroll_y
 
   // Labels keep their size on the screen as the chart shrinks. It's rounded, so that a pinch seldom
   // has them laid out again.
@@ -49,9 +58,38 @@ pub view ChartTable(found: Puzzle) {
     Window.scroll_into_view("chart-table")
   }
 
+  // Pans the chart to a room, and scrolls the page too if that leaves it outside the window.
+  fn show(room: Room) {
+    @zoom = framing.panned_to(@zoom, room)
+    table = page.rect("#chart-table") else return
+    cell = table.width * @zoom.scale / F64(columns)
+    top = window.scroll_y + table.y + cell * F64(rows) * (0.5 / @zoom.scale - @zoom.y)
+    drawn = Span.between(top + room.from.y * cell, top + room.to.y * cell)
+    shown = Span.between(@scrolled, @scrolled + window.inner_height)
+    window.scroll_to(
+      top: shown.from + framing.shift(shown, drawn, window_margin),
+      behavior: :instant,
+    )
+  }
+
+  fn show_aim() {
+    spot = launch.target else return
+    show(Room.around(spot.point(), plot.target_reach(@scale)))
+  }
+
+  // A tag that's focused by a press stays under the pointer.
+  fn show_tabbed_tag() {
+    (some(tag), some(whole)) = (page.rect(".tag:focus-visible"), page.rect(".chart")) else return
+    from = vec2(tag.x - whole.x, tag.y - whole.y)
+    to = from + vec2(tag.width, tag.height)
+    cell = whole.width / F64(columns)
+    show(Room { from: from / cell, to: to / cell })
+  }
+
   fn measure(element: HTMLElement) {
     ResizeObserver(_ => if element.client_width > 0 { @width = F64(element.client_width) })
       .observe(element)
+    window.on_scroll(_ => @scrolled = window.scroll_y)
   }
 
   <div
@@ -61,12 +99,23 @@ pub view ChartTable(found: Puzzle) {
     on.mount={measure(element)}
   >
     <Zoomable label="Chart" class="frame" zoom={edit @zoom}>
-      <div class="chart">
+      // A click that's counted as none came from a key.
+      <div
+        class="chart"
+        role="presentation"
+        on.focusin={show_tabbed_tag()}
+        on.click={if event.click_count == 0 { show_aim() }}
+      >
         <Sheet printed={@printed} light={:day} is_hatched={@is_net}/>
         if night.has_fallen {
           <Sheet printed={@printed} light={:night} is_hatched={@is_net and launch.can_aim}/>
         }
-        <Plot kept={found.bay} float_places={@float_places} symbol_size={plot.symbol_size(@scale)}/>
+        <Plot
+          kept={found.bay}
+          float_places={@float_places}
+          symbol_size={plot.symbol_size(@scale)}
+          on.nudge={show_aim()}
+        />
         if not night.has_fallen {
           <ReportLabels landmarks={@landmarks} float_places={@float_places} scale={@scale}/>
         }
@@ -95,7 +144,7 @@ view Sheet(printed: Geography, light: Light, is_hatched: Bool) {
   ></canvas>
 }
 
-view Plot(kept: Bay, float_places: [Point], symbol_size: F64) {
+view Plot(kept: Bay, float_places: [Point], symbol_size: F64, on.nudge) {
   var canvas: HTMLCanvasElement? = none
   live ticks = List.filled_by(game.floats.size, index => launch.tick_of(index))
 
@@ -121,7 +170,9 @@ view Plot(kept: Bay, float_places: [Point], symbol_size: F64) {
     tabindex="0"
     aria-label="The chart of the bay, with the reports of {game.floats.size.with_noun("float", "floats")}"
     on.mount={@canvas = element}
-    on.keydown={if launch.can_aim { keys.press(event) }}
+    on.keydown={
+      if launch.can_aim and keys.press(event) is :west | :east | :north | :south { on.nudge() }
+    }
     on.click={launch.aim_at(
       vec2(event.x / event.width * F64(columns), event.y / event.height * F64(rows))
     )}

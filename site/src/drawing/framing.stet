@@ -1,0 +1,44 @@
+// How little a view has to move, to show something.
+import extra/zoomable { Zoom }
+import ../rules/chart { cell_size, columns, rows }
+import ./labels { Room }
+
+// A stretch across or down, in a Spot's units or in pixels.
+pub data Span { from: Int, to: Int } where from <= to
+
+pub fn Span.between(from: F64, to: F64) -> Span { Span { from: whole(from), to: whole(to) } }
+
+fn whole(number: F64) -> Int {
+  number.round().to_int() else panic("a place is a finite number")
+}
+
+// How far to move `shown`, so that `wanted` is at least `margin` inside it, or else in its middle.
+pub fn shift(shown: Span, wanted: Span, margin: Size) -> Int {
+  spec before = wanted.from - (shown.from + result)
+  spec after = shown.to + result - wanted.to
+  claim (before >= margin and after >= margin) or (before - after).abs() <= 1
+  claim if wanted.to - wanted.from <= shown.to - shown.from { before >= 0 and after >= 0 }
+  claim if shown.from + margin <= wanted.from and wanted.to <= shown.to - margin { result == 0 }
+
+  (least, most) = (wanted.to - shown.to + margin, wanted.from - shown.from - margin)
+  if least <= most { 0.clamp(least, most) } else { (least + most) / 2 }
+}
+
+pub fn panned_to(zoom: Zoom, room: Room) -> Zoom {
+  Zoom.new(
+    scale: zoom.scale,
+    x: new_middle(zoom.x, zoom.scale, room.from.x, room.to.x, columns),
+    y: new_middle(zoom.y, zoom.scale, room.from.y, room.to.y, rows),
+  )
+}
+
+// A middle is a share of the chart's length, as in a Zoom. `from` and `to` are in cells.
+fn new_middle(middle: F64, scale: F64, from: F64, to: F64, cells: Int) -> F64 {
+  (length, reach) = (F64(cells * cell_size), 0.5 / scale)
+  shown = Span.between((middle - reach) * length, (middle + reach) * length)
+  wanted = Span.between(from * F64(cell_size), to * F64(cell_size))
+
+  // A tenth of the frame is enough to clear the zoom buttons. The view stops at the chart's edge.
+  moved = shift(shown, wanted, (shown.to - shown.from) / 10)
+  (middle + F64(moved) / length).clamp(reach, 1.0 - reach)
+}
