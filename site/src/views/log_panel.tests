@@ -1,6 +1,6 @@
-import test_tabs { css, role, wait }
+import test_tabs { BoundingBox, BrowserTab, css, role, wait }
 import ../making/puzzle
-import ../playing { drop_in, open_bay, tab_to }
+import ../playing { drop_at, drop_in, name_cove, open_bay, open_sized, tab_to, total }
 
 with test_tabs
 
@@ -47,4 +47,82 @@ test "an hour's count can be read by keys or by pointer, even under a float's ar
 
   wait(1s)
   expect tab.texts(role(:tooltip)) == ["Tide 4, hour 9: {count} jellyfish"]
+}
+
+// Where each float's number can be read on the log, in the order of the floats. It fails if one is
+// small, or if any of it is under another float's mark.
+fn read_log(tab: BrowserTab) -> List<Text> {
+  grid = tab.bounding_boxes(css(".ruled"))[0]
+  marks = tab.bounding_boxes(css(".arrival > :not(text)"))
+  is_diamond = tab.texts(css(".arrival"))
+    .map(number => tab.count(css(".arrival:has(path)", text: number)) == 1)
+  numbers = tab.texts(css(".arrival text"))
+
+  var read = List<Text>()
+  for index, line in tab.bounding_boxes(css(".arrival text")) {
+    expect line.height >= 11.0
+
+    // A figure takes up about two thirds of its line.
+    figure = BoundingBox { ..line, y: line.y + line.height / 6.0, height: line.height * 2.0 / 3.0 }
+    for other, mark in marks {
+      expect other == index or not covers(mark, is_diamond[other], figure)
+    }
+
+    hour = (line.x + line.width / 2.0 - grid.x) / (grid.width / 12.0)
+    row = (line.y + line.height / 2.0 - grid.y) / grid.height
+    read.push("{numbers[index]}: tide {row.floor() + 1.0}, hour {hour.floor()}")
+  }
+
+  read
+}
+
+fn covers(mark: BoundingBox, is_diamond: Bool, figure: BoundingBox) -> Bool {
+  if not is_diamond { return mark.overlaps(figure) }
+
+  (x, y) = (mark.x + mark.width / 2.0, mark.y + mark.height / 2.0)
+  across = (x - x.clamp(figure.x, figure.x + figure.width)).abs()
+  down = (y - y.clamp(figure.y, figure.y + figure.height)).abs()
+  across + down < mark.width / 2.0
+}
+
+test "two floats that arrive in one hour can both be read on the log" {
+  set_time_limit(120s)
+  tab = open_sized(1366, 768)
+  for hour in [6, 7] {
+    drop_at(tab, 48.0, 30.0, hour)
+    wait(3s)
+  }
+
+  expect tab.texts(css(".news")) == ["Intake in tide 2, hour 9", "Intake in tide 2, hour 9"]
+  expect read_log(tab) == ["1: tide 2, hour 9", "2: tide 2, hour 9"]
+}
+
+test "five floats that arrive in one hour can all be read, on a phone or a laptop" {
+  set_time_limit(180s)
+  (width, height) = each((360, 740), (1366, 768))
+  tab = open_sized(width, height)
+  for _ in 0..5 {
+    drop_in(tab, "Ember Cove")
+    wait(1s)
+  }
+
+  wait(6s)
+  expect tab.texts(css(".news")) == List.filled(5, "Intake in tide 7, hour 9")
+  expect read_log(tab) == List.filled_by(5, index => "{index + 1}: tide 7, hour 9")
+}
+
+test "a night drop hides neither the day's float in its hour, nor one in the hour before" {
+  set_time_limit(180s)
+  tab = open_sized(1366, 768)
+  drop_in(tab, "Gorse Hole")
+  wait(1s)
+  tab.click("Gorse Hole")
+  tab.type("Hour of the drop", "2")
+  tab.click("Drop float")
+  name_cove(tab, "Gorse Hole")
+  wait(1s)
+  drop_in(tab, "Gorse Hole")
+  wait(5s)
+  expect read_log(tab) == ["1: tide 4, hour 9", "2: tide 4, hour 8", "3: tide 4, hour 9"]
+  expect total(tab) == "3"
 }
