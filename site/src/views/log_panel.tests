@@ -1,6 +1,10 @@
+import json
 import test_tabs { BoundingBox, BrowserTab, css, role, wait }
 import ../making/puzzle
 import ../playing { drop_at, drop_in, name_cove, open_bay, open_sized, tab_to, total }
+import ../rules/bay { Bay }
+import ../rules/drift { Release }
+import ../rules/tide { TideTime }
 
 with test_tabs
 
@@ -125,4 +129,31 @@ test "a night drop hides neither the day's float in its hour, nor one in the hou
   wait(5s)
   expect read_log(tab) == ["1: tide 4, hour 9", "2: tide 4, hour 8", "3: tide 4, hour 9"]
   expect total(tab) == "3"
+}
+
+// A float that starts with a jellyfish arrives with it.
+fn drop_arriving(kept: Bay, time: TideTime) -> Release {
+  jellyfish = kept.swarm.first_where(track => track.arrival() == time) else panic("none came then")
+  jellyfish.release
+}
+
+test "however five floats share four neighboring hours, each is read at its own tide and hour" {
+  set_time_limit(300s)
+  kept = puzzle.find(7).bay
+  times = [(4, 8), (4, 9), (5, 8), (5, 9)].map(((tide, hour)) => TideTime { tide, hour })
+  tab = open_sized(360, 740)
+  for code in 0..4.pow(5) {
+    // This takes each way of sharing once, and mixes the floats so that no hour's come in a row.
+    sorted = List.filled_by(5, place => code / 4.pow(place) % 4)
+    if sorted != sorted.sorted() { continue }
+    arrivals = [0, 3, 1, 4, 2].map(place => times[sorted[place]])
+
+    drops = json.encode(arrivals.map(time => drop_arriving(kept, time)))
+    notes = `{"floats_left":0,"drops":` + drops + `,"ruled_out":[]}`
+    tab.store(:local, "career", `{"visits":[[7,{"notes":` + notes + `,"stars":0}]]}`)
+    wait(1s)
+    expect read_log(tab) == List.filled_by(5, index => {
+      "{index + 1}: tide {arrivals[index].tide}, hour {arrivals[index].hour}"
+    })
+  }
 }
