@@ -40,6 +40,7 @@ On the chart a report's number is in a ring, and its haul is on a flag beside it
 
 - **By day, a float that would overlap an earlier one is drawn beside it,** on a line from its spot. At night each is drawn where it really is.
 - **Consecutive reports of one float share a label,** such as "2–10", if each one's own label would meet the next one's, and they have the same haul or none. So more of them share on a small chart, until you zoom in. A shared label is on a line from its first report, and each report keeps its dot.
+- **On the intake's log, floats that arrive in the same hour share a block of numbered tiles,** in the middle of that hour's cell. A float that has its hour to itself is a diamond.
 
 ## The controls
 

@@ -10,6 +10,7 @@ line { stroke: var(--border) }
 .jellyfish:focus-visible { outline: 2px solid var(--gold); outline-offset: 2px }
 .arrival { animation: land 0.5s ease-out; pointer-events: none }
 .arrival path { stroke: #fff }
+.arrival rect { stroke: #fff; stroke-width: 0.5 }
 .arrival text { fill: #fff; font-weight: 700 }
 
 @keyframes land { from { scale: 3; opacity: 0 } }

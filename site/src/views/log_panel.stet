@@ -1,6 +1,7 @@
 // The intake's log, as a grid with a row for each tide and a column for each hour.
 import ../rules/intake_log { IntakeLog, clog_hours, clog_tides }
 import ../rules/reports { News }
+import ../drawing/arrivals { Arrival, tile_height, tile_width }
 import ../drawing/plot { float_colors }
 import ../rules/tide { TideTime, hours_per_tide, tide_count }
 
@@ -15,6 +16,8 @@ fn y_of(tide_number: Int) -> Int { top + (tide_number - 1) * tide_height }
 pub view LogPanel(log: IntakeLog, floats: [News?], now: TideTime?) {
   clog = log.clog
   counts = log.tally().map((time, count) => (time, count))
+  times = floats.map(news => if news is some(:arrived(time)) { some(time) } else { none })
+  arrived = List.filled_by(times.size, float => Arrival.of(times, float)).filter_map(found => found)
 
   <section class="panel">
     <h2>"The intake's log"</h2>
@@ -39,9 +42,6 @@ pub view LogPanel(log: IntakeLog, floats: [News?], now: TideTime?) {
       for (time, count) in counts.sorted_by(((time, _)) => (time.tide, time.hour)) key time {
         <InCell time={time}><Bubble time={time} count={count}/></InCell>
       }
-      for index, news in floats key index {
-        if news is some(:arrived(time)) { <InCell time={time}><Arrival index={index}/></InCell> }
-      }
       if now is some(time) {
         <rect
           class="now"
@@ -51,6 +51,10 @@ pub view LogPanel(log: IntakeLog, floats: [News?], now: TideTime?) {
           height={tide_height}
           rx="3"
         />
+      }
+      // Tiles come last, since a diamond's tip reaches into the next row, where it could hide one.
+      for arrival in arrived.sorted_by(arrival => arrival.sharing) key arrival.float {
+        <InCell time={arrival.time}><Mark arrival={arrival}/></InCell>
       }
     </svg>
   </section>
@@ -77,10 +81,23 @@ view InCell(time: TideTime, children: view()) {
   <g transform="translate({x} {y})">children()</g>
 }
 
-view Arrival(index: Size) {
+view Mark(arrival: Arrival) {
+  (x, y) = arrival.offset()
+  color = float_colors[arrival.float]
+
   <g class="arrival" aria-hidden="true">
-    <path d="M0 -10 10 0 0 10 -10 0Z" style.fill={float_colors[index]}/>
-    <text y="3.7" text-anchor="middle">"{index + 1}"</text>
+    if arrival.sharing == 1 {
+      <path d="M0 -10 10 0 0 10 -10 0Z" style.fill={color}/>
+    } else {
+      <rect
+        x={x - F64(tile_width) / 2.0}
+        y={y - F64(tile_height) / 2.0}
+        width={tile_width}
+        height={tile_height}
+        style.fill={color}
+      />
+    }
+    <text x={x} y={y + 3.7} text-anchor="middle">"{arrival.float + 1}"</text>
   </g>
 }
 

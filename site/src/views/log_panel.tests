@@ -54,7 +54,7 @@ test "an hour's count can be read by keys or by pointer, even under a float's ar
 }
 
 // Where each float's number can be read on the log, in the order of the floats. It fails if one is
-// small, or if any of it is under another float's mark.
+// small, or if any of it is under a mark that's drawn later.
 fn read_log(tab: BrowserTab) -> List<Text> {
   grid = tab.bounding_boxes(css(".ruled"))[0]
   marks = tab.bounding_boxes(css(".arrival > :not(text)"))
@@ -69,7 +69,7 @@ fn read_log(tab: BrowserTab) -> List<Text> {
     // A figure takes up about two thirds of its line.
     figure = BoundingBox { ..line, y: line.y + line.height / 6.0, height: line.height * 2.0 / 3.0 }
     for other, mark in marks {
-      expect other == index or not covers(mark, is_diamond[other], figure)
+      expect other <= index or not covers(mark, is_diamond[other], figure)
     }
 
     hour = (line.x + line.width / 2.0 - grid.x) / (grid.width / 12.0)
@@ -77,7 +77,7 @@ fn read_log(tab: BrowserTab) -> List<Text> {
     read.push("{numbers[index]}: tide {row.floor() + 1.0}, hour {hour.floor()}")
   }
 
-  read
+  read.sorted()
 }
 
 fn covers(mark: BoundingBox, is_diamond: Bool, figure: BoundingBox) -> Bool {
