@@ -20,7 +20,7 @@ const server = http.createServer((request, response) => {
 });
 await once(server.listen(0, "127.0.0.1").unref(), "listening");
 
-// Runs `steps` on chart 7, in a browser of its own, since Chromium gives up on a GPU that keeps failing.
+// Runs `steps` on chart 7 in a new browser, since Chromium gives up on a GPU that keeps failing.
 async function inBrowser(steps) {
   const profile = fs.mkdtempSync(path.join(os.tmpdir(), "lost-canvases-"));
   const flags = ["--headless", "--remote-debugging-pipe", `--user-data-dir=${profile}`];
@@ -99,6 +99,11 @@ class Tab {
     await sleep(700);
   }
 
+  // A click on the slider's thumb does nothing, so that's moved out of the way first.
+  async windTo(share) {
+    for (const across of [0.6, share]) await this.click("Time", across);
+  }
+
   text(selector) {
     return this.run((found) => document.querySelector(found).innerText, selector);
   }
@@ -153,9 +158,27 @@ await inBrowser(async (tab) => {
   assert.equal(await tab.text(".stock"), "4 floats left");
 
   for (const button of ["Flint Haven", "This is the nursery", "Name it"]) await tab.click(button);
-  await tab.click("Time", 0.25);
+  await tab.windTo(0.25);
   const time = await tab.text(".player");
   assert.match(time, /^Play\s+Tide 3,/);
   await tab.expectToComeBack("a paused night");
   assert.equal(await tab.text(".player"), time);
+});
+
+await inBrowser(async (tab) => {
+  for (const button of ["Gorse Hole", "Zoom in"]) await tab.click(button);
+  await tab.expectToComeBack("a zoomed chart with an aim");
+
+  for (const button of ["This is the nursery", "Name it", "Gorse Hole", "Zoom in"]) {
+    await tab.click(button);
+  }
+
+  // The night plays through the loss, and is then wound back to the time of the picture.
+  await tab.windTo(0.15);
+  const before = await tab.stillPicture();
+  await tab.click("Play");
+  await tab.loseCanvases();
+  assert.match(await tab.text(".player"), /^(Pause|Replay)\s+Tide (?!1,)/);
+  await tab.windTo(0.15);
+  await eventually(async () => (await tab.picture()) === before, "a playing night didn't come back");
 });
