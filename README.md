@@ -14,6 +14,7 @@ It's written in Stet, whose pages are experimental, and it has been tried only i
 
     stet run --watch    # serves it at http://127.0.0.1:8080
     stet test           # needs Node 22.15 or later, and Chromium
+    stet test --scripts # also runs test/, which ends a Chromium's GPU process to lose the canvases
     stet prove
     slow/charts.sh      # checks that no chart up to 300 has been redrawn by mistake
 
@@ -47,6 +48,7 @@ On the chart a report's number is in a ring, and its haul is on a flag beside it
 - **Scrolling the page never changes the aim, the hour or the night.** A finger sets the hour dial or the Time slider when it lifts from a tap, or once it's plainly dragging sideways.
 - **A double click or tap on a button does nothing to a slider that moves into its place,** as one may when night falls or a float is dropped at night.
 - **The chart follows the keys.** After an arrow on the chart, or Enter on a tag, it pans just far enough to show the aim, at the same zoom. It does the same for a tag that Tab reaches. It stays still if that's already a tenth of the frame from every edge, and the page scrolls too if the window is too short. Nothing else pans it, so you can pan away from your aim and drop.
+- **If the browser loses its canvases, the chart comes back as it restores them,** with the same aim, zoom and night.
 
 ## The rules, and what's proved
 

@@ -125,11 +125,14 @@ pub view ChartTable(found: Puzzle) {
   </div>
 }
 
+// The browser may lose a canvas, as when its graphics driver fails, and it restores it blank. So
+// each one here counts those `wipes`, and is painted again.
 view Sheet(printed: Geography, light: Light, is_hatched: Bool) {
   var canvas: HTMLCanvasElement? = none
+  var wipes = 0
 
   task print {
-    restart on @canvas is none, is_hatched
+    restart on @canvas is none, @wipes, is_hatched
 
     pen = Pen.on_blank(@canvas else return) else return
     sheet.draw(pen, printed, light, is_hatched)
@@ -140,16 +143,21 @@ view Sheet(printed: Geography, light: Light, is_hatched: Bool) {
     width={canvas_width}
     height={canvas_height}
     aria-hidden="true"
-    on.mount={@canvas = element}
+    on.mount={
+      @canvas = element
+      element.on_contextrestored(_ => @wipes += 1)
+    }
   ></canvas>
 }
 
 view Plot(kept: Bay, float_places: [Point], symbol_size: F64, on.nudge) {
   var canvas: HTMLCanvasElement? = none
+  var wipes = 0
   live ticks = List.filled_by(game.floats.size, index => launch.tick_of(index))
 
   task paint {
     restart on @canvas is none,
+      @wipes,
       @ticks,
       float_places,
       symbol_size,
@@ -169,7 +177,10 @@ view Plot(kept: Bay, float_places: [Point], symbol_size: F64, on.nudge) {
     role="button"
     tabindex="0"
     aria-label="The chart of the bay, with the reports of {game.floats.size.with_noun("float", "floats")}"
-    on.mount={@canvas = element}
+    on.mount={
+      @canvas = element
+      element.on_contextrestored(_ => @wipes += 1)
+    }
     on.keydown={
       if launch.can_aim and keys.press(event) is :west | :east | :north | :south { on.nudge() }
     }
