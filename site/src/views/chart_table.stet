@@ -37,6 +37,9 @@ pub view ChartTable(found: Puzzle) {
   // the pan, which may be far outside the frame, and `show` undoes that.
   var scrolled = window.scroll_y
 
+  // Coming back from another window gives a tag the focus again, which shouldn't move anything.
+  var has_left_window = false
+
   // Labels keep their size on the screen as the chart shrinks. It's rounded, so that a pinch seldom
   // has them laid out again.
   live scale = (max(full_width / (@width * @zoom.scale), 1.0) * 10.0).ceil() / 10.0
@@ -97,15 +100,12 @@ pub view ChartTable(found: Puzzle) {
     class.by-night={night.has_fallen}
     class.over-deck={launch.can_aim}
     on.mount={measure(element)}
+    on.focusin={if not @has_left_window { show_tabbed_tag() }}
+    on.focusout={@has_left_window = not document.has_focus()}
   >
     <Zoomable label="Chart" class="frame" zoom={edit @zoom}>
       // A click that's counted as none came from a key.
-      <div
-        class="chart"
-        role="presentation"
-        on.focusin={show_tabbed_tag()}
-        on.click={if event.click_count == 0 { show_aim() }}
-      >
+      <div class="chart" role="presentation" on.click={if event.click_count == 0 { show_aim() }}>
         <Sheet printed={@printed} light={:day} is_hatched={@is_net}/>
         if night.has_fallen {
           <Sheet printed={@printed} light={:night} is_hatched={@is_net and launch.can_aim}/>
