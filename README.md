@@ -47,8 +47,17 @@ On the chart a report's number is in a ring, and its haul is on a flag beside it
 
 - **Scrolling the page never changes the aim, the hour or the night.** A finger sets the hour dial or the Time slider when it lifts from a tap, or once it's plainly dragging sideways.
 - **A double click or tap on a button does nothing to a slider that moves into its place,** as one may when night falls or a float is dropped at night.
-- **The chart follows the keys.** After an arrow on the chart, or Enter on a tag, it pans just far enough to show the aim, at the same zoom. It does the same for a tag that Tab reaches. It stays still if that's already a tenth of the frame from every edge, and the page scrolls too if the window is too short. Nothing else pans it, so you can pan away from your aim and drop.
+- **The chart follows the keys.** After an arrow on the chart, or Enter on a tag, it pans just far enough to show the aim, at the same zoom. It does the same for a tag that Tab reaches. It stays still if that's already a tenth of the frame from every edge, and the page scrolls too if the window is too short. A click, the hour's keys and a drop by day don't move it, so you can pan away from your aim and drop.
 - **If the browser loses its canvases, the chart comes back as it restores them,** with the same aim, zoom and night.
+
+## Known limits
+
+- A label's line may cross a float's number.
+- A tag may touch the intake's ring.
+- Zooming doesn't uncrowd labels on a large chart.
+- The hour's keys don't work with Option held.
+- The night's deck may need a scroll in a short window.
+- The chart can't pan past its edge, so a tag or an aim in its bottom right corner may be partly under the zoom buttons. At the highest zoom, a long tag is wider than the frame.
 
 ## The rules, and what's proved
 
@@ -102,9 +111,12 @@ A chart is *redrawn* when a new release makes another bay from its number. A sur
 - **Nothing gives the nursery away until then.** It's proved that two bays with the same land, marks, station and intake have the same printed chart to draw, whatever their currents and nurseries. That the nursery's mark, tag and sentences are like the other coves' is only tested, on charts 1 and 7.
 - **No tag covers a mark,** from 320 pixels wide up. It's proved that the room left for each tag is over a cell from every mark, and meets no other tag's. That there's always room, that a tag stays within it, and that its nearest mark is its own, are only tested.
 - **A shared label is true of its reports.** It's proved that a float's reports are split into groups that hold each exactly once, and that all in a group have the same haul. That each label shows its group's numbers and haul, and leaves its dots clear, is only tested.
+- **Every float that has reached the intake can be read on the log, at its own tide and hour.** It's proved that a float's mark has the time that it was given, and that floats which share an hour take different places in its block. Where those places are drawn, and that no mark covers another's number, is only tested.
+- **The chart pans to what the keys reach.** It's proved of one direction, in whole numbers, that a view which is moved then holds whatever fits in it, and that it isn't moved for what's well inside. Turning that into a pan or a scroll is only tested.
 
 These are only tested:
 
+- **All else under [The controls](#the-controls).** Touch has been tried only in Chromium's emulation, and not on a real phone.
 - **The night begins with the whole chart in view,** in any window of at least 320 pixels each way. Floats are drawn over the swarm.
 - **Tags keep out of the coves' mouths where there's room.** On a chart between 513 and 751 pixels wide, about one tag in 250 finds no such place near its mark, and takes the nearest that's free.
 - **Report numbers and hauls are at least 12 pixels on any screen.** A label that would cover another, a tag, a mark or a float moves aside on a line, and the lowest hauls choose their places first. With dozens of reports on a phone some go far, and if the chart is full they overlap, so zoom in. A float that's on its own spot can hide a dot that's under it.
@@ -112,6 +124,8 @@ These are only tested:
 - **No sounding is under the compass rose.**
 
 ## Saves
+
+What's said here of a tab that's still running an older release goes for a rollback to that release too.
 
 - **A survey from before there were stamps can't say which bay it's from.** It's taken as redrawn only if its stars aren't what its answer would earn in the bay that's there now. So one with no answer, or with an answer that scores the same in both bays, is shown over the new bay. A float of its that's now on land stays spent, and is listed as aground. It gets a stamp when it's next changed.
 - **A chart is found to be redrawn only when it's opened.** Until then it counts as answered, when the page picks a chart to start on.
@@ -131,10 +145,10 @@ These are only tested:
 | rules/ | The chart, the tide, drifting, the log, the bay, the survey and its kinds, reports and hauls, with their claims |
 | making/ | Random coasts, the solver that steers water round them, the search for a fair puzzle, and what of it may be printed |
 | app | The page, and the claims about all its handlers |
-| game, launch, night, keys | The page's state, and what changes it |
-| drawing/ | The canvas, by day and by night, and where the tags, the floats and the reports' labels go |
+| game, launch, night, keys, double_press | The page's state, and what changes it |
+| drawing/ | The canvas, by day and by night, where the tags, the floats, the reports' labels and the log's marks go, and how far to pan |
 | views/, wording | The markup and its sentences |
 
 A save holds a bay's number and stamp, and not the bay. So a change to making/ or to the physics redraws charts, and may change the figures that the page tests expect of charts 1 and 2. A test pins nine bays, so that such a change is noticed. It's proved that `Bay.keep`, and the checks of the nursery's lead, the biggest bubble and the sea, refuse no bay that keeps their rules.
 
-The page uses Stet's look, icons, dialog, toasts, tooltips, shortcuts, zoomable and data_table. Two things that look like tables don't use data_table. The intake's log is a plot with marks laid over it, so it's SVG. The floats are a short list that doubles as the chart's key, and has to stay in the order of the drops. The kind of survey is chosen with the look's segmented buttons and not with tabs, since it has no panel of its own to show.
+The page uses Stet's look, icons, dialog, toasts, tooltips, shortcuts, zoomable and data_table. Two things that look like tables don't use data_table. The intake's log is a plot with marks laid over it, so it's SVG. The floats are a short list that doubles as the chart's key, and has to stay in the order of the drops. The kind of survey is chosen with the look's segmented buttons and not with tabs, since it has no panel of its own to show. The two sliders are the browser's own, since widgets/range_slider has two thumbs.
