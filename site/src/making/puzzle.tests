@@ -84,23 +84,24 @@ test "the biggest bubble on the log of chart 185 is in the clog" {
   expect biggest is some(time) and log.clog.covers(time)
 }
 
-test "the twelve poor bays among the first 300 charts are passed over" {
+test "the twelve poor bays of the first 300 charts give way to the ones that were released" {
   set_time_limit(180s)
-  (number, poor_stamp) = each(
-    (38, "a4695a99f696a993"),
-    (85, "0582a07a4c9dc0c5"),
-    (106, "f75a05b15c3dbd8d"),
-    (114, "f0b3a8e83581f3e9"),
-    (131, "1b70106e8780d59e"),
-    (72, "cabc95c482dfe6de"),
-    (190, "753aea1d8dd20293"),
-    (192, "700fc30c5489e5ec"),
-    (247, "115d59773a919875"),
-    (98, "d779f35dd7c8d9e4"),
-    (185, "66fb56e2a8c41f77"),
-    (242, "806afe22d77812fa"),
+  (number, poor_stamp, stamp) = each(
+    (38, "a4695a99f696a993", "f4ec496204620be8"),
+    (85, "0582a07a4c9dc0c5", "90a7aca64eef07b8"),
+    (106, "f75a05b15c3dbd8d", "d32672b24f782569"),
+    (114, "f0b3a8e83581f3e9", "3c52210f2ad036e6"),
+    (131, "1b70106e8780d59e", "85fa897bc30e966c"),
+    (72, "cabc95c482dfe6de", "2366d6b29b9bf995"),
+    (190, "753aea1d8dd20293", "b6d774f1922cfba1"),
+    (192, "700fc30c5489e5ec", "f7d10c713bead6fe"),
+    (247, "115d59773a919875", "e861ffe1af7e5e03"),
+    (98, "d779f35dd7c8d9e4", "1c64cc0e353135db"),
+    (185, "66fb56e2a8c41f77", "f3d639cc236c4a45"),
+    (242, "806afe22d77812fa", "9983145966d8162e"),
   )
-  expect Edition.of(find(number).bay).stamp != poor_stamp
+  edition = Edition.of(find(number).bay)
+  expect edition.stamp != poor_stamp and edition.stamp == stamp
 }
 
 test "a bay stays with a lead of just four, a tied busiest hour, or a mark just clear of the sea" {
