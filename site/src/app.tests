@@ -1,5 +1,5 @@
 import test_tabs { becomes_true, css }
-import ./playing { drop_in, name_cove, open_bay, stock, wait_for_chart }
+import ./playing { drop_in, name_cove, open_bay, reload, stock, turn_to, wait_for_chart }
 
 with test_tabs
 
@@ -18,13 +18,11 @@ test "a reload gives no floats back, and no second answer" {
   set_time_limit(120s)
   tab = open_bay()
   drop_in(tab, "Beacon Hole")
-  tab.reload()
-  wait_for_chart(tab)
+  reload(tab)
   expect stock(tab) == "4 floats left" and tab.texts(css(".news")) == ["Intake in tide 4, hour 4"]
 
   name_cove(tab, "Flint Pool")
-  tab.reload()
-  wait_for_chart(tab)
+  reload(tab)
   expect tab.is_visible("It was Echo Cove")
 }
 
@@ -35,8 +33,7 @@ test "the next bay starts afresh, and the stars add up" {
   name_cove(tab, "Echo Cove")
   tab.click("Flint Pool")
   tab.type("Time", "300")
-  tab.click("Next bay")
-  wait_for_chart(tab)
+  turn_to(tab, "Next bay")
   expect stock(tab) == "5 floats left" and tab.is_disabled("Drop float")
   expect tab.is_visible("Name the nursery") and tab.count(css(".news")) == 0
 
@@ -91,8 +88,7 @@ test "the page fits a phone, by day and by night, and its help opens and closes"
 test "Back, while a cove is being named, names nothing in either bay" {
   set_time_limit(180s)
   tab = open_bay("/?bay=2")
-  tab.click("Previous chart")
-  wait_for_chart(tab)
+  turn_to(tab, "Previous chart")
   tab.click("Echo Cove")
   tab.click("This is the nursery")
   expect tab.is_visible("Name it")
@@ -108,8 +104,7 @@ test "a save that names a cove which doesn't exist is set aside, and the player 
   name_cove(tab, "Echo Cove")
   saved = tab.stored(:local, "career") else panic("nothing was saved")
   tab.store(:local, "career", saved.replace(`"answer":4`, `"answer":8`))
-  tab.reload()
-  wait_for_chart(tab)
+  reload(tab)
   expect stock(tab) == "5 floats left"
   expect tab.has_text(css("body"), "Your saved surveys couldn't be read")
 }
@@ -129,8 +124,7 @@ test "however a save is damaged, the player is told, and playing on keeps a copy
     saved.replace("visits", "bays"),
   )
   tab.store(:local, "career", damaged)
-  tab.reload()
-  wait_for_chart(tab)
+  reload(tab)
   expect tab.has_text(css(".alert"), "Your saved surveys couldn't be read")
 
   drop_in(tab, "Flint Pool")
@@ -144,8 +138,7 @@ test "a save from the first release is read, and a drop that's now on land stays
   notes = `{"floats_left":3,"drops":` + drops + `,"ruled_out":[5]}`
   tab = open_bay()
   tab.store(:local, "career", `{"visits":[[1,{"notes":` + notes + `,"stars":0}]]}`)
-  tab.reload()
-  wait_for_chart(tab)
+  reload(tab)
   expect stock(tab) == "3 floats left" and tab.texts(css(".floats .buoy")) == ["1", "2"]
   expect tab.texts(css(".from")) == ["Aground", "Open water, hour 7"]
   expect tab.texts(css(".ruled-out")) == ["Flint Pool"]
@@ -161,8 +154,7 @@ test "each drop uses a float, even while the browser can't save" {
 
   tab.set_storage_full(false)
   drop_in(tab, "Dunlin Cove")
-  tab.reload()
-  wait_for_chart(tab)
+  reload(tab)
   expect stock(tab) == "1 float left" and tab.count(css(".news")) == 4
 }
 
@@ -173,8 +165,7 @@ test "a tab that missed another's answer can't answer again, and its drop is a n
   tab.store(:local, "career", `{"visits":[[1,{"notes":` + notes + `,"stars":0}]]}`, is_heard: false)
   drops = each(1, 0)
   if drops == 1 { drop_in(tab, "Echo Cove") } else { name_cove(tab, "Echo Cove") }
-  tab.reload()
-  wait_for_chart(tab)
+  reload(tab)
   expect tab.has_text(css(".verdict"), "You named Flint Pool")
   expect tab.count(css(".news")) == drops and tab.texts(css(".total")) == ["0"]
 }

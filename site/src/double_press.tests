@@ -1,6 +1,6 @@
 // Double clicks and double taps whose first half moves the controls about, on chart 7.
 import test_tabs { BrowserTab, css, wait }
-import ./playing { drop_in, name_cove, open_sized }
+import ./playing { chart_7, drop_in, name_cove, open_bay }
 
 with test_tabs
 
@@ -9,7 +9,7 @@ const first_coves: List<Text> = ["Alder Haven", "Beacon Hole", "Curlew Pool", "D
 test "a double click on the night's last drop plays the night, and a later click moves it" {
   set_time_limit(180s)
   (width, height) = each((1366, 768), (1920, 1080))
-  tab = open_sized(width, height)
+  tab = open_bay(chart_7, window: (width, height))
   for cove in first_coves { drop_in(tab, cove) }
   name_cove(tab, "Dunlin Cove")
   tab.click("Gorse Hole")
@@ -45,7 +45,7 @@ test "a double press does just what a single one does, whatever comes under the 
   set_time_limit(400s)
   (width, height, has_touch) =
     each((1366, 768, false), (1024, 768, true), (844, 390, true), (390, 844, true))
-  tab = open_sized(width, height, has_touch: has_touch)
+  tab = open_bay(chart_7, window: (width, height), has_touch: has_touch)
   for (button, drops) in rearranging {
     tab.store(:local, "career", none)
     for cove in first_coves[..drops] { drop_in(tab, cove) }

@@ -1,8 +1,8 @@
 import json
 import test_tabs { BrowserTab, becomes_true, css }
 import ./playing {
-  can_switch, drop_in, name_cove, open_bay, open_saved, reload, shown_kind, stock, total,
-  wait_for_chart,
+  can_switch, chart_7, drop_in, name_cove, open_bay, reload, shown_kind, stock, total, turn_to,
+  visit,
 }
 import ./rules/fixtures { release_at, river }
 
@@ -21,7 +21,7 @@ fn says_redrawn(tab: BrowserTab) -> Bool { tab.has_text(css("body"), "has been r
 
 test "a right answer on the old chart 388 keeps its stars, and the new bay earns its own" {
   set_time_limit(300s)
-  tab = open_saved(early_save([answered(388, 2, 3)]), "/?bay=388")
+  tab = open_bay("/?bay=388", save: early_save([answered(388, 2, 3)]))
   expect not tab.is_visible("It was Dunlin Pool") and tab.count(css(".sheet-night")) == 0
   expect says_redrawn(tab) and stock(tab) == "5 floats left" and total(tab) == "3"
 
@@ -56,11 +56,10 @@ test "an early save's surveys open as they were, if their stars fit, and opening
   drop = json.encode(Release { spot: ember.mark, hour: 2 })
   begun = `[7,{"notes":{"floats_left":4,"drops":[` + drop + `],"ruled_out":[]},"stars":0}]`
   save = early_save([answered(1, 4, 3), begun])
-  tab = open_saved(save, "/?bay=1")
+  tab = open_bay("/?bay=1", save: save)
   expect tab.is_visible("Yes, it's Echo Cove!") and not says_redrawn(tab)
 
-  tab.visit("/?bay=7")
-  wait_for_chart(tab)
+  visit(tab, chart_7)
   expect stock(tab) == "4 floats left" and tab.texts(css(".from")) == ["Ember Cove, hour 2"]
   expect tab.texts(css(".news")) == ["Intake in tide 7, hour 9"] and not says_redrawn(tab)
   expect shown_kind(tab) == "Cove survey" and not can_switch(tab) and total(tab) == "3"
@@ -86,12 +85,11 @@ fn save_from_another_bay() -> Text {
 
 test "a survey that remembers another bay starts afresh, and the other charts' are kept" {
   set_time_limit(180s)
-  tab = open_saved(save_from_another_bay(), "/?bay=1")
+  tab = open_bay("/?bay=1", save: save_from_another_bay())
   expect says_redrawn(tab) and stock(tab) == "5 floats left" and total(tab) == "3"
   expect tab.count(css(".ruled-out, .news")) == 0
 
-  tab.click("Next chart")
-  wait_for_chart(tab)
+  turn_to(tab, "Next chart")
   expect tab.is_visible("Yes, it's Cockle Cove!") and tab.count(css(".news")) == 1
   expect not says_redrawn(tab)
 }
@@ -102,7 +100,7 @@ test "a net survey of another bay keeps its six stars, and leaves either kind to
   var made = Career()
   made.drop_float(7, another, release_at(72_000, 40_000), :net, river(0.0))
   made.name_nursery(7, another, 6)
-  tab = open_saved(json.encode(made), "/?bay=7")
+  tab = open_bay(chart_7, save: json.encode(made))
   expect says_redrawn(tab) and stock(tab) == "5 floats left" and total(tab) == "6"
   for title in ["Net survey", "Cove survey"] {
     tab.click(title)
@@ -113,15 +111,14 @@ test "a net survey of another bay keeps its six stars, and leaves either kind to
 test "a tab that missed a redrawing doesn't do it again" {
   set_time_limit(180s)
   save = save_from_another_bay()
-  one = open_saved(save, "/?bay=1")
+  one = open_bay("/?bay=1", save: save)
   drop_in(one, "Abbot Hole")
   redrawn = stored(one)
   one.close()
 
-  other = open_saved(save, "/?bay=2")
+  other = open_bay("/?bay=2", save: save)
   other.store(:local, "career", redrawn, is_heard: false)
-  other.click("Previous chart")
-  wait_for_chart(other)
+  turn_to(other, "Previous chart")
   expect stock(other) == "4 floats left" and not says_redrawn(other) and stored(other) == redrawn
 }
 
@@ -133,8 +130,7 @@ test "a tab leaves alone a survey that another tab has since made in another bay
   if not is_heard { drop_in(tab, "Abbot Hole") }
   expect tab.has_text(css(".alert"), "Reload the page") and tab.count(css(".chart, .news")) == 0
 
-  tab.click("Next chart")
-  wait_for_chart(tab)
+  turn_to(tab, "Next chart")
   tab.click("Previous chart")
   expect becomes_true(10s, () => tab.has_text(css(".alert"), "Reload the page"))
   expect tab.count(css(".chart, .news")) == 0 and stored(tab) == save
@@ -159,7 +155,7 @@ test "each control that may change the save makes just its own change" {
   (save, kept) = (save_from_another_bay(), puzzle.find(1).bay)
   (opened, shown) = (json.decode<Career>(save), Edition.of(kept))
   var expected = copy opened
-  tab = open_saved(save, "/?bay=1")
+  tab = open_bay("/?bay=1", save: save)
   expect expected.redraw(1, shown, opened) and stored(tab) == json.encode(expected)
 
   drop_in(tab, "Flint Pool")

@@ -1,7 +1,9 @@
 import test_tabs { BoundingBox, BrowserTab, css, wait }
 import vectors { vec2 }
 import ./making/puzzle
-import ./playing { click_chart, drop_in, name_cove, open_bay, open_net_survey, open_sized, stock }
+import ./playing {
+  chart_7, click_chart, drop_in, laptop, name_cove, open_bay, open_net_survey, stock,
+}
 import ./rules/chart { Point, Spot }
 
 with test_tabs
@@ -98,7 +100,7 @@ fn is_in_view(tab: BrowserTab, box: BoundingBox, window_height: Int) -> Bool {
 test "a zoomed chart pans to show the keys' aim, and each tag that Tab reaches" {
   set_time_limit(180s)
   kept = puzzle.find(7).bay
-  tab = open_sized(1366, 768)
+  tab = open_bay(chart_7, window: laptop)
   zoom_in(tab, 2)
   width = tab.bounding_box(css(".plot")).width
   tab.focus(css(".plot"))
@@ -135,7 +137,7 @@ test "what the keys reach is in view, at any zoom, in any window, by day or nigh
     (844, 390, 2, false),
   )
   kept = puzzle.find(7).bay
-  tab = open_sized(width, height)
+  tab = open_bay(chart_7, window: (width, height))
   if is_night { name_cove(tab, "Ember Cove") }
   zoom_in(tab, zooms)
   zoomed = tab.bounding_box(css(".plot")).width
@@ -175,7 +177,7 @@ test "what the keys reach is in view, at any zoom, in any window, by day or nigh
 
 test "the chart stays still for an aim that's well in view, a click, or a drop after a pan" {
   set_time_limit(180s)
-  tab = open_sized(1366, 768)
+  tab = open_bay(chart_7, window: laptop)
   zoom_in(tab, 1)
   start = tab.bounding_box(css(".plot"))
   click_chart(tab, 48.0, 30.0)

@@ -2,15 +2,15 @@
 import test_tabs { BrowserTab, css, wait }
 import ./making/puzzle
 import ./playing {
-  click_chart, color_at, drop_at, drop_in, name_cove, open_bay, open_net_survey, reload, stock,
-  tab_to, total,
+  chart_7, click_chart, color_at, drop_at, drop_in, name_cove, open_bay, open_net_survey, reload,
+  stock, tab_to, total,
 }
 
 with test_tabs
 
 // Opens chart 7, drops from each of these marks, and names the last.
 fn night_after(coves: [Str]) -> BrowserTab {
-  tab = open_bay("/?bay=7")
+  tab = open_bay(chart_7)
   for cove in coves { drop_in(tab, cove) }
   name_cove(tab, coves[coves.size - 1])
   tab
@@ -107,11 +107,7 @@ test "of two tabs that aim the last float at night, only one drops it" {
 
   // A test can't hold a tab's news back, so the other has a storage of its own, and is handed the
   // save without being told.
-  other = test_tabs.open_blank_tab(browser: "other")
-  other.store(:local, "career", before)
-  other.visit("/?bay=7")
-  other.set_frame_rate(5)
-  playing.wait_for_chart(other)
+  other = open_bay(chart_7, save: before, browser: "other")
   other.click("Ember Cove")
   one.click("Drop float")
   after = one.stored(:local, "career")
@@ -135,7 +131,7 @@ test "of two tabs that aim the last float at night, only one drops it" {
 
 test "night drops change neither the stars nor the verdict" {
   set_time_limit(240s)
-  tab = open_bay("/?bay=7")
+  tab = open_bay(chart_7)
   if each(true, false) { drop_in(tab, "Ember Cove") }
   name_cove(tab, "Gorse Hole")
   verdict = tab.texts(css(".verdict"))
@@ -146,7 +142,7 @@ test "night drops change neither the stars nor the verdict" {
 
 test "floats are told of alike, whether they're dropped by day or by night" {
   set_time_limit(240s)
-  tab = if each(true, false) { open_net_survey() } else { open_bay("/?bay=7") }
+  tab = if each(true, false) { open_net_survey() } else { open_bay(chart_7) }
   var told = List<List<Text>>()
   for is_night in [false, true] {
     tab.store(:local, "career", none)

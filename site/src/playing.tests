@@ -1,52 +1,67 @@
 // Steps that the page's tests share.
 //
-// Most of them play chart 1, whose log has its clog in hours 8 to 10 of tides 4 to 6. The rules
-// alone, with no page, give these fates for a float from each cove's mark:
+// They play chart 1 unless they ask for another, which is usually chart 7. Both logs have their
+// clog in hours 8 to 10 of tides 4 to 6. The rules alone, with no page, give these fates for a
+// float that's dropped from each cove's mark at that cove's hour. A star shows the nursery.
 //
-//     Abbot Hole    adrift            Echo Cove     tide 4, hour 9 (the nursery)
-//     Beacon Hole   tide 4, hour 4    Flint Pool    out to sea in tide 8
-//     Chapel Pool   tide 2, hour 4    Garnet Haven  tide 8, hour 8
-//     Dunlin Cove   tide 1, hour 9    Hermit Cove   out to sea in tide 6
-import test_tabs { BrowserTab, TestColor, becomes_true, css, open_blank_tab, open_tab }
+//     Chart 1        Hour  Fate                    Chart 7        Hour  Fate
+//     Abbot Hole     3     adrift                  Alder Haven    5     out to sea in tide 6
+//     Beacon Hole    1     tide 4, hour 4          Beacon Hole    3     adrift
+//     Chapel Pool    2     tide 2, hour 4          Curlew Pool    1     tide 3, hour 4
+//     Dunlin Cove    0     tide 1, hour 9          Dunlin Cove    1     tide 5, hour 11
+//     Echo Cove *    3     tide 4, hour 9          Ember Cove     2     tide 7, hour 9
+//     Flint Pool     0     out to sea in tide 8    Flint Haven    2     adrift
+//     Garnet Haven   4     tide 8, hour 8          Gorse Hole *   3     tide 4, hour 9
+//     Hermit Cove    3     out to sea in tide 6    Hermit Haven   0     adrift
+//
+// On chart 7, Gorse Hole's mark is at (35.432, 53.443), Alder Haven's is at (26.447, 14.904), and
+// the intake is at (73.789, 25.666).
+import test_tabs { BrowserTab, TestColor, becomes_true, css, open_blank_tab }
 import ./rules/chart { Point }
 
-pub fn open_bay(address: Str = "/") -> BrowserTab {
-  tab = open_tab(address)
-  tab.set_frame_rate(5)
-  wait_for_chart(tab)
-  tab
-}
+pub const chart_7 = "/?bay=7"
 
-// Chart 7's nursery is Gorse Hole, whose mark is at (35.432, 53.443).
-pub fn open_net_survey(address: Str = "/?bay=7") -> BrowserTab {
-  tab = open_bay(address)
-  tab.click("Net survey")
-  tab
-}
+// A window's width and height.
+pub const laptop = (1366, 768)
 
-// Opens chart 7 in a window of this size, on a device that has a touch screen or a mouse.
-pub fn open_sized(width: Int, height: Int, has_touch: Bool = false) -> BrowserTab {
-  tab = open_blank_tab()
+// Opens the page, and waits for its chart. `save` is what the browser has stored already, and tabs
+// share their storage unless they name different browsers.
+pub fn open_bay(
+  address: Str = "/",
+  window: (Int, Int)? = none,
+  has_touch: Bool = false,
+  save: Str? = none,
+  browser: Str = "tab",
+) -> BrowserTab {
+  tab = open_blank_tab(browser: browser)
   if has_touch { tab.add_touch_screen() }
-  tab.resize(width, height)
-  tab.visit("/?bay=7")
-  tab.set_frame_rate(5)
-  wait_for_chart(tab)
-  tab
-}
-
-// Opens the page in a browser that already has this save.
-pub fn open_saved(save: Str, address: Str) -> BrowserTab {
-  tab = open_blank_tab()
-  tab.store(:local, "career", save)
+  if window is some((width, height)) { tab.resize(width, height) }
+  if save is not none { tab.store(:local, "career", save) }
   tab.visit(address)
   tab.set_frame_rate(5)
   wait_for_chart(tab)
   tab
 }
 
+pub fn open_net_survey() -> BrowserTab {
+  tab = open_bay(chart_7)
+  tab.click("Net survey")
+  tab
+}
+
 pub fn reload(tab: BrowserTab) {
   tab.reload()
+  wait_for_chart(tab)
+}
+
+pub fn visit(tab: BrowserTab, address: Str) {
+  tab.visit(address)
+  wait_for_chart(tab)
+}
+
+// Follows a link to another chart.
+pub fn turn_to(tab: BrowserTab, link: Str) {
+  tab.click(link)
   wait_for_chart(tab)
 }
 

@@ -1,14 +1,14 @@
 // Scrolling a phone's page with a finger, on chart 7.
 import test_tabs { BrowserTab, css, wait }
 import vectors { vec2 }
-import ./playing { name_cove, open_sized }
+import ./playing { chart_7, name_cove, open_bay }
 import ./rules/chart { Point }
 
 with test_tabs
 
 const dial = "Hour of the drop"
 
-fn open_phone() -> BrowserTab { open_sized(390, 844, has_touch: true) }
+fn open_phone() -> BrowserTab { open_bay(chart_7, window: (390, 844), has_touch: true) }
 
 fn scrolled(tab: BrowserTab) -> F64 { -tab.bounding_box(css("html")).y }
 

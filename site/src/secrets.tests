@@ -3,7 +3,8 @@ import test_tabs { BrowserTab, becomes_true, css, wait }
 import ./making/puzzle
 import ./making/shapes { Capsule, direction }
 import ./playing {
-  color_at, colors_at, drop_at, drop_in, name_cove, open_bay, open_net_survey, wait_for_chart,
+  color_at, colors_at, drop_at, drop_in, name_cove, open_bay, open_net_survey, turn_to,
+  wait_for_chart,
 }
 import ./rules/bay { Bay }
 import ./rules/chart { Point, cell_count }
@@ -175,8 +176,7 @@ test "one bay's night never falls on the next, even for a moment" {
     () => tab.count(css(".tag", text: "Cockle Cove")) == 0
       or tab.count(css(".sheet-night, .nursery, .verdict")) == 0,
     () => {
-      tab.click("Next bay")
-      wait_for_chart(tab)
+      turn_to(tab, "Next bay")
       tab.back()
       wait_for_chart(tab)
       tab.forward()

@@ -2,7 +2,8 @@ import test_tabs { BrowserTab, css, wait }
 import vectors { vec2 }
 import ../making/puzzle
 import ../playing {
-  click_chart, color_at, colors_at, drop_at, drop_in, name_cove, open_bay, open_net_survey, reload,
+  chart_7, click_chart, color_at, colors_at, drop_at, drop_in, name_cove, open_bay, open_net_survey,
+  reload,
 }
 import ../rules/chart { cell_count }
 import ../rules/drift { Release }
@@ -27,7 +28,7 @@ test "the chart is blue wherever the swarm goes, and buff on an island" {
 // Chart 7's rose is on the sea, in the top left corner. It had a sounding at (4, 9).
 test "the compass rose covers no sounding" {
   set_time_limit(120s)
-  tab = open_bay("/?bay=7")
+  tab = open_bay(chart_7)
   is_sounded = [vec2(4.0, 9.0), vec2(6.0, 15.0)].map(place => {
     near =
       List.filled_by(400, index => place + vec2(F64(index % 20 - 10), F64(index / 20 - 10)) * 0.05)
@@ -42,7 +43,7 @@ test "the compass rose covers no sounding" {
 test "a net survey's chart shades the water within eight cells of each mark, and no other" {
   set_time_limit(180s)
   kept = puzzle.find(7).bay
-  tab = open_bay("/?bay=7")
+  tab = open_bay(chart_7)
   points = List
     .filled_by(cell_count, cell => cell)
     .filter(cell => cell % 3 == 0 and kept.waters.chart.is_wet[cell])

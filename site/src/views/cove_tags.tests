@@ -1,5 +1,5 @@
 import test_tabs { BoundingBox, BrowserTab, css }
-import ../playing { name_cove, open_bay }
+import ../playing { chart_7, name_cove, open_bay }
 import ../rules/bay { Cove }
 
 with test_tabs
@@ -32,7 +32,7 @@ test "on a phone, every mark of chart 12 can be seen, and every tag tapped" {
 test "no tag lies across the way out of a cove of chart 7, in a window of any width" {
   set_time_limit(180s)
   inlets = puzzle.find(7).sketch.inlets
-  tab = open_bay("/?bay=7")
+  tab = open_bay(chart_7)
   for width in [1920, 1280, 929, 768, 767, 529, 528, 360, 320] {
     tab.resize(width, 800)
     (sheet, boxes) = (tab.bounding_box(css(".chart")), tab.bounding_boxes(css(".tag")))

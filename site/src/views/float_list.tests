@@ -2,7 +2,7 @@ import json
 import test_tabs { BrowserTab, css, wait }
 import ../making/puzzle
 import ../playing {
-  click_chart, color_at, drop_at, drop_in, open_bay, open_net_survey, reload, open_saved, stock,
+  chart_7, click_chart, color_at, drop_at, drop_in, open_bay, open_net_survey, reload, stock,
   tab_to,
 }
 import ../rules/fixtures { release_at, river }
@@ -67,7 +67,7 @@ test "a float's line gives its hauls in order, each as its report comes" {
 
 test "in a cove survey the same drop arrives at the same time, and has no hauls" {
   set_time_limit(120s)
-  tab = open_bay("/?bay=7")
+  tab = open_bay(chart_7)
   drop_at(tab, 72.0, 40.0, 7)
   wait(10s)
   expect tab.texts(css(".news")) == ["Intake in tide 4, hour 8"] and tab.count(css(".hauls")) == 0
@@ -75,7 +75,7 @@ test "in a cove survey the same drop arrives at the same time, and has no hauls"
 
 // Opens chart 1 with a survey that doesn't remember its bay.
 fn open_survey(notes: Survey) -> BrowserTab {
-  open_saved(`{"visits":[[1,{"notes":` + json.encode(notes) + `,"stars":0}]]}`, "/")
+  open_bay(save: `{"visits":[[1,{"notes":` + json.encode(notes) + `,"stars":0}]]}`)
 }
 
 test "every saved float keeps its number and color, whichever of them are now on land" {

@@ -1,8 +1,8 @@
 import test_tabs { BrowserTab, becomes_true, css }
 import ../making/puzzle
 import ../playing {
-  can_switch, click_chart, drop_at, open_bay, open_net_survey, reload, shown_kind, stock,
-  wait_for_chart,
+  can_switch, chart_7, click_chart, drop_at, open_bay, open_net_survey, reload, shown_kind, stock,
+  turn_to,
 }
 
 with test_tabs
@@ -49,11 +49,6 @@ test "in a net survey, choosing a cove aims nothing, and ruling it out fixes not
   expect shown_kind(tab) == "Cove survey" and can_switch(tab)
 }
 
-fn turn_to(tab: BrowserTab, link: Str) {
-  tab.click(link)
-  wait_for_chart(tab)
-}
-
 test "a fresh chart shows the kind that was last chosen, and not the last that was shown" {
   set_time_limit(180s)
   tab = open_bay("/?bay=1")
@@ -75,7 +70,7 @@ test "a drop that's aimed before hearing of another tab's net survey is refused"
   other.store(:local, "career", none)
   other.close()
 
-  tab = open_bay("/?bay=7")
+  tab = open_bay(chart_7)
   tab.click("Ember Cove")
   tab.store(:local, "career", save, is_heard: false)
   expect shown_kind(tab) == "Cove survey"

@@ -1,7 +1,7 @@
 import json
 import test_tabs { BoundingBox, BrowserTab, css, role, wait }
 import ../making/puzzle
-import ../playing { drop_at, drop_in, name_cove, open_bay, open_sized, tab_to, total }
+import ../playing { chart_7, drop_at, drop_in, laptop, name_cove, open_bay, tab_to, total }
 import ../rules/bay { Bay }
 import ../rules/drift { Release }
 import ../rules/tide { TideTime }
@@ -91,7 +91,7 @@ fn covers(mark: BoundingBox, is_diamond: Bool, figure: BoundingBox) -> Bool {
 
 test "two floats that arrive in one hour can both be read on the log" {
   set_time_limit(120s)
-  tab = open_sized(1366, 768)
+  tab = open_bay(chart_7, window: laptop)
   for hour in [6, 7] {
     drop_at(tab, 48.0, 30.0, hour)
     wait(3s)
@@ -104,7 +104,7 @@ test "two floats that arrive in one hour can both be read on the log" {
 test "five floats that arrive in one hour can all be read, on a phone or a laptop" {
   set_time_limit(180s)
   (width, height) = each((360, 740), (1366, 768))
-  tab = open_sized(width, height)
+  tab = open_bay(chart_7, window: (width, height))
   for _ in 0..5 {
     drop_in(tab, "Ember Cove")
     wait(1s)
@@ -117,7 +117,7 @@ test "five floats that arrive in one hour can all be read, on a phone or a lapto
 
 test "a night drop hides neither the day's float in its hour, nor one in the hour before" {
   set_time_limit(180s)
-  tab = open_sized(1366, 768)
+  tab = open_bay(chart_7, window: laptop)
   drop_in(tab, "Gorse Hole")
   wait(1s)
   tab.click("Gorse Hole")
@@ -141,7 +141,7 @@ test "however five floats share four neighboring hours, each is read at its own 
   set_time_limit(300s)
   kept = puzzle.find(7).bay
   times = [(4, 8), (4, 9), (5, 8), (5, 9)].map(((tide, hour)) => TideTime { tide, hour })
-  tab = open_sized(360, 740)
+  tab = open_bay(chart_7, window: (360, 740))
   for code in 0..4.pow(5) {
     // This takes each way of sharing once, and mixes the floats so that no hour's come in a row.
     sorted = List.filled_by(5, place => code / 4.pow(place) % 4)

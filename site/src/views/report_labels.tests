@@ -3,7 +3,7 @@ import ../making/puzzle
 import ../rules/chart { Point }
 import ../rules/fixtures { release_at }
 import ../rules/reports { Voyage }
-import ../playing { colors_at, drop_at, name_cove, open_bay, open_net_survey }
+import ../playing { chart_7, colors_at, drop_at, name_cove, open_bay, open_net_survey }
 
 with test_tabs
 
@@ -54,7 +54,7 @@ test "a label's ring is where its float reported" {
 test "numbers and hauls are large and uncovered in any window, even where floats circle" {
   set_time_limit(240s)
   is_net = each(true, false)
-  tab = if is_net { open_net_survey() } else { open_bay("/?bay=7") }
+  tab = if is_net { open_net_survey() } else { open_bay(chart_7) }
   for (x, y, hour) in [(72, 40, 7), (22, 42, 6), (58, 46, 0), (22, 42, 7), (48, 30, 0)] {
     drop_at(tab, F64(x), F64(y), hour)
   }
