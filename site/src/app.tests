@@ -1,5 +1,11 @@
 import test_tabs { becomes_true, css }
-import ./playing { drop_in, name_cove, open_bay, reload, stock, turn_to, wait_for_chart }
+import ./playing {
+  drop_in, name_cove, open_bay, reload, stock, store_save, stored_save, total, turn_to,
+  wait_for_chart,
+}
+import ./rules/drift { Release }
+import ./rules/early_saves { EarlyVisit, early_save }
+import ./rules/fixtures { release_at }
 
 with test_tabs
 
@@ -38,7 +44,7 @@ test "the next bay starts afresh, and the stars add up" {
   expect tab.is_visible("Name the nursery") and tab.count(css(".news")) == 0
 
   name_cove(tab, "Cockle Cove")
-  expect tab.texts(css(".total")) == ["6"]
+  expect total(tab) == "6"
   expect tab.texts(css(".clock")) == ["Tide 1, hour 0, high water"] and tab.is_visible("Pause")
   expect tab.has_text(css(".key"), "Choose another cove")
 }
@@ -95,15 +101,15 @@ test "Back, while a cove is being named, names nothing in either bay" {
   tab.back()
   wait_for_chart(tab)
   expect not tab.is_visible("Name it") and tab.is_visible("Cockle Cove")
-  expect stock(tab) == "5 floats left" and tab.texts(css(".total")) == ["0"]
+  expect stock(tab) == "5 floats left" and total(tab) == "0"
 }
 
 test "a save that names a cove which doesn't exist is set aside, and the player is told" {
   set_time_limit(120s)
   tab = open_bay()
   name_cove(tab, "Echo Cove")
-  saved = tab.stored(:local, "career") else panic("nothing was saved")
-  tab.store(:local, "career", saved.replace(`"answer":4`, `"answer":8`))
+  saved = stored_save(tab) else panic("nothing was saved")
+  store_save(tab, saved.replace(`"answer":4`, `"answer":8`))
   reload(tab)
   expect stock(tab) == "5 floats left"
   expect tab.has_text(css("body"), "Your saved surveys couldn't be read")
@@ -115,7 +121,7 @@ test "however a save is damaged, the player is told, and playing on keeps a copy
   drop_in(tab, "Echo Cove")
   expect tab.count(css(".alert")) == 0
 
-  saved = tab.stored(:local, "career") else panic("nothing was saved")
+  saved = stored_save(tab) else panic("nothing was saved")
   damaged: Text = each(
     Text(saved.first_bytes(saved.size / 2)),
     saved.replace(`"floats_left":4`, `"floats_left":5`),
@@ -123,7 +129,7 @@ test "however a save is damaged, the player is told, and playing on keeps a copy
     saved.replace(`"stars":0`, `"stars":4`),
     saved.replace("visits", "bays"),
   )
-  tab.store(:local, "career", damaged)
+  store_save(tab, damaged)
   reload(tab)
   expect tab.has_text(css(".alert"), "Your saved surveys couldn't be read")
 
@@ -134,11 +140,8 @@ test "however a save is damaged, the player is told, and playing on keeps a copy
 
 test "a save from the first release is read, and a drop that's now on land stays spent and listed" {
   set_time_limit(120s)
-  drops = `[{"spot":{"x":28000,"y":30000},"hour":1},{"spot":{"x":55000,"y":24000},"hour":7}]`
-  notes = `{"floats_left":3,"drops":` + drops + `,"ruled_out":[5]}`
-  tab = open_bay()
-  tab.store(:local, "career", `{"visits":[[1,{"notes":` + notes + `,"stars":0}]]}`)
-  reload(tab)
+  drops: List<Release> = [release_at(28_000, 30_000, hour: 1), release_at(55_000, 24_000, hour: 7)]
+  tab = open_bay(save: early_save([EarlyVisit { number: 1, drops, ruled_out: [5] }]))
   expect stock(tab) == "3 floats left" and tab.texts(css(".floats .buoy")) == ["1", "2"]
   expect tab.texts(css(".from")) == ["Aground", "Open water, hour 7"]
   expect tab.texts(css(".ruled-out")) == ["Flint Pool"]
@@ -160,14 +163,13 @@ test "each drop uses a float, even while the browser can't save" {
 
 test "a tab that missed another's answer can't answer again, and its drop is a night drop" {
   set_time_limit(120s)
-  notes = `{"floats_left":5,"drops":[],"ruled_out":[],"answer":5}`
   tab = open_bay()
-  tab.store(:local, "career", `{"visits":[[1,{"notes":` + notes + `,"stars":0}]]}`, is_heard: false)
+  store_save(tab, early_save([EarlyVisit { number: 1, answer: 5 }]), is_heard: false)
   drops = each(1, 0)
   if drops == 1 { drop_in(tab, "Echo Cove") } else { name_cove(tab, "Echo Cove") }
   reload(tab)
   expect tab.has_text(css(".verdict"), "You named Flint Pool")
-  expect tab.count(css(".news")) == drops and tab.texts(css(".total")) == ["0"]
+  expect tab.count(css(".news")) == drops and total(tab) == "0"
 }
 
 test "nothing panics under random clicks" {

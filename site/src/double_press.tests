@@ -1,6 +1,6 @@
 // Double clicks and double taps whose first half moves the controls about, on chart 7.
 import test_tabs { BrowserTab, css, wait }
-import ./playing { chart_7, drop_in, name_cove, open_bay }
+import ./playing { chart_7, drop_in, name_cove, open_bay, store_save, stored_save }
 
 with test_tabs
 
@@ -47,15 +47,15 @@ test "a double press does just what a single one does, whatever comes under the 
     each((1366, 768, false), (1024, 768, true), (844, 390, true), (390, 844, true))
   tab = open_bay(chart_7, window: (width, height), has_touch: has_touch)
   for (button, drops) in rearranging {
-    tab.store(:local, "career", none)
+    store_save(tab, none)
     for cove in first_coves[..drops] { drop_in(tab, cove) }
     if button == "Drop float" { name_cove(tab, "Dunlin Cove") }
-    before = tab.stored(:local, "career")
+    before = stored_save(tab)
 
     // The first is a single press, for the others to be compared with.
     var outcomes = List<List<Text>>()
     for down in [none, some(0.15), some(0.5), some(0.85)] {
-      tab.store(:local, "career", before)
+      store_save(tab, before)
       wait(600ms)
       tab.click("Gorse Hole")
       if button == "Name it" { tab.click("This is the nursery") }

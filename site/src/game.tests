@@ -1,27 +1,19 @@
 import json
 import test_tabs { BrowserTab, becomes_true, css }
 import ./playing {
-  can_switch, chart_7, drop_in, name_cove, open_bay, reload, shown_kind, stock, total, turn_to,
-  visit,
+  can_switch, chart_7, drop_in, name_cove, open_bay, reload, shown_kind, stock, store_save,
+  stored_save, total, turn_to, visit,
 }
+import ./rules/early_saves { EarlyVisit, early_save }
 import ./rules/fixtures { release_at, river }
 
 with test_tabs
-
-// A save from before surveys remembered their bays.
-fn early_save(visits: [Text]) -> Text { `{"visits":[` + visits.join(",") + "]}" }
-
-// A visit in such a save, in which a cove was named and no float was dropped.
-fn answered(number: Int, cove: Int, earned: Int) -> Text {
-  survey_text = `{"floats_left":5,"drops":[],"ruled_out":[],"answer":` + "{cove}}"
-  "[{number}," + `{"notes":` + survey_text + `,"stars":` + "{earned}}]"
-}
 
 fn says_redrawn(tab: BrowserTab) -> Bool { tab.has_text(css("body"), "has been redrawn") }
 
 test "a right answer on the old chart 388 keeps its stars, and the new bay earns its own" {
   set_time_limit(300s)
-  tab = open_bay("/?bay=388", save: early_save([answered(388, 2, 3)]))
+  tab = open_bay("/?bay=388", save: early_save([EarlyVisit { number: 388, answer: 2, stars: 3 }]))
   expect not tab.is_visible("It was Dunlin Pool") and tab.count(css(".sheet-night")) == 0
   expect says_redrawn(tab) and stock(tab) == "5 floats left" and total(tab) == "3"
 
@@ -40,7 +32,7 @@ test "a saved answer is shown just if this bay would give it the stars that it h
   tab = open_bay()
   for cove in 0..8 {
     for earned in 0..=3 {
-      tab.store(:local, "career", early_save([answered(1, cove, earned)]))
+      store_save(tab, early_save([EarlyVisit { number: 1, answer: cove, stars: earned }]))
       is_of_this_bay = earned == (if cove == 4 { 3 } else { 0 })
       expect tab.is_visible(css(".verdict")) == is_of_this_bay and total(tab) == "{earned}"
       if is_of_this_bay { expect tab.count(css(".won")) == earned }
@@ -48,14 +40,11 @@ test "a saved answer is shown just if this bay would give it the stars that it h
   }
 }
 
-fn stored(tab: BrowserTab) -> Text { tab.stored(:local, "career") else panic("nothing was saved") }
-
 test "an early save's surveys open as they were, if their stars fit, and opening saves nothing" {
   set_time_limit(180s)
   ember = puzzle.find(7).bay.coves[4]
-  drop = json.encode(Release { spot: ember.mark, hour: 2 })
-  begun = `[7,{"notes":{"floats_left":4,"drops":[` + drop + `],"ruled_out":[]},"stars":0}]`
-  save = early_save([answered(1, 4, 3), begun])
+  begun = EarlyVisit { number: 7, drops: [Release { spot: ember.mark, hour: 2 }] }
+  save = early_save([EarlyVisit { number: 1, answer: 4, stars: 3 }, begun])
   tab = open_bay("/?bay=1", save: save)
   expect tab.is_visible("Yes, it's Echo Cove!") and not says_redrawn(tab)
 
@@ -65,7 +54,7 @@ test "an early save's surveys open as they were, if their stars fit, and opening
   expect shown_kind(tab) == "Cove survey" and not can_switch(tab) and total(tab) == "3"
   expect tab.texts(css(".figure")) == ["1", "2", "3", "4", "5", "6"]
   expect tab.count(css(".haul, .hauls")) == 0
-  expect stored(tab) == save
+  expect stored_save(tab) == save
 }
 
 // Chart 1 has two drops and a cove ruled out, in some other bay. Chart 2 has one drop and its
@@ -113,27 +102,29 @@ test "a tab that missed a redrawing doesn't do it again" {
   save = save_from_another_bay()
   one = open_bay("/?bay=1", save: save)
   drop_in(one, "Abbot Hole")
-  redrawn = stored(one)
+  redrawn = stored_save(one) else panic("nothing was saved")
   one.close()
 
   other = open_bay("/?bay=2", save: save)
-  other.store(:local, "career", redrawn, is_heard: false)
+  store_save(other, redrawn, is_heard: false)
   turn_to(other, "Previous chart")
-  expect stock(other) == "4 floats left" and not says_redrawn(other) and stored(other) == redrawn
+  expect stock(other) == "4 floats left"
+    and not says_redrawn(other)
+    and stored_save(other) == redrawn
 }
 
 test "a tab leaves alone a survey that another tab has since made in another bay" {
   set_time_limit(240s)
   (save, is_heard) = (save_from_another_bay(), each(true, false))
   tab = open_bay()
-  tab.store(:local, "career", save, is_heard: is_heard)
+  store_save(tab, save, is_heard: is_heard)
   if not is_heard { drop_in(tab, "Abbot Hole") }
   expect tab.has_text(css(".alert"), "Reload the page") and tab.count(css(".chart, .news")) == 0
 
   turn_to(tab, "Next chart")
   tab.click("Previous chart")
   expect becomes_true(10s, () => tab.has_text(css(".alert"), "Reload the page"))
-  expect tab.count(css(".chart, .news")) == 0 and stored(tab) == save
+  expect tab.count(css(".chart, .news")) == 0 and stored_save(tab) == save
 
   reload(tab)
   expect says_redrawn(tab) and stock(tab) == "5 floats left"
@@ -156,19 +147,19 @@ test "each control that may change the save makes just its own change" {
   (opened, shown) = (json.decode<Career>(save), Edition.of(kept))
   var expected = copy opened
   tab = open_bay("/?bay=1", save: save)
-  expect expected.redraw(1, shown, opened) and stored(tab) == json.encode(expected)
+  expect expected.redraw(1, shown, opened) and stored_save(tab) == json.encode(expected)
 
   drop_in(tab, "Flint Pool")
   expected.drop_float(1, shown, kept.coves[5].release(), :cove, kept.waters)
-  expect stored(tab) == json.encode(expected)
+  expect stored_save(tab) == json.encode(expected)
 
   for label in ["Rule it out", "Put it back"] {
     tab.click(label)
     expected.toggle_ruled_out(1, shown, 5)
-    expect stored(tab) == json.encode(expected)
+    expect stored_save(tab) == json.encode(expected)
   }
 
   name_cove(tab, "Echo Cove")
   expected.name_nursery(1, shown, 4)
-  expect stored(tab) == json.encode(expected) and total(tab) == "6"
+  expect stored_save(tab) == json.encode(expected) and total(tab) == "6"
 }

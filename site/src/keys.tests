@@ -2,7 +2,7 @@ import test_tabs { BoundingBox, BrowserTab, css, wait }
 import vectors { vec2 }
 import ./making/puzzle
 import ./playing {
-  chart_7, click_chart, drop_in, laptop, name_cove, open_bay, open_net_survey, stock,
+  chart_7, click_chart, drop_in, laptop, name_cove, open_bay, open_net_survey, stock, stored_save,
 }
 import ./rules/chart { Point, Spot }
 
@@ -113,7 +113,7 @@ test "a zoomed chart pans to show the keys' aim, and each tag that Tab reaches" 
 
   tab.press("enter")
   expect stock(tab) == "4 floats left"
-  saved = tab.stored(:local, "career") else panic("nothing was saved")
+  saved = stored_save(tab) else panic("nothing was saved")
   expect saved.contains(`{"x":73789,"y":30166}`)
 
   for cove in kept.coves {

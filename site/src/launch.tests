@@ -2,8 +2,8 @@
 import test_tabs { BrowserTab, css, wait }
 import ./making/puzzle
 import ./playing {
-  chart_7, click_chart, color_at, drop_at, drop_in, name_cove, open_bay, open_net_survey, reload,
-  stock, tab_to, total,
+  chart_7, click_chart, color_at, drop_at, drop_in, name_cove, newest_toast, open_bay,
+  open_net_survey, reload, stock, store_save, stored_save, tab_to, toasts, total,
 }
 
 with test_tabs
@@ -15,8 +15,6 @@ fn night_after(coves: [Str]) -> BrowserTab {
   name_cove(tab, coves[coves.size - 1])
   tab
 }
-
-fn toasts(tab: BrowserTab) -> List<Text> { tab.texts(css(".toast")) }
 
 fn clock(tab: BrowserTab) -> Text { tab.texts(css(".clock")).join("") }
 
@@ -64,7 +62,7 @@ test "at night a net survey's coves are still closed, and a float still has its 
 
   tab.type("Time", "300")
   drop_at(tab, 35.4, 46.0, 0)
-  expect toasts(tab)[0].contains("The coves are closed") and stock(tab) == "4 floats left"
+  expect newest_toast(tab).contains("The coves are closed") and stock(tab) == "4 floats left"
   expect tab.value("Time") == "300"
 
   drop_at(tab, 48.0, 30.0, 6)
@@ -78,7 +76,7 @@ test "the keys drop floats at night until none is left, and then nothing offers 
   set_time_limit(240s)
   tab = night_after(["Curlew Pool"])
   drop_at(tab, 73.8, 25.7, 0)
-  expect toasts(tab)[0].contains("would catch it at once") and stock(tab) == "4 floats left"
+  expect newest_toast(tab).contains("would catch it at once") and stock(tab) == "4 floats left"
 
   tab_to(tab, css(".plot"))
   for key in ["left", "left", "left", "]", "enter", "enter"] { tab.press(key) }
@@ -88,13 +86,13 @@ test "the keys drop floats at night until none is left, and then nothing offers 
   }
 
   expect tab.count(css(".deck, .spares")) == 0 and tab.count(css(".news")) == 5
-  saved = tab.stored(:local, "career")
+  saved = stored_save(tab)
   tab.click("Alder Haven")
   tab.type("Time", "300")
   click_chart(tab, 35.432, 53.443)
   for key in ["down", "down", "enter"] { tab.press_in(css(".plot"), key) }
   expect tab.is_visible("The amber jellyfish are the trial release from Alder Haven.")
-  expect tab.value("Time") == "300" and tab.stored(:local, "career") == saved
+  expect tab.value("Time") == "300" and stored_save(tab) == saved
   expect not toasts(tab).any(toast => toast.contains("All your floats"))
   expect color_at(tab, ".plot", 26.447 + 1.9, 14.904).r < 0xff
 }
@@ -103,20 +101,20 @@ test "of two tabs that aim the last float at night, only one drops it" {
   set_time_limit(240s)
   one = night_after(["Alder Haven", "Beacon Hole", "Curlew Pool", "Dunlin Cove"])
   one.click("Gorse Hole")
-  before = one.stored(:local, "career")
+  before = stored_save(one)
 
   // A test can't hold a tab's news back, so the other has a storage of its own, and is handed the
   // save without being told.
   other = open_bay(chart_7, save: before, browser: "other")
   other.click("Ember Cove")
   one.click("Drop float")
-  after = one.stored(:local, "career")
-  other.store(:local, "career", after, is_heard: false)
+  after = stored_save(one)
+  store_save(other, after, is_heard: false)
   expect stock(other) == "1 float left"
 
   other.click("Drop float")
-  expect toasts(other)[0].contains("All your floats are out.")
-  expect not toasts(other)[0].contains("name a cove") and other.stored(:local, "career") == after
+  expect newest_toast(other).contains("All your floats are out.")
+  expect not newest_toast(other).contains("name a cove") and stored_save(other) == after
   for tab in [one, other] {
     expect tab.count(css(".deck")) == 0
       and tab.texts(css(".from")) == [
@@ -145,7 +143,7 @@ test "floats are told of alike, whether they're dropped by day or by night" {
   tab = if each(true, false) { open_net_survey() } else { open_bay(chart_7) }
   var told = List<List<Text>>()
   for is_night in [false, true] {
-    tab.store(:local, "career", none)
+    store_save(tab, none)
     drop_at(tab, 58.0, 46.0, 0)
     if is_night { name_cove(tab, "Flint Haven") }
 

@@ -36,7 +36,7 @@ pub fn open_bay(
   tab = open_blank_tab(browser: browser)
   if has_touch { tab.add_touch_screen() }
   if window is some((width, height)) { tab.resize(width, height) }
-  if save is not none { tab.store(:local, "career", save) }
+  if save is not none { store_save(tab, save) }
   tab.visit(address)
   tab.set_frame_rate(5)
   wait_for_chart(tab)
@@ -100,6 +100,20 @@ pub fn tab_to(tab: BrowserTab, target: Str) {
 pub fn stock(tab: BrowserTab) -> Text { tab.texts(css(".stock")).join("") }
 
 pub fn total(tab: BrowserTab) -> Text { tab.texts(css(".total")).join("") }
+
+// What each toast says, without its button to close it. The newest is first.
+pub fn toasts(tab: BrowserTab) -> List<Text> {
+  tab.texts(css(".toast")).map(toast => toast.replace(" ×", ""))
+}
+
+pub fn newest_toast(tab: BrowserTab) -> Text { toasts(tab).first() else panic("there's no toast") }
+
+pub fn stored_save(tab: BrowserTab) -> Text? { tab.stored(:local, "career") }
+
+// Replaces the save as another tab would, or removes it if that's none.
+pub fn store_save(tab: BrowserTab, save: Str?, is_heard: Bool = true) {
+  tab.store(:local, "career", save, is_heard: is_heard)
+}
 
 pub fn drop_in(tab: BrowserTab, cove: Str) {
   tab.click(cove)

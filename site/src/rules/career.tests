@@ -1,4 +1,5 @@
 import ./chart { Spot }
+import ./early_saves { EarlyVisit, early_save }
 import ./fixtures { release_at, river }
 
 const first = Edition { stamp: "first", nursery: 4, marks: [] }
@@ -35,8 +36,7 @@ test "each redrawing keeps the stars, even one that goes back to an earlier bay"
 }
 
 test "a survey with no stamp takes one with its next change" {
-  early = `{"visits":[[1,{"notes":{"floats_left":5,"drops":[],"ruled_out":[2]},"stars":0}]]}`
-  var career = json.decode<Career>(early)
+  var career = json.decode<Career>(early_save([EarlyVisit { number: 1, ruled_out: [2] }]))
   expect career.notes_on(1, second) is not none
   match each(0..3) {
     0 => drop_one(edit career, 1, first)
@@ -111,9 +111,9 @@ test "a save is damaged if it has a net survey with no drop, or a cove survey wi
 }
 
 test "an answer that was saved before there were night drops keeps its stars through them" {
-  drop = json.encode(release_at(20_000, 500))
-  notes = `{"floats_left":3,"drops":[` + "{drop},{drop}" + `],"ruled_out":[],"answer":4}`
-  var career = json.decode<Career>(`{"visits":[[1,{"notes":` + notes + `,"stars":3}]]}`)
+  drops = List.filled(2, release_at(20_000, 500))
+  var career =
+    json.decode<Career>(early_save([EarlyVisit { number: 1, drops, answer: 4, stars: 3 }]))
   for _ in 0..3 {
     drop_one(edit career, 1, first)
     career = json.decode<Career>(json.encode(career))

@@ -3,7 +3,7 @@ import vectors { vec2 }
 import ../making/puzzle
 import ../playing {
   chart_7, click_chart, color_at, colors_at, drop_at, drop_in, name_cove, open_bay, open_net_survey,
-  reload,
+  reload, store_save,
 }
 import ../rules/chart { cell_count }
 import ../rules/drift { Release }
@@ -151,7 +151,7 @@ test "the night begins with the whole chart in view, in any window, even if it w
   width = each(320, 577, 928, 929, 1920)
   tab = open_bay()
   for height in [320, 391, 700] {
-    tab.store(:local, "career", none)
+    store_save(tab, none)
     tab.resize(width, height)
     tab.click("Flint Pool")
     if height != 391 { tab.click("Zoom in") }

@@ -1,6 +1,6 @@
 import test_tabs { css, wait }
 import ../making/puzzle
-import ../playing { click_chart, open_bay, stock }
+import ../playing { click_chart, newest_toast, open_bay, stock }
 
 with test_tabs
 
@@ -20,7 +20,7 @@ test "a click on land says so, and takes away the old target" {
   tab = open_bay()
   click_chart(tab, 55.0, 24.0)
   click_chart(tab, 28.0, 30.0)
-  expect tab.is_visible("That's dry land. Pick a spot in the water.")
+  expect newest_toast(tab) == "That's dry land. Pick a spot in the water."
   expect tab.is_disabled("Drop float") and stock(tab) == "5 floats left"
 }
 
@@ -67,7 +67,7 @@ test "a drop in the intake's ring is refused and says why, and one just outside 
   click_chart(tab, intake.x, intake.y)
   tab.click("Drop float")
   expect stock(tab) == "5 floats left" and tab.count(css(".news")) == 0
-  expect tab.has_text(css("[data-kind]"), "would catch it at once")
+  expect newest_toast(tab).contains("would catch it at once")
   expect tab.has_text(css(".advice"), "would catch it at once")
 
   click_chart(tab, intake.x, intake.y - 3.0)

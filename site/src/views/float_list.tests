@@ -1,12 +1,12 @@
-import json
 import test_tabs { BrowserTab, css, wait }
 import ../making/puzzle
 import ../playing {
   chart_7, click_chart, color_at, drop_at, drop_in, open_bay, open_net_survey, reload, stock,
   tab_to,
 }
-import ../rules/fixtures { release_at, river }
-import ../rules/survey { Survey }
+import ../rules/drift { Release }
+import ../rules/early_saves { EarlyVisit, early_save }
+import ../rules/fixtures { release_at }
 
 with test_tabs
 
@@ -74,27 +74,24 @@ test "in a cove survey the same drop arrives at the same time, and has no hauls"
 }
 
 // Opens chart 1 with a survey that doesn't remember its bay.
-fn open_survey(notes: Survey) -> BrowserTab {
-  open_bay(save: `{"visits":[[1,{"notes":` + json.encode(notes) + `,"stars":0}]]}`)
+fn open_survey(drops: [Release]) -> BrowserTab {
+  open_bay(save: early_save([EarlyVisit { number: 1, drops }]))
 }
 
 test "every saved float keeps its number and color, whichever of them are now on land" {
   set_time_limit(180s)
   is_afloat = [each(true, false), each(true, false), each(true, false)]
 
-  // The survey is made in open water, but on chart 1 there's an island at (28, 30).
-  var notes = Survey()
-  for index, floats in is_afloat {
-    drop = if floats {
+  // On chart 1 there's an island at (28, 30).
+  drops = List.filled_by(3, index => {
+    if is_afloat[index] {
       release_at(50_000 + 5000 * index, 24_000)
     } else {
       release_at(28_000, 30_000)
     }
+  })
 
-    notes.drop_float(drop, :cove, river(0.0), [])
-  }
-
-  tab = open_survey(notes)
+  tab = open_survey(drops)
   expect tab.texts(css(".buoy")) == ["1", "2", "3", "4", "5"]
   expect tab.texts(css(".from")).map(place => place != "Aground") == is_afloat
   for index, floats in is_afloat {
@@ -107,9 +104,7 @@ test "every saved float keeps its number and color, whichever of them are now on
 test "a float that was saved inside the intake's ring stays spent and listed" {
   set_time_limit(120s)
   intake = puzzle.find(1).bay.waters.intake
-  var notes = Survey()
-  notes.drop_float(release_at(intake.x, intake.y, hour: 2), :cove, river(0.0), [])
-  tab = open_survey(notes)
+  tab = open_survey([release_at(intake.x, intake.y, hour: 2)])
   expect stock(tab) == "4 floats left" and tab.texts(css(".news")) == ["Intake in tide 1, hour 2"]
 }
 

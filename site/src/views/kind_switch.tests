@@ -1,13 +1,11 @@
 import test_tabs { BrowserTab, becomes_true, css }
 import ../making/puzzle
 import ../playing {
-  can_switch, chart_7, click_chart, drop_at, open_bay, open_net_survey, reload, shown_kind, stock,
-  turn_to,
+  can_switch, chart_7, click_chart, drop_at, newest_toast, open_bay, open_net_survey, reload,
+  shown_kind, stock, store_save, stored_save, turn_to,
 }
 
 with test_tabs
-
-fn newest_toast(tab: BrowserTab) -> Text { tab.texts(css(".toast")).first() else "" }
 
 test "refused drops leave the kind open, and the first that's taken fixes and saves it" {
   set_time_limit(180s)
@@ -21,7 +19,7 @@ test "refused drops leave the kind open, and the first that's taken fixes and sa
   // A click is good only to a pixel, so survey.tests has the spot at exactly eight cells.
   drop_at(tab, 35.432, 45.6, 0)
   expect newest_toast(tab).contains("The coves are closed")
-  expect stock(tab) == "5 floats left" and can_switch(tab) and tab.stored(:local, "career") is none
+  expect stock(tab) == "5 floats left" and can_switch(tab) and stored_save(tab) is none
 
   drop_at(tab, 35.4, 45.0, 0)
   expect stock(tab) == "4 floats left" and not can_switch(tab)
@@ -66,18 +64,18 @@ test "a drop that's aimed before hearing of another tab's net survey is refused"
   set_time_limit(180s)
   other = open_net_survey()
   drop_at(other, 72.0, 40.0, 7)
-  save = other.stored(:local, "career")
-  other.store(:local, "career", none)
+  save = stored_save(other)
+  store_save(other, none)
   other.close()
 
   tab = open_bay(chart_7)
   tab.click("Ember Cove")
-  tab.store(:local, "career", save, is_heard: false)
+  store_save(tab, save, is_heard: false)
   expect shown_kind(tab) == "Cove survey"
   tab.click("Drop float")
   expect newest_toast(tab).contains("the other kind of survey") and tab.is_disabled("Drop float")
   expect stock(tab) == "4 floats left" and shown_kind(tab) == "Net survey"
-  expect tab.stored(:local, "career") == save
+  expect stored_save(tab) == save
 }
 
 test "a tab follows the kind that another fixes, and has to aim again, even in open water" {

@@ -1,9 +1,11 @@
-import json
 import test_tabs { BoundingBox, BrowserTab, css, role, wait }
 import ../making/puzzle
-import ../playing { chart_7, drop_at, drop_in, laptop, name_cove, open_bay, tab_to, total }
+import ../playing {
+  chart_7, drop_at, drop_in, laptop, name_cove, open_bay, store_save, tab_to, total,
+}
 import ../rules/bay { Bay }
 import ../rules/drift { Release }
+import ../rules/early_saves { EarlyVisit, early_save }
 import ../rules/tide { TideTime }
 
 with test_tabs
@@ -148,9 +150,8 @@ test "however five floats share four neighboring hours, each is read at its own 
     if sorted != sorted.sorted() { continue }
     arrivals = [0, 3, 1, 4, 2].map(place => times[sorted[place]])
 
-    drops = json.encode(arrivals.map(time => drop_arriving(kept, time)))
-    notes = `{"floats_left":0,"drops":` + drops + `,"ruled_out":[]}`
-    tab.store(:local, "career", `{"visits":[[7,{"notes":` + notes + `,"stars":0}]]}`)
+    drops = arrivals.map(time => drop_arriving(kept, time))
+    store_save(tab, early_save([EarlyVisit { number: 7, drops }]))
     wait(1s)
     expect read_log(tab) == List.filled_by(5, index => {
       "{index + 1}: tide {arrivals[index].tide}, hour {arrivals[index].hour}"

@@ -1,6 +1,8 @@
 import test_tabs { css }
 import ../making/puzzle
-import ../playing { drop_at, drop_in, name_cove, open_bay, open_net_survey, reload, total }
+import ../playing {
+  drop_at, drop_in, name_cove, open_bay, open_net_survey, reload, store_save, total,
+}
 
 with test_tabs
 
@@ -53,7 +55,7 @@ test "a net survey earns less with more drops, a cove survey's stars with none, 
     (2, "Flint Haven", 0, 6),
     (0, "Gorse Hole", 3, 3),
   ] {
-    tab.store(:local, "career", none)
+    store_save(tab, none)
     for index in 0..drops { drop_at(tab, 72.0 - 3.0 * F64(index), 42.0, 7) }
     name_cove(tab, cove)
     expect total(tab) == "{earned}" and tab.count(css(".won")) == earned
