@@ -2,7 +2,8 @@ import test_tabs { BoundingBox, BrowserTab, css, wait }
 import vectors { vec2 }
 import ./making/puzzle
 import ./playing {
-  chart_7, click_chart, drop_in, laptop, name_cove, open_bay, open_net_survey, stock, stored_save,
+  chart_7, click_chart, drag_chart, drop_in, laptop, name_cove, open_bay, open_net_survey, ruler_on,
+  stock, stored_save,
 }
 import ./rules/chart { Point, Spot }
 
@@ -78,9 +79,7 @@ fn press_and_wait(tab: BrowserTab, key: Str) {
 
 // Where a point of the chart is drawn.
 fn box_at(tab: BrowserTab, point: Point) -> BoundingBox {
-  plot = tab.bounding_box(css(".plot"))
-  cell = plot.width / 96.0
-  BoundingBox { x: plot.x + point.x * cell, y: plot.y + point.y * cell, width: 0.0, height: 0.0 }
+  ruler_on(tab, ".plot").square(point, 0.0)
 }
 
 // To within a pixel, all of the box is in the frame and in a window this high, and its middle isn't
@@ -187,11 +186,7 @@ test "the chart stays still for an aim that's well in view, a click, or a drop a
   expect tab.bounding_box(css(".plot")) == start
 
   // This leaves the aim out of view, and Gorse Hole's tag at the frame's very edge.
-  cell = start.width / 96.0
-  tab.point_at(css(".plot"), 48.0 * cell, 45.0 * cell)
-  tab.pointer_down()
-  tab.point_at(css(".plot"), 68.0 * cell, 31.0 * cell)
-  tab.pointer_up()
+  drag_chart(tab, vec2(48.0, 45.0), vec2(68.0, 31.0))
   wait(1s)
   panned = tab.bounding_box(css(".plot"))
   expect not is_in_view(tab, box_at(tab, vec2(70.0, 34.0)), 768)

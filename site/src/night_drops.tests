@@ -2,7 +2,7 @@
 import test_tabs { BrowserTab, css, wait }
 import ./making/puzzle
 import ./playing {
-  chart_7, click_chart, color_at, drop_at, drop_in, name_cove, newest_toast, open_bay,
+  chart_7, click_chart, color_at, drop_at, drop_in, name_cove, newest_toast, on_log, open_bay,
   open_net_survey, reload, stock, store_save, stored_save, tab_to, toasts, total,
 }
 
@@ -37,7 +37,7 @@ test "a drop from the nursery's mark at night plays from the start, fits the log
     expect tab.texts(css(".from")) == ["Ember Cove, hour 2", "Gorse Hole, hour 3"]
     expect tab.texts(css(".news"))[1] == "Intake in tide 4, hour 9"
     expect tab.texts(css(".timing"))[1] == "Fits the log" and stock(tab) == "3 floats left"
-    expect tab.texts(css("g[transform='translate(249 77.5)'] .arrival")) == ["2"]
+    expect tab.texts(on_log(".arrival", tide: 4, hour: 9)) == ["2"]
     expect tab.is_visible("It was Gorse Hole")
     reload(tab)
   }

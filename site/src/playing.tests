@@ -16,7 +16,8 @@
 //
 // On chart 7, Gorse Hole's mark is at (35.432, 53.443), Alder Haven's is at (26.447, 14.904), and
 // the intake is at (73.789, 25.666).
-import test_tabs { BrowserTab, TestColor, becomes_true, css, open_blank_tab }
+import test_tabs { BoundingBox, BrowserTab, TestColor, becomes_true, css, open_blank_tab }
+import vectors { vec2 }
 import ./rules/chart { Point }
 
 pub const chart_7 = "/?bay=7"
@@ -69,22 +70,61 @@ pub fn wait_for_chart(tab: BrowserTab) {
   expect becomes_true(10s, () => tab.is_visible(css(".chart")))
 }
 
-// `x` and `y` are in the chart's cells.
+// Turns the chart's cells into the window's pixels. It has the chart's top left corner and the
+// width of a cell, as they were when it was made.
+pub data Ruler { corner: Point, cell: F64 }
+
+// `layer` is the chart, or one of its canvases.
+pub fn ruler_on(tab: BrowserTab, layer: Str) -> Ruler {
+  box = tab.bounding_box(css(layer))
+  Ruler { corner: vec2(box.x, box.y), cell: box.width / 96.0 }
+}
+
+pub fn Ruler.in_window(self, point: Point) -> Point { @corner + point * @cell }
+
+// The square that reaches this many cells each way from its middle.
+pub fn Ruler.square(self, middle: Point, reach: F64) -> BoundingBox {
+  (from, side) = (@in_window(middle - reach), 2.0 * reach * @cell)
+  BoundingBox { x: from.x, y: from.y, width: side, height: side }
+}
+
+// In these steps, places are in the chart's cells.
 pub fn click_chart(tab: BrowserTab, x: F64, y: F64) {
-  scale = tab.bounding_box(css(".plot")).width / 96.0
-  tab.point_at(css(".plot"), x * scale, y * scale)
+  point_at_chart(tab, vec2(x, y))
   tab.pointer_down()
   tab.pointer_up()
 }
 
+pub fn drag_chart(tab: BrowserTab, from: Point, to: Point) {
+  point_at_chart(tab, from)
+  tab.pointer_down()
+  point_at_chart(tab, to)
+  tab.pointer_up()
+}
+
+fn point_at_chart(tab: BrowserTab, point: Point) {
+  cell = ruler_on(tab, ".plot").cell
+  tab.point_at(css(".plot"), point.x * cell, point.y * cell)
+}
+
 pub fn color_at(tab: BrowserTab, canvas: Str, x: F64, y: F64) -> TestColor {
-  scale = tab.bounding_box(css(canvas)).width / 96.0
-  tab.color_at(css(canvas), x * scale, y * scale)
+  colors_at(tab, canvas, [vec2(x, y)])[0]
 }
 
 pub fn colors_at(tab: BrowserTab, canvas: Str, points: [Point]) -> List<TestColor> {
-  scale = tab.bounding_box(css(canvas)).width / 96.0
-  points.map(point => tab.color_at(css(canvas), point.x * scale, point.y * scale))
+  cell = ruler_on(tab, canvas).cell
+  points.map(point => tab.color_at(css(canvas), point.x * cell, point.y * cell))
+}
+
+// The middle of an hour's cell on the intake's log, in the log's own units.
+pub fn log_middle(tide: Int, hour: Int) -> Point {
+  vec2(51.0 + 22.0 * F64(hour), 26.5 + 17.0 * F64(tide - 1))
+}
+
+// The `part` of the log, such as ".arrival", that's in an hour's cell.
+pub fn on_log(part: Str, tide: Int, hour: Int) -> Text {
+  middle = log_middle(tide, hour)
+  css("g[transform='translate({middle.x} {middle.y})'] {part}")
 }
 
 // Presses Tab until the target has the focus, as someone with no mouse would.

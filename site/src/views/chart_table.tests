@@ -2,8 +2,8 @@ import test_tabs { BrowserTab, css, wait }
 import vectors { vec2 }
 import ../making/puzzle
 import ../playing {
-  chart_7, click_chart, color_at, colors_at, drop_at, drop_in, name_cove, open_bay, open_net_survey,
-  reload, store_save,
+  chart_7, click_chart, color_at, colors_at, drag_chart, drop_at, drop_in, name_cove, open_bay,
+  open_net_survey, reload, store_save,
 }
 import ../rules/chart { cell_count }
 import ../rules/drift { Release }
@@ -92,11 +92,7 @@ test "a click still lands in the right place once the chart is zoomed in" {
   wait(1s)
 
   // Panning isn't a click.
-  scale = tab.bounding_box(css(".plot")).width / 96.0
-  tab.point_at(css(".plot"), 50.0 * scale, 24.0 * scale)
-  tab.pointer_down()
-  tab.point_at(css(".plot"), 53.0 * scale, 24.0 * scale)
-  tab.pointer_up()
+  drag_chart(tab, vec2(50.0, 24.0), vec2(53.0, 24.0))
   wait(1s)
   expect tab.is_disabled("Drop float")
 

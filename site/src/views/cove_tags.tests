@@ -1,16 +1,14 @@
 import test_tabs { BoundingBox, BrowserTab, css }
-import ../playing { chart_7, name_cove, open_bay }
+import ../playing { chart_7, name_cove, open_bay, ruler_on }
 import ../rules/bay { Cove }
 
 with test_tabs
 
 // The coves whose marks are under any part of a tag. A mark's ring is 1.3 cells across.
 fn covered(tab: BrowserTab, coves: [Cove]) -> List<Text> {
-  (sheet, boxes) = (tab.bounding_box(css(".chart")), tab.bounding_boxes(css(".tag")))
-  scale = sheet.width / 96.0
+  (ruler, boxes) = (ruler_on(tab, ".chart"), tab.bounding_boxes(css(".tag")))
   coves.filter_map(cove => {
-    (corner, side) = ((cove.mark.point() - 0.65) * scale, 1.3 * scale)
-    mark = BoundingBox { x: sheet.x + corner.x, y: sheet.y + corner.y, width: side, height: side }
+    mark = ruler.square(cove.mark.point(), 0.65)
     if boxes.any(box => box.overlaps(mark)) { some(cove.name) } else { none }
   })
 }
@@ -35,18 +33,10 @@ test "no tag lies across the way out of a cove of chart 7, in a window of any wi
   tab = open_bay(chart_7)
   for width in [1920, 1280, 929, 768, 767, 529, 528, 360, 320] {
     tab.resize(width, 800)
-    (sheet, boxes) = (tab.bounding_box(css(".chart")), tab.bounding_boxes(css(".tag")))
-    scale = sheet.width / 96.0
+    (ruler, boxes) = (ruler_on(tab, ".chart"), tab.bounding_boxes(css(".tag")))
     for inlet in inlets {
       for cells in 3..=8 {
-        corner = (inlet.pool.middle - inlet.heading() * F64(cells) - 1.0) * scale
-        water = BoundingBox {
-          x: sheet.x + corner.x,
-          y: sheet.y + corner.y,
-          width: 2.0 * scale,
-          height: 2.0 * scale,
-        }
-
+        water = ruler.square(inlet.pool.middle - inlet.heading() * F64(cells), 1.0)
         expect not boxes.any(box => box.overlaps(water))
       }
     }

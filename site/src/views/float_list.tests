@@ -1,8 +1,8 @@
 import test_tabs { BrowserTab, css, wait }
 import ../making/puzzle
 import ../playing {
-  chart_7, click_chart, color_at, drop_at, drop_in, open_bay, open_net_survey, reload, stock,
-  tab_to,
+  chart_7, click_chart, color_at, drop_at, drop_in, on_log, open_bay, open_net_survey, reload,
+  stock, tab_to,
 }
 import ../rules/drift { Release }
 import ../rules/early_saves { EarlyVisit, early_save }
@@ -25,7 +25,7 @@ test "each arrival is timed, judged against the clog and marked on the log" {
   ]
   expect tab.texts(css(".timing")) == ["Too early", "Wrong hour", "Too late", "Fits the log"]
   expect tab.texts(css(".arrival")) == ["1", "2", "3", "4"]
-  expect tab.texts(css("g[transform='translate(227 145.5)'] .arrival")) == ["3"]
+  expect tab.texts(on_log(".arrival", tide: 8, hour: 8)) == ["3"]
 }
 
 test "a float that never arrives says why, and isn't on the log" {

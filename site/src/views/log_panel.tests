@@ -1,7 +1,8 @@
 import test_tabs { BoundingBox, BrowserTab, css, role, wait }
 import ../making/puzzle
 import ../playing {
-  chart_7, drop_at, drop_in, laptop, name_cove, open_bay, store_save, tab_to, total,
+  chart_7, drop_at, drop_in, laptop, log_middle, name_cove, on_log, open_bay, store_save, tab_to,
+  total,
 }
 import ../rules/bay { Bay }
 import ../rules/drift { Release }
@@ -32,9 +33,8 @@ test "each hour's bubble counts the swarm's own arrivals" {
   hours = caught.map(jellyfish => jellyfish.end_tick() / 6)
   expect tab.count(css(".jellyfish")) == Set.of(hours).size
   for hour in Set.of(hours) {
-    cell = "g[transform='translate({51 + hour % 12 * 22} {26 + hour / 12 * 17}.5)']"
     count = hours.count(other => other == hour)
-    expect tab.attribute(css("{cell} .jellyfish"), "data-tip")
+    expect tab.attribute(on_log(".jellyfish", tide: hour / 12 + 1, hour: hour % 12), "data-tip")
       == "Tide {hour / 12 + 1}, hour {hour % 12}: {count} jellyfish"
   }
 }
@@ -46,9 +46,10 @@ test "an hour's count can be read by keys or by pointer, even under a float's ar
   drop_in(tab, "Echo Cove")
   wait(10s)
   if each(true, false) {
-    tab_to(tab, css("g[transform='translate(249 77.5)'] .jellyfish"))
+    tab_to(tab, on_log(".jellyfish", tide: 4, hour: 9))
   } else {
-    tab.point_at(css("svg:has(.clog)"), 249.0, 77.5)
+    middle = log_middle(tide: 4, hour: 9)
+    tab.point_at(css("svg:has(.clog)"), middle.x, middle.y)
   }
 
   wait(1s)

@@ -3,7 +3,7 @@ import ../making/puzzle
 import ../rules/chart { Point }
 import ../rules/fixtures { release_at }
 import ../rules/reports { Voyage }
-import ../playing { chart_7, colors_at, drop_at, name_cove, open_bay, open_net_survey }
+import ../playing { chart_7, colors_at, drop_at, name_cove, open_bay, open_net_survey, ruler_on }
 
 with test_tabs
 
@@ -46,9 +46,10 @@ test "a label's ring is where its float reported" {
   tab = open_net_survey()
   drop_at(tab, 48.0, 30.0, 6)
   wait(10s)
-  (ring, sheet) = (tab.bounding_box(css(".ring")), tab.bounding_box(css(".chart")))
-  middle = vec2(ring.x + ring.width / 2.0 - sheet.x, ring.y + ring.height / 2.0 - sheet.y)
-  expect (middle * (96.0 / sheet.width) - vec2(66.0, 19.0)).length() < 1.0 and shown(tab) == ["T31"]
+  (ring, ruler) = (tab.bounding_box(css(".ring")), ruler_on(tab, ".chart"))
+  middle = vec2(ring.x + ring.width / 2.0, ring.y + ring.height / 2.0)
+  expect (middle - ruler.in_window(vec2(66.0, 19.0))).length() < ruler.cell
+    and shown(tab) == ["T31"]
 }
 
 test "numbers and hauls are large and uncovered in any window, even where floats circle" {
@@ -93,9 +94,9 @@ test "an eddy's ten reports share a label and keep their dots, and unlike hauls 
   expect tab.texts(css(".figure")) == ["1–10"] and tab.texts(css(".haul")) == ["–"]
   expect tab.texts(css(".hauls span")) == List.filled(10, Text("empty"))
   expect colors_at(tab, ".plot", dots).count(color => (color.r, color.a) == (0xd1, 255)) == 10
-  (box, sheet) = (tab.bounding_box(css(".report")), tab.bounding_box(css(".chart")))
+  (box, ruler) = (tab.bounding_box(css(".report")), ruler_on(tab, ".chart"))
   for dot in dots {
-    at = dot * (sheet.width / 96.0) + vec2(sheet.x, sheet.y)
+    at = ruler.in_window(dot)
     expect not (box.x - 3.0 < at.x < box.x + box.width + 3.0
       and box.y - 3.0 < at.y < box.y + box.height + 3.0)
   }
@@ -112,8 +113,8 @@ test "an eddy's ten reports share a label and keep their dots, and unlike hauls 
 fn shows_float(tab: BrowserTab, at: Point, color: Str) -> Bool {
   tips = [vec2(0.8, 0.0), vec2(-0.8, 0.0), vec2(0.0, 0.8), vec2(0.0, -0.8)].map(tip => at + tip)
   across = List.filled_by(13, index => at + vec2(F64(index - 6) * 0.05, 0.0))
-  sheet = tab.bounding_box(css(".chart"))
-  pixels = tips.map(tip => tip * (sheet.width / 96.0) + vec2(sheet.x, sheet.y))
+  ruler = ruler_on(tab, ".chart")
+  pixels = tips.map(tip => ruler.in_window(tip))
   is_covered = tab.bounding_boxes(css(".report, .tag")).any(box => {
     pixels.any(tip => box.x < tip.x < box.x + box.width and box.y < tip.y < box.y + box.height)
   })
