@@ -1,5 +1,8 @@
 import test_tabs { becomes_true, css }
-import ./playing { drop_in, name_cove, open_bay, stock, total, turn_to, wait_for_chart }
+import ./playing {
+  chart_7, drop_in, laptop, name_cove, night_clock, open_bay, stock, total, turn_to, visit,
+  wait_for_chart, zoom_in, zoom_of,
+}
 
 with test_tabs
 
@@ -12,6 +15,45 @@ test "the address chooses the bay, and a bad one gives the first" {
   )
   tab = open_bay(address)
   expect tab.is_visible(title)
+}
+
+test "with no chart in its address, the page opens the lowest one that has no answer" {
+  set_time_limit(240s)
+  tab = open_bay("/?bay=1", window: laptop)
+  expect tab.is_visible("Next chart") and not tab.is_visible("Previous chart")
+  name_cove(tab, "Echo Cove")
+  visit(tab, "/?bay=3")
+  name_cove(tab, "Auk Haven")
+  expect tab.has_text(css(".verdict"), "You named Auk Haven")
+
+  for address in ["/", "/?bay=0", "/?bay=1000000000"] {
+    visit(tab, address)
+    expect tab.is_visible("Chart 2 · Medusa Firth") and total(tab) == "3"
+    tab.set_clipboard("")
+    tab.click("Copy a link to this bay")
+    expect (tab.copied() else "").ends_with("/?bay=2")
+  }
+}
+
+test "the last chart has no next one, by day or in its verdict" {
+  set_time_limit(120s)
+  tab = open_bay("/?bay=999999999", window: laptop)
+  expect tab.is_visible("Chart 999999999 · Saltbell Bay")
+  expect tab.is_visible("Previous chart") and not tab.is_visible("Next chart")
+  name_cove(tab, "Alder Hole")
+  expect tab.is_visible("It was Brandy Haven")
+  expect tab.is_visible("See the trials") and not tab.is_visible("Next bay")
+}
+
+test "a chart that's left and opened again has lost its zoom, its aim and its hour" {
+  set_time_limit(180s)
+  tab = open_bay(chart_7, window: laptop)
+  tab.click("Gorse Hole")
+  zoom_in(tab, 1)
+  expect zoom_of(tab) == 2.0 and tab.value("Hour of the drop") == "3"
+  for link in ["Next chart", "Previous chart"] { turn_to(tab, link) }
+  expect zoom_of(tab) == 1.0 and tab.value("Hour of the drop") == "0"
+  expect tab.is_visible("Name the nursery") and tab.is_disabled("Drop float")
 }
 
 test "the next bay starts afresh, and the stars add up" {
@@ -27,7 +69,7 @@ test "the next bay starts afresh, and the stars add up" {
 
   name_cove(tab, "Cockle Cove")
   expect total(tab) == "6"
-  expect tab.texts(css(".clock")) == ["Tide 1, hour 0, high water"] and tab.is_visible("Pause")
+  expect night_clock(tab) == "Tide 1, hour 0, high water" and tab.is_visible("Pause")
   expect tab.has_text(css(".key"), "Choose another cove")
 }
 

@@ -1,6 +1,6 @@
 // Double clicks and double taps whose first half moves the controls about, on chart 7.
 import test_tabs { BrowserTab, css, wait }
-import ./playing { chart_7, drop_in, name_cove, open_bay, store_save, stored_save }
+import ./playing { chart_7, drop_in, name_cove, night_clock, open_bay, store_save, stored_save }
 
 with test_tabs
 
@@ -15,7 +15,7 @@ test "a double click on the night's last drop plays the night, and a later click
   tab.click("Gorse Hole")
   tab.double_click("Drop float")
   expect tab.count(css(".news")) == 5 and tab.is_visible("Pause")
-  expect tab.texts(css(".clock")) == ["Tide 1, hour 0, high water"] and tab.value("Time") == "0"
+  expect night_clock(tab) == "Tide 1, hour 0, high water" and tab.value("Time") == "0"
 
   wait(2s)
   tab.click("Time")

@@ -2,8 +2,8 @@ import test_tabs { BoundingBox, BrowserTab, css, wait }
 import vectors { vec2 }
 import ./making/puzzle
 import ./playing {
-  chart_7, click_chart, drag_chart, drop_in, laptop, name_cove, open_bay, open_net_survey, ruler_on,
-  stock, stored_save,
+  advice, chart_7, click_chart, drag_chart, drop_in, laptop, name_cove, open_bay, open_net_survey,
+  ruler_on, stock, stored_save, zoom_in,
 }
 import ./rules/chart { Point, Spot }
 
@@ -19,6 +19,17 @@ test "a float can be aimed, timed and dropped by keys, and the aim stops at the 
   tab.focus(css(".plot"))
   for key in ["up", "up", "up", "up", "up", "]", "]", "[", "enter", "enter"] { tab.press(key) }
   expect tab.texts(css(".from")) == ["Open water, hour 5"] and stock(tab) == "4 floats left"
+}
+
+test "the hour's keys go round from 0 to 11, and back" {
+  set_time_limit(120s)
+  tab = open_bay(chart_7, window: laptop)
+  click_chart(tab, 35.4, 51.0)
+  tab.type("Hour of the drop", "0")
+  for (key, hour) in [("[", "11"), ("]", "0")] {
+    tab.press_in(css(".plot"), key)
+    expect tab.value("Hour of the drop") == hour
+  }
 }
 
 test "the arrows cross the intake's ring, though Enter drops nothing inside it" {
@@ -39,11 +50,11 @@ test "the arrows cross closed water, though Enter drops nothing in it" {
   tab.focus(css(".plot"))
   for _ in 0..6 {
     for key in ["down", "enter"] { tab.press(key) }
-    expect stock(tab) == "5 floats left" and tab.has_text(css(".advice"), "The coves are closed")
+    expect stock(tab) == "5 floats left" and advice(tab).contains("The coves are closed")
   }
 
   for _ in 0..5 { tab.press("up") }
-  expect tab.has_text(css(".advice"), "The coves are closed")
+  expect advice(tab).contains("The coves are closed")
   for key in ["up", "enter"] { tab.press(key) }
   expect stock(tab) == "4 floats left"
 }
@@ -64,11 +75,6 @@ test "Tab reaches every tip, every float and every cove, by day and by night" {
   }
 
   expect reached == tab.count(css(pointable))
-}
-
-fn zoom_in(tab: BrowserTab, times: Int) {
-  for _ in 0..times { tab.click("Zoom in") }
-  wait(1s)
 }
 
 // The wait is for the chart to finish gliding.
@@ -121,7 +127,7 @@ test "a zoomed chart pans to show the keys' aim, and each tag that Tab reaches" 
   }
 
   press_and_wait(tab, "enter")
-  expect tab.has_text(css(".advice"), "Hermit Haven empties at hour")
+  expect advice(tab).contains("Hermit Haven empties at hour")
   expect is_in_view(tab, box_at(tab, kept.coves[7].mark.point()), 768)
 }
 

@@ -2,8 +2,8 @@
 import test_tabs { BrowserTab, css, wait }
 import ./making/puzzle
 import ./playing {
-  chart_7, click_chart, color_at, drop_at, drop_in, name_cove, newest_toast, on_log, open_bay,
-  open_net_survey, reload, stock, store_save, stored_save, tab_to, toasts, total,
+  advice, chart_7, click_chart, color_at, drop_at, drop_in, name_cove, newest_toast, night_clock,
+  on_log, open_bay, open_net_survey, reload, stock, store_save, stored_save, tab_to, toasts, total,
 }
 
 with test_tabs
@@ -16,12 +16,10 @@ fn night_after(coves: [Str]) -> BrowserTab {
   tab
 }
 
-fn clock(tab: BrowserTab) -> Text { tab.texts(css(".clock")).join("") }
-
 test "a drop from the nursery's mark at night plays from the start, fits the log and is saved" {
   set_time_limit(180s)
   tab = night_after(["Ember Cove"])
-  expect tab.is_disabled("Drop float") and tab.has_text(css(".advice"), "It costs no stars")
+  expect tab.is_disabled("Drop float") and advice(tab).contains("It costs no stars")
   tab.click("Gorse Hole")
   expect tab.value("Hour of the drop") == "3"
   tab.type("Time", "300")
@@ -29,10 +27,10 @@ test "a drop from the nursery's mark at night plays from the start, fits the log
   expect (sight.r, sight.g, sight.b) == (0xff, 0xd1, 0x66)
 
   tab.click("Drop float")
-  expect clock(tab) == "Tide 1, hour 0, high water" and tab.is_visible("Pause")
+  expect night_clock(tab) == "Tide 1, hour 0, high water" and tab.is_visible("Pause")
   expect tab.texts(css(".news"))[1] == "Drifting, tide 1…"
   wait(4s)
-  expect clock(tab).starts_with("Tide 2")
+  expect night_clock(tab).starts_with("Tide 2")
   for _ in 0..2 {
     expect tab.texts(css(".from")) == ["Ember Cove, hour 2", "Gorse Hole, hour 3"]
     expect tab.texts(css(".news"))[1] == "Intake in tide 4, hour 9"

@@ -16,7 +16,7 @@
 //
 // On chart 7, Gorse Hole's mark is at (35.432, 53.443), Alder Haven's is at (26.447, 14.904), and
 // the intake is at (73.789, 25.666).
-import test_tabs { BoundingBox, BrowserTab, TestColor, becomes_true, css, open_blank_tab }
+import test_tabs { BoundingBox, BrowserTab, TestColor, becomes_true, css, open_blank_tab, wait }
 import vectors { vec2 }
 import ./rules/chart { Point }
 
@@ -140,6 +140,23 @@ pub fn tab_to(tab: BrowserTab, target: Str) {
 pub fn stock(tab: BrowserTab) -> Text { tab.texts(css(".stock")).join("") }
 
 pub fn total(tab: BrowserTab) -> Text { tab.texts(css(".total")).join("") }
+
+pub fn advice(tab: BrowserTab) -> Text { tab.texts(css(".advice")).join("") }
+
+pub fn night_clock(tab: BrowserTab) -> Text { tab.texts(css(".clock")).join("") }
+
+// How many times wider the chart is than its frame, so 1 when all of it is in view.
+pub fn zoom_of(tab: BrowserTab) -> F64 {
+  (
+    tab.bounding_box(css(".chart")).width / tab.bounding_box(css(".zoomable-frame")).width * 100.0
+  ).round() / 100.0
+}
+
+// The wait is for the chart to finish gliding.
+pub fn zoom_in(tab: BrowserTab, times: Int) {
+  for _ in 0..times { tab.click("Zoom in") }
+  wait(1s)
+}
 
 // What each toast says, without its button to close it. The newest is first.
 pub fn toasts(tab: BrowserTab) -> List<Text> {

@@ -3,7 +3,7 @@ import json
 import test_tabs { BrowserTab, becomes_true, css }
 import ./making/puzzle
 import ./playing {
-  can_switch, chart_7, drop_in, name_cove, open_bay, reload, shown_kind, stock, store_save,
+  can_switch, chart_7, drop_in, laptop, name_cove, open_bay, reload, shown_kind, stock, store_save,
   stored_save, total, turn_to, visit,
 }
 import ./rules/career { Career }
@@ -97,6 +97,19 @@ test "each drop uses a float, even while the browser can't save" {
   drop_in(tab, "Dunlin Cove")
   reload(tab)
   expect stock(tab) == "1 float left" and tab.count(css(".news")) == 4
+}
+
+test "with its storage full the page says so and plays on, and a reload takes it all back" {
+  set_time_limit(180s)
+  tab = open_bay(chart_7, window: laptop)
+  tab.set_storage_full(true)
+  drop_in(tab, "Ember Cove")
+  expect tab.is_visible("Your changes couldn't be saved on this device.")
+  expect stock(tab) == "4 floats left"
+  name_cove(tab, "Gorse Hole")
+  expect total(tab) == "3" and tab.count(css(".verdict")) == 1
+  reload(tab)
+  expect stock(tab) == "5 floats left" and tab.count(css(".verdict")) == 0 and total(tab) == "0"
 }
 
 test "a tab that missed another's answer can't answer again, and its drop is a night drop" {

@@ -1,7 +1,7 @@
 // Scrolling a phone's page with a finger, on chart 7.
 import test_tabs { BrowserTab, css, wait }
 import vectors { vec2 }
-import ./playing { chart_7, name_cove, open_bay }
+import ./playing { chart_7, name_cove, night_clock, open_bay }
 import ./rules/chart { Point }
 
 with test_tabs
@@ -66,14 +66,14 @@ test "a swipe from the Time slider scrolls, and leaves the night playing or paus
   wait(1100ms)
   swipe_up(tab, "Time", 0.9)
   wait(1s)
-  expect tab.is_visible("Pause") and tab.texts(css(".clock")) == ["Tide 1, hour 8, early flood"]
+  expect tab.is_visible("Pause") and night_clock(tab) == "Tide 1, hour 8, early flood"
 
   tab.tap("Pause")
   time = tab.value("Time")
   swipe_up(tab, "Time", 0.9)
   wait(1s)
   expect tab.is_visible("Play") and tab.value("Time") == time
-  expect tab.texts(css(".clock")) == ["Tide 1, hour 8, early flood"]
+  expect night_clock(tab) == "Tide 1, hour 8, early flood"
 }
 
 // Each has the places that a finger goes through, from where it lands. They're straight up, down at

@@ -1,6 +1,8 @@
 import test_tabs { css, wait }
 import ../making/puzzle
-import ../playing { click_chart, newest_toast, open_bay, stock }
+import ../playing {
+  advice, chart_7, click_chart, drop_in, laptop, newest_toast, open_bay, stock, stored_save, toasts,
+}
 
 with test_tabs
 
@@ -50,14 +52,14 @@ test "choosing a cove sets its hour, and another hour or a repeat gets a warning
   tab.click("Garnet Haven")
   expect tab.value("Hour of the drop") == "4"
   tab.type("Hour of the drop", "9")
-  expect tab.has_text(css(".advice"), "Garnet Haven empties at hour 4, not hour 9")
+  expect advice(tab).contains("Garnet Haven empties at hour 4, not hour 9")
   tab.click("Drop float")
   expect tab.texts(css(".from")) == ["Garnet Haven, hour 9"]
 
   tab.click("Garnet Haven")
-  expect tab.has_text(css(".advice"), "rides out as its jellyfish would")
+  expect advice(tab).contains("rides out as its jellyfish would")
   tab.type("Hour of the drop", "9")
-  expect tab.has_text(css(".advice"), "Float 1 went in just here")
+  expect advice(tab).contains("Float 1 went in just here")
 }
 
 test "a drop in the intake's ring is refused and says why, and one just outside it is taken" {
@@ -68,9 +70,35 @@ test "a drop in the intake's ring is refused and says why, and one just outside 
   tab.click("Drop float")
   expect stock(tab) == "5 floats left" and tab.count(css(".news")) == 0
   expect newest_toast(tab).contains("would catch it at once")
-  expect tab.has_text(css(".advice"), "would catch it at once")
+  expect advice(tab).contains("would catch it at once")
 
   click_chart(tab, intake.x, intake.y - 3.0)
   tab.click("Drop float")
   expect stock(tab) == "4 floats left" and tab.count(css(".news")) == 1
+}
+
+test "a click near a mark chooses its cove, and one a little further off keeps only the hour" {
+  set_time_limit(120s)
+  tab = open_bay(chart_7, window: laptop)
+  click_chart(tab, 35.4, 51.5)
+  expect tab.is_visible("Is it Gorse Hole?") and tab.value("Hour of the drop") == "3"
+  wait(1s)
+  click_chart(tab, 35.4, 51.0)
+  expect advice(tab).starts_with("Open water") and tab.value("Hour of the drop") == "3"
+  expect tab.is_visible("Name the nursery") and tab.count(css(".tag[aria-pressed=true]")) == 0
+}
+
+test "with every float out, the deck and Enter both say that it's time to name a cove" {
+  set_time_limit(180s)
+  tab = open_bay(chart_7, window: laptop)
+  for cove in ["Ember Cove", "Gorse Hole", "Alder Haven", "Beacon Hole", "Curlew Pool"] {
+    drop_in(tab, cove)
+  }
+
+  tab.click("Gorse Hole")
+  expect advice(tab) == "All your floats are out. Choose a cove and name it."
+  save = stored_save(tab)
+  tab.press_in(css(".plot"), "enter")
+  expect toasts(tab) == ["All your floats are out. It's time to name a cove."]
+  expect stock(tab) == "0 floats left" and tab.count(css(".news")) == 5 and stored_save(tab) == save
 }

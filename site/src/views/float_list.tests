@@ -1,8 +1,8 @@
 import test_tabs { BrowserTab, css, wait }
 import ../making/puzzle
 import ../playing {
-  chart_7, click_chart, color_at, drop_at, drop_in, on_log, open_bay, open_net_survey, reload,
-  stock, tab_to,
+  chart_7, click_chart, color_at, drop_at, drop_in, laptop, on_log, open_bay, open_net_survey,
+  reload, stock, tab_to,
 }
 import ../rules/drift { Release }
 import ../rules/early_saves { EarlyVisit, early_save }
@@ -43,6 +43,29 @@ test "a float's fate isn't given away while it drifts" {
   drop_in(tab, "Garnet Haven")
   wait(1700ms)
   expect tab.texts(css(".news")) == ["Drifting, tide 3…"] and tab.count(css(".arrival")) == 0
+}
+
+test "a float that's dropped on the chart's very edge is spent, and lost at once" {
+  set_time_limit(120s)
+  tab = open_bay(chart_7, window: laptop)
+  drop_at(tab, 0.5, 25.0, 9)
+  for _ in 0..2 {
+    expect tab.texts(css(".news")) == ["Lost at sea in tide 1"] and stock(tab) == "4 floats left"
+    expect tab.count(css(".report, .arrival")) == 0
+    wait(10s)
+  }
+}
+
+test "a new drop has the float before it tell all at once" {
+  set_time_limit(120s)
+  tab = open_bay(chart_7, window: laptop)
+  drop_in(tab, "Ember Cove")
+  wait(1s)
+  expect tab.texts(css(".news")) == ["Drifting, tide 2…"] and tab.count(css(".arrival")) == 0
+  drop_in(tab, "Gorse Hole")
+  expect tab.texts(css(".news")) == ["Intake in tide 7, hour 9", "Drifting, tide 1…"]
+  expect tab.texts(on_log(".arrival", tide: 7, hour: 9)) == ["1"]
+    and tab.count(css(".arrival")) == 1
 }
 
 test "a float's line gives its hauls in order, each as its report comes" {

@@ -1,8 +1,8 @@
 import test_tabs { BrowserTab, becomes_true, css }
 import ../making/puzzle
 import ../playing {
-  can_switch, chart_7, click_chart, drop_at, newest_toast, open_bay, open_net_survey, reload,
-  shown_kind, stock, store_save, stored_save, turn_to,
+  advice, can_switch, chart_7, click_chart, drop_at, newest_toast, open_bay, open_net_survey,
+  reload, shown_kind, stock, store_save, stored_save, turn_to,
 }
 
 with test_tabs
@@ -34,7 +34,7 @@ test "in a net survey, choosing a cove aims nothing, and ruling it out fixes not
   tab.type("Hour of the drop", "9")
   tab.click("Ember Cove")
   expect tab.is_disabled("Drop float") and tab.value("Hour of the drop") == "9"
-  expect tab.has_text(css(".advice"), "Ember Cove is closed to floats")
+  expect advice(tab).contains("Ember Cove is closed to floats")
   tab.click("Rule it out")
   tab.click("Cove survey")
   expect shown_kind(tab) == "Cove survey" and tab.texts(css(".ruled-out")) == ["Ember Cove"]
@@ -97,10 +97,10 @@ test "a tab follows the kind that another fixes, and has to aim again, even in o
 test "the advice in a net survey tells of hauls, and of when a float will report" {
   set_time_limit(120s)
   tab = open_net_survey()
-  expect tab.has_text(css(".advice"), "Each report has a haul")
+  expect advice(tab).contains("Each report has a haul")
   click_chart(tab, 72.0, 40.0)
   tab.type("Hour of the drop", "7")
-  expect tab.has_text(css(".advice"), "then every twelve, at hour 1.")
+  expect advice(tab).contains("then every twelve, at hour 1.")
   tab.click("Drop float")
-  expect tab.has_text(css(".advice"), "Lower hauls lead towards the nursery")
+  expect advice(tab).contains("Lower hauls lead towards the nursery")
 }

@@ -1,6 +1,6 @@
 import test_tabs { css, wait }
 import ../making/puzzle
-import ../playing { color_at, drop_in, name_cove, open_bay }
+import ../playing { color_at, drop_in, name_cove, night_clock, open_bay }
 
 with test_tabs
 
@@ -13,12 +13,12 @@ test "the journey plays by itself, and can be paused, wound on and replayed" {
   wait(1100ms)
   tab.click("Pause")
   wait(5s)
-  expect tab.texts(css(".clock")) == ["Tide 1, hour 4, late ebb"]
+  expect night_clock(tab) == "Tide 1, hour 4, late ebb"
 
   tab.type("Time", "710")
   tab.click("Play")
   wait(1s)
-  expect tab.texts(css(".clock")) == ["Tide 10, hour 11, late flood"]
+  expect night_clock(tab) == "Tide 10, hour 11, late flood"
   expect tab.texts(css(".caught")) == ["400 of 400 at the intake"]
   tab.click("Replay")
   expect tab.texts(css(".caught")) == ["0 of 400 at the intake"] and tab.is_visible("Pause")

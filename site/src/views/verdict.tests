@@ -1,7 +1,8 @@
 import test_tabs { css }
 import ../making/puzzle
 import ../playing {
-  drop_at, drop_in, name_cove, open_bay, open_net_survey, reload, store_save, total,
+  chart_7, drop_at, drop_in, laptop, name_cove, open_bay, open_net_survey, reload, store_save,
+  total,
 }
 
 with test_tabs
@@ -63,6 +64,17 @@ test "a net survey earns less with more drops, a cove survey's stars with none, 
   }
 
   expect tab.texts(css(".why")) == ["With no float dropped, this counts as a cove survey."]
+}
+
+test "a cove that's been ruled out can be named all the same" {
+  set_time_limit(120s)
+  tab = open_bay(chart_7, window: laptop)
+  tab.click("Gorse Hole")
+  tab.click("Rule it out")
+  expect tab.texts(css(".ruled-out")) == ["Gorse Hole"]
+  name_cove(tab, "Gorse Hole")
+  expect tab.is_visible("Yes, it's Gorse Hole!") and total(tab) == "3"
+  expect tab.attribute(css(".stars"), "aria-label") == "3 of 3 stars"
 }
 
 test "second thoughts leave the survey open" {
