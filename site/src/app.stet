@@ -66,13 +66,13 @@ view Page() {
     }
     if game.is_other_bay {
       <p class="alert warning" role="alert">{Refusal.other_bay.message}</p>
-    } else if game.current is some(found) {
+    } else if game.current is some(puzzle) {
       if game.was_redrawn {
         <p class="alert" role="alert">
           "This chart has been redrawn since your survey, so it starts afresh. Any stars that you earned stay in your total."
         </p>
       }
-      <Desk found={found}/>
+      <Desk puzzle={puzzle}/>
     } else {
       <p class="loading" role="status">
         <span class="spinner"></span>"Sounding the bay, and trying its coves…"
@@ -84,27 +84,27 @@ view Page() {
   </div>
 }
 
-view Desk(found: Puzzle) {
+view Desk(puzzle: Puzzle) {
   <main>
     <div class="table">
-      <ChartTable found={found}/>
-      if night.has_fallen { <Player kept={found.bay}/> }
-      if launch.can_aim { <Deck kept={found.bay}/> }
+      <ChartTable puzzle={puzzle}/>
+      if night.has_fallen { <Player bay={puzzle.bay}/> }
+      if launch.can_aim { <Deck bay={puzzle.bay}/> }
     </div>
     <aside>
       match game.notes.answer {
-        some(answer) => <Verdict kept={found.bay} answer={answer}/>
+        some(answer) => <Verdict bay={puzzle.bay} answer={answer}/>
         none => {
           <KindSwitch/>
-          <Naming kept={found.bay}/>
+          <Naming bay={puzzle.bay}/>
         }
       }
       <LogPanel
-        log={found.bay.log}
+        log={puzzle.bay.log}
         floats={launch.news}
         now={if night.has_fallen { night.time } else { none }}
       />
-      <FloatList kept={found.bay}/>
+      <FloatList bay={puzzle.bay}/>
     </aside>
   </main>
 }

@@ -22,10 +22,10 @@ pub live is_save_unreadable = @saved.is_unreadable
 
 // This is none while the bay is being made.
 pub var current: Puzzle? = none
-live current_edition: Edition? = @current.map(found => Edition.of(found.bay))
+live current_edition: Edition? = @current.map(puzzle => Edition.of(puzzle.bay))
 
 live saved_notes: Survey? = match @current_edition {
-  some(shown) => @saved.value.notes_on(@bay_number, shown)
+  some(edition) => @saved.value.notes_on(@bay_number, edition)
   none => none
 }
 
@@ -42,7 +42,7 @@ pub live is_other_bay = @current is not none and @saved_notes is none
 pub var was_redrawn = false
 
 pub live floats: List<Voyage?> = match @current {
-  some(found) => @notes.voyages(found.bay)
+  some(puzzle) => @notes.voyages(puzzle.bay)
   none => []
 }
 
@@ -68,22 +68,22 @@ fn change_save<R: Owned, E>(make_change: pure fn(edit Career) -> R fails E) -> R
 }
 
 fn redraw() -> Bool {
-  (number, shown, earlier) = (@bay_number, @current_edition else return false, @as_opened)
-  change_save(it => it.redraw(number, shown, earlier))
+  (number, edition, earlier) = (@bay_number, @current_edition else return false, @as_opened)
+  change_save(it => it.redraw(number, edition, earlier))
 }
 
-pub fn drop_float(drop: Release, aimed: Kind) {
+pub fn drop_float(drop: Release, kind: Kind) {
   (number, waters) = (@bay_number, (@current else return).bay.waters)
-  shown = @current_edition else return
-  change_save(it => it.drop_float(number, shown, drop, aimed, waters))
+  edition = @current_edition else return
+  change_save(it => it.drop_float(number, edition, drop, kind, waters))
 }
 
 pub fn toggle_ruled_out(cove: CoveIndex) {
-  (number, shown) = (@bay_number, @current_edition else return)
-  change_save(it => it.toggle_ruled_out(number, shown, cove))
+  (number, edition) = (@bay_number, @current_edition else return)
+  change_save(it => it.toggle_ruled_out(number, edition, cove))
 }
 
 pub fn name_nursery(cove: CoveIndex) {
-  (number, shown) = (@bay_number, @current_edition else return)
-  change_save(it => it.name_nursery(number, shown, cove))
+  (number, edition) = (@bay_number, @current_edition else return)
+  change_save(it => it.name_nursery(number, edition, cove))
 }

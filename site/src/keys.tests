@@ -104,14 +104,14 @@ fn is_in_view(tab: BrowserTab, box: BoundingBox, window_height: Int) -> Bool {
 
 test "a zoomed chart pans to show the keys' aim, and each tag that Tab reaches" {
   set_time_limit(180s)
-  kept = puzzle.find(7).bay
+  bay = puzzle.find(7).bay
   tab = open_bay(chart_7, window: laptop)
   zoom_in(tab, 2)
   width = tab.bounding_box(css(".plot")).width
   tab.focus(css(".plot"))
   for step in 1..=3 {
     press_and_wait(tab, "down")
-    aim = kept.waters.intake.point() + vec2(0.0, 1.5 * F64(step))
+    aim = bay.waters.intake.point() + vec2(0.0, 1.5 * F64(step))
     expect is_in_view(tab, box_at(tab, aim), 768)
     expect (tab.bounding_box(css(".plot")).width - width).abs() < 0.01
   }
@@ -121,14 +121,14 @@ test "a zoomed chart pans to show the keys' aim, and each tag that Tab reaches" 
   saved = stored_save(tab) else panic("nothing was saved")
   expect saved.contains(`{"x":73789,"y":30166}`)
 
-  for cove in kept.coves {
+  for cove in bay.coves {
     press_and_wait(tab, "tab")
     expect tab.is_focused(cove.name) and is_in_view(tab, tab.bounding_box(cove.name), 768)
   }
 
   press_and_wait(tab, "enter")
   expect advice(tab).contains("Hermit Haven empties at hour")
-  expect is_in_view(tab, box_at(tab, kept.coves[7].mark.point()), 768)
+  expect is_in_view(tab, box_at(tab, bay.coves[7].mark.point()), 768)
 }
 
 test "what the keys reach is in view, at any zoom, in any window, by day or night" {
@@ -141,14 +141,14 @@ test "what the keys reach is in view, at any zoom, in any window, by day or nigh
     (844, 390, 0, false),
     (844, 390, 2, false),
   )
-  kept = puzzle.find(7).bay
+  bay = puzzle.find(7).bay
   tab = open_bay(chart_7, window: (width, height))
   if is_night { name_cove(tab, "Ember Cove") }
   zoom_in(tab, zooms)
   zoomed = tab.bounding_box(css(".plot")).width
   tab.focus(css(".plot"))
   frame = tab.bounding_box(css(".zoomable-frame"))
-  for cove in kept.coves {
+  for cove in bay.coves {
     press_and_wait(tab, "tab")
     expect tab.is_focused(cove.name) and is_in_view(tab, tab.bounding_box(cove.name), height)
 
@@ -161,8 +161,8 @@ test "what the keys reach is in view, at any zoom, in any window, by day or nigh
     expect is_in_view(tab, box_at(tab, cove.mark.point()), height)
   }
 
-  for _ in kept.coves { tab.press("shift+tab") }
-  var aim = kept.coves[7].mark
+  for _ in bay.coves { tab.press("shift+tab") }
+  var aim = bay.coves[7].mark
   for (key, heading) in [
     ("down", vec2(0.0, 1.5)),
     ("up", vec2(0.0, -1.5)),
@@ -172,7 +172,7 @@ test "what the keys reach is in view, at any zoom, in any window, by day or nigh
     for _ in 0..9 {
       press_and_wait(tab, key)
       next = Spot.near(aim.point() + heading)
-      if kept.waters.chart.is_water(next) { aim = next }
+      if bay.waters.chart.is_water(next) { aim = next }
       expect is_in_view(tab, box_at(tab, aim.point()), height)
     }
   }

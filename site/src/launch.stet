@@ -22,14 +22,14 @@ const all_heard = F64(last_tick + ticks_per_tide)
 
 // Another tab may fix the other kind before the drop, so an aim remembers the one that it was
 // under.
-data Aim { spot: Spot, under: Kind }
+data Aim { spot: Spot, kind: Kind }
 
 // Once the last float has gone, the night is only for watching.
 pub live can_aim = not night.has_fallen or game.notes.floats_left > 0
 
 var aim: Aim? = none
 pub live target: Spot? = @aim?.spot
-pub live is_aim_stale = @aim is some(made) and made.under != game.shown_kind
+pub live is_aim_stale = @aim is some(made) and made.kind != game.shown_kind
 
 pub var hour: Hour = 0
 
@@ -75,7 +75,7 @@ pub fn tick_of(index: Size) -> F64 {
 pub fn set_hour(chosen: Hour) { @hour = chosen }
 
 fn set_target(place: Spot?) {
-  @aim = place.map(spot => Aim { spot, under: game.shown_kind })
+  @aim = place.map(spot => Aim { spot, kind: game.shown_kind })
 }
 
 pub fn switch_to(choice: Kind) {
@@ -85,28 +85,28 @@ pub fn switch_to(choice: Kind) {
 
 // In a net survey the coves are closed, so choosing one aims nothing.
 pub fn choose_cove(index: Size) {
-  found = game.current else return
+  puzzle = game.current else return
   (@cove, @aim) = (index, none)
   if night.has_fallen { night.compare_with(index) }
   if game.shown_kind == :net or not @can_aim { return }
 
-  set_target(found.bay.coves[index].mark)
-  @hour = found.bay.coves[index].hour
+  set_target(puzzle.bay.coves[index].mark)
+  @hour = puzzle.bay.coves[index].hour
 }
 
 pub fn aim_at(point: Point) {
-  found = game.current else return
+  puzzle = game.current else return
   if not @can_aim { return }
 
   spot = Spot.near(point)
-  if found.bay.coves.find_where(near => near.mark.is_within(snap_distance, spot)) is some(index) {
+  if puzzle.bay.coves.find_where(near => near.mark.is_within(snap_distance, spot)) is some(index) {
     choose_cove(index)
     if game.shown_kind == :net { toasts.show(Refusal.near_cove.message) }
     return
   }
 
   @cove = none
-  set_target(routes.nearest_water(spot, found.bay.waters.chart))
+  set_target(routes.nearest_water(spot, puzzle.bay.waters.chart))
   if @target is none { toasts.show(Refusal.on_land.message) }
 }
 
@@ -123,8 +123,8 @@ pub fn nudge(heading: Point) {
 
 // The target is cleared, so that a double click can't spend a second float.
 pub fn drop_float() {
-  (drop, aimed) = (@planned else return, @aim?.under else return)
-  game.drop_float(drop, aimed) catch refusal {
+  (drop, kind) = (@planned else return, @aim?.kind else return)
+  game.drop_float(drop, kind) catch refusal {
     toasts.show(refusal.message)
     if refusal == :other_kind { @aim = none }
     return

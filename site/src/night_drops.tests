@@ -41,8 +41,8 @@ test "a drop from the nursery's mark at night plays from the start, fits the log
   }
 
   // It went in at tick 18, and the second float is blue.
-  kept = puzzle.find(7).bay
-  track = kept.float_track(kept.coves[6].release()) else panic("it's on land")
+  bay = puzzle.find(7).bay
+  track = bay.float_track(bay.coves[6].release()) else panic("it's on land")
   tab.type("Time", "100")
   point = track.path[100 - 18].point()
   color = color_at(tab, ".plot", point.x + 0.7, point.y)

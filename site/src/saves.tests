@@ -174,15 +174,15 @@ test "an early save's surveys open as they were, if their stars fit, and opening
 // Chart 1 has two drops and a cove ruled out, in some other bay. Chart 2 has one drop and its
 // answer, in the bay that it is.
 fn save_from_another_bay() -> Text {
-  (kept, another) = (puzzle.find(2).bay, Edition { stamp: "another", nursery: 4, marks: [] })
+  (bay, another) = (puzzle.find(2).bay, Edition { stamp: "another", nursery: 4, marks: [] })
   var made = Career()
-  for cove in kept.coves[..2] {
-    made.drop_float(1, another, cove.release(), :cove, kept.waters)
+  for cove in bay.coves[..2] {
+    made.drop_float(1, another, cove.release(), :cove, bay.waters)
   }
 
   made.toggle_ruled_out(1, another, 5)
-  made.drop_float(2, Edition.of(kept), kept.coves[2].release(), :cove, kept.waters)
-  made.name_nursery(2, Edition.of(kept), 2)
+  made.drop_float(2, Edition.of(bay), bay.coves[2].release(), :cove, bay.waters)
+  made.name_nursery(2, Edition.of(bay), 2)
   json.encode(made)
 }
 
@@ -257,23 +257,23 @@ test "copying the link leaves the stars, the answer and the floats as they were"
 
 test "each control that may change the save makes just its own change" {
   set_time_limit(180s)
-  (save, kept) = (save_from_another_bay(), puzzle.find(1).bay)
-  (opened, shown) = (json.decode<Career>(save), Edition.of(kept))
+  (save, bay) = (save_from_another_bay(), puzzle.find(1).bay)
+  (opened, edition) = (json.decode<Career>(save), Edition.of(bay))
   var expected = copy opened
   tab = open_bay("/?bay=1", save: save)
-  expect expected.redraw(1, shown, opened) and stored_save(tab) == json.encode(expected)
+  expect expected.redraw(1, edition, opened) and stored_save(tab) == json.encode(expected)
 
   drop_in(tab, "Flint Pool")
-  expected.drop_float(1, shown, kept.coves[5].release(), :cove, kept.waters)
+  expected.drop_float(1, edition, bay.coves[5].release(), :cove, bay.waters)
   expect stored_save(tab) == json.encode(expected)
 
   for label in ["Rule it out", "Put it back"] {
     tab.click(label)
-    expected.toggle_ruled_out(1, shown, 5)
+    expected.toggle_ruled_out(1, edition, 5)
     expect stored_save(tab) == json.encode(expected)
   }
 
   name_cove(tab, "Echo Cove")
-  expected.name_nursery(1, shown, 4)
+  expected.name_nursery(1, edition, 4)
   expect stored_save(tab) == json.encode(expected) and total(tab) == "6"
 }

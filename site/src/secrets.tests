@@ -66,14 +66,14 @@ test "every cove is tagged and spoken of alike, until one is named" {
 }
 
 // Where a secret would show: all over the water, round each mark and along the swarm's way.
-fn lookouts(kept: Bay) -> List<Point> {
+fn lookouts(bay: Bay) -> List<Point> {
   water = List
     .filled_by(cell_count, cell => cell)
-    .filter(cell => kept.waters.chart.is_wet[cell])
+    .filter(cell => bay.waters.chart.is_wet[cell])
     .map(cell => chart.middle_of(cell))
-  marks = kept.coves.map(cove => cove.mark.point())
+  marks = bay.coves.map(cove => cove.mark.point())
   rings = marks.flat_map(mark => ring(mark, 0.6))
-  water + marks + rings + kept.swarm[0].path.map(spot => spot.point())
+  water + marks + rings + bay.swarm[0].path.map(spot => spot.point())
 }
 
 // How many of the points have anything drawn over the sheet.
@@ -83,16 +83,16 @@ fn plotted(tab: BrowserTab, points: [Point]) -> Int {
 
 test "nothing is drawn over a new chart, and the currents show once a cove is named" {
   set_time_limit(180s)
-  kept = puzzle.find(1).bay
+  bay = puzzle.find(1).bay
   tab = open_bay()
   wait(2s)
-  expect plotted(tab, lookouts(kept)) == 0 and tab.count(css("canvas")) == 2
+  expect plotted(tab, lookouts(bay)) == 0 and tab.count(css("canvas")) == 2
 
   // The swarm hasn't left home yet, so all that's drawn away from there is currents.
   name_cove(tab, "Echo Cove")
   tab.type("Time", "0")
-  home = kept.coves[kept.nursery].mark.point()
-  expect plotted(tab, lookouts(kept).filter(point => (point - home).length() > 6.0)) > 20
+  home = bay.coves[bay.nursery].mark.point()
+  expect plotted(tab, lookouts(bay).filter(point => (point - home).length() > 6.0)) > 20
   expect tab.count(css("canvas")) == 3
 }
 
@@ -110,12 +110,12 @@ fn round_legs(voyage: Voyage, tick: Size) -> List<Capsule> {
 
 test "with every float out and an answer pending, only the floats' legs and the aim are drawn" {
   set_time_limit(180s)
-  kept = puzzle.find(1).bay
+  bay = puzzle.find(1).bay
   tab = open_bay()
   var drawn = List<Capsule>()
-  for cove in [0, 1, 2, 3, 7].map(index => kept.coves[index]) {
+  for cove in [0, 1, 2, 3, 7].map(index => bay.coves[index]) {
     drop_in(tab, cove.name)
-    voyage = Voyage.of(cove.release(), :cove, kept) else panic("it's on land")
+    voyage = Voyage.of(cove.release(), :cove, bay) else panic("it's on land")
     drawn.append(round_legs(voyage, 720))
   }
 
@@ -123,20 +123,20 @@ test "with every float out and an answer pending, only the floats' legs and the 
   tab.click("Flint Pool")
   tab.click("Rule it out")
   tab.click("This is the nursery")
-  aim = kept.coves[5].mark.point()
-  bare = lookouts(kept).filter(point => {
+  aim = bay.coves[5].mark.point()
+  bare = lookouts(bay).filter(point => {
     (point - aim).length() > 2.5 and not drawn.any(line => line.distance(point) < 0.0)
   })
 
-  expect bare.size > 1500 and bare.has(kept.coves[kept.nursery].mark.point())
+  expect bare.size > 1500 and bare.has(bay.coves[bay.nursery].mark.point())
   expect plotted(tab, bare) == 0 and plotted(tab, [aim]) == 1
   expect tab.count(css("canvas")) == 2 and tab.count(css(".nursery, .verdict")) == 0
 }
 
 test "a net survey shows no haul before its report, and nothing else of the swarm's route" {
   set_time_limit(240s)
-  kept = puzzle.find(7).bay
-  voyage = Voyage.of(release_at(72_000, 40_000, hour: 7), :net, kept) else panic("it's on land")
+  bay = puzzle.find(7).bay
+  voyage = Voyage.of(release_at(72_000, 40_000, hour: 7), :net, bay) else panic("it's on land")
   tab = open_net_survey()
   drop_at(tab, 72.0, 40.0, 7)
   expect becomes_true(2s, () => tab.count(css(".haul")) == 1)
@@ -150,7 +150,7 @@ test "a net survey shows no haul before its report, and nothing else of the swar
   wait(10s)
   expect later.all(haul => tab.has_text(css("main"), haul))
   drawn = round_legs(voyage, 720)
-  bare = lookouts(kept).filter(point => not drawn.any(line => line.distance(point) < 0.0))
+  bare = lookouts(bay).filter(point => not drawn.any(line => line.distance(point) < 0.0))
   expect bare.size > 1500 and plotted(tab, bare) == 0
   expect tab.count(css("canvas")) == 2 and tab.count(css(".labels *")) == 3 * 7
 }

@@ -8,11 +8,11 @@ import ./rules/reports { News }
 import ./rules/survey { Refusal, Survey }
 import ./rules/tide { TideTime }
 
-pub fn advice(notes: Survey, shown: Kind, planned: Release?, chosen: Cove?, kept: Bay) -> Text {
+pub fn advice(notes: Survey, kind: Kind, planned: Release?, chosen: Cove?, bay: Bay) -> Text {
   if notes.floats_left == 0 { return "All your floats are out. Choose a cove and name it." }
-  if planned is some(drop) { return advice_on_drop(drop, notes, shown, kept) }
-  if notes.answer is not none { return advice_by_night(shown) }
-  if shown == :net { return advice_on_nets(notes, chosen) }
+  if planned is some(drop) { return advice_on_drop(drop, notes, kind, bay) }
+  if notes.answer is not none { return advice_by_night(kind) }
+  if kind == :net { return advice_on_nets(notes, chosen) }
   if notes.drops.is_empty() {
     return "You're the harbor biologist, and one of these coves is the nursery. Choose a cove, or any spot of water, to aim your first float."
   }
@@ -20,8 +20,8 @@ pub fn advice(notes: Survey, shown: Kind, planned: Release?, chosen: Cove?, kept
   "A float reports at each high water, and the dotted line only joins its reports. Aim another, or name a cove."
 }
 
-fn advice_by_night(shown: Kind) -> Text {
-  place = if shown == :net { "water outside the hatching" } else { "a cove, or any spot of water" }
+fn advice_by_night(kind: Kind) -> Text {
+  place = if kind == :net { "water outside the hatching" } else { "a cove, or any spot of water" }
   "Try a drop that you didn't make: choose {place}. It costs no stars."
 }
 
@@ -37,19 +37,19 @@ fn advice_on_nets(notes: Survey, chosen: Cove?) -> Text {
   "A report's flag is its haul: T and the first tide in which the swarm came near, or a dash if it never did. Lower hauls lead towards the nursery, and the lowest so far is gold."
 }
 
-fn advice_on_drop(drop: Release, notes: Survey, shown: Kind, kept: Bay) -> Text {
-  if kept.waters.is_at_intake(drop.spot) { return Refusal.at_intake.message }
-  if shown.closes(drop.spot, kept.marks()) { return Refusal.near_cove.message }
+fn advice_on_drop(drop: Release, notes: Survey, kind: Kind, bay: Bay) -> Text {
+  if bay.waters.is_at_intake(drop.spot) { return Refusal.at_intake.message }
+  if kind.closes(drop.spot, bay.marks()) { return Refusal.near_cove.message }
   if notes.drops.find(drop) is some(index) {
     return "Float {index + 1} went in just here at this hour. Another would go the same way."
   }
 
-  if shown == :net {
-    hour = tide.time_at(reports.first_report_tick(drop, shown)).hour
+  if kind == :net {
+    hour = tide.time_at(reports.first_report_tick(drop, kind)).hour
     return "This float will report six hours after its drop, and then every twelve, at hour {hour}. A drop at hour 0 shows the ebb, and one at hour 6 the flood."
   }
 
-  match kept.coves.first_where(cove => cove.mark == drop.spot) {
+  match bay.coves.first_where(cove => cove.mark == drop.spot) {
     some(cove) if cove.hour == drop.hour => "{cove.name} empties at hour {cove.hour}. A float dropped then rides out as its jellyfish would."
     some(cove) => "{cove.name} empties at hour {cove.hour}, not hour {drop.hour}, so this float may not go where its jellyfish would."
     none => "Open water. One float here can test a route that several coves share, and the hour can change which way it goes."

@@ -95,10 +95,10 @@ pub fn draw_true_voyage(pen: Pen, track: Track, index: Size, tick: F64) {
 }
 
 // The intake flares as jellyfish hit its screens.
-pub fn draw_alarm(pen: Pen, kept: Bay, tick: F64) {
-  hits = kept.swarm.count(
+pub fn draw_alarm(pen: Pen, bay: Bay, tick: F64) {
+  hits = bay.swarm.count(
     track => track.fate == :caught and 0.0 <= tick - F64(track.end_tick()) < fading_ticks
   )
   flare = pen.halo("255 90 170", min(F64(hits).sqrt() / 8.0, 0.9))
-  pen.shine(flare, kept.waters.intake.point(), 70.0)
+  pen.shine(flare, bay.waters.intake.point(), 70.0)
 }

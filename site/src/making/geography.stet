@@ -11,12 +11,12 @@ pub type Geography {
   pub readonly intake: Spot,
 }
 
-pub fn Geography.of(found: Puzzle) -> Geography {
+pub fn Geography.of(puzzle: Puzzle) -> Geography {
   Geography {
-    ground: found.ground,
-    marks: found.bay.coves.map(cove => cove.mark),
-    station: found.sketch.station,
-    intake: found.bay.waters.intake,
+    ground: puzzle.ground,
+    marks: puzzle.bay.coves.map(cove => cove.mark),
+    station: puzzle.sketch.station,
+    intake: puzzle.bay.waters.intake,
   }
 }
 

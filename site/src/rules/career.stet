@@ -58,35 +58,35 @@ fn Career.stamp(self, number: BayNumber) -> Text? { (try @visits.get(number)).st
 
 // Whether a chart's survey is taken to be of this bay. With no stamp, only its stars can tell. One
 // with a drop that this bay would have refused as closed is of another, whatever its stamp says.
-fn Career.is_of(self, number: BayNumber, shown: Edition) -> Bool {
-  if @notes(number).has_closed_drop(shown.marks) { return false }
+fn Career.is_of(self, number: BayNumber, edition: Edition) -> Bool {
+  if @notes(number).has_closed_drop(edition.marks) { return false }
 
   match @stamp(number) {
-    some(remembered) => remembered == shown.stamp
-    none => @stars_in(number) == @notes(number).stars(shown.nursery)
+    some(remembered) => remembered == edition.stamp
+    none => @stars_in(number) == @notes(number).stars(edition.nursery)
   }
 }
 
 // The survey to show over a bay. It's the only way to get one out of a Career.
-pub fn Career.notes_on(self, number: BayNumber, shown: Edition) -> Survey? {
-  claim if result is some(found) { found == @notes(number) }
+pub fn Career.notes_on(self, number: BayNumber, edition: Edition) -> Survey? {
+  claim if result is some(notes) { notes == @notes(number) }
 
   // Whatever was saved, a net survey is never shown with a drop in closed water.
-  claim if result is some(found) and found.kind == :net {
-    every drop in found.drops {
-      every mark in shown.marks { not drop.spot.is_within(8000, mark) }
+  claim if result is some(notes) and notes.kind == :net {
+    every drop in notes.drops {
+      every mark in edition.marks { not drop.spot.is_within(8000, mark) }
     }
   }
 
   spec is_of_another = match @visits.get(number) {
-    some(Visit { stamp: some(remembered), .. }) => remembered != shown.stamp
-    some(visit) => visit.stars != visit.notes.stars(shown.nursery)
+    some(Visit { stamp: some(remembered), .. }) => remembered != edition.stamp
+    some(visit) => visit.stars != visit.notes.stars(edition.nursery)
     none => false
   }
 
-  claim (result is none) == (is_of_another or @notes(number).has_closed_drop(shown.marks))
+  claim (result is none) == (is_of_another or @notes(number).has_closed_drop(edition.marks))
 
-  if @is_of(number, shown) { @notes(number) } else { none }
+  if @is_of(number, edition) { @notes(number) } else { none }
 }
 
 // Every chart but this one has the survey, the stars and the stamp that it had.
@@ -100,20 +100,20 @@ spec fn Career.differs_only_in(self, number: BayNumber, earlier: Career) -> Bool
 //
 // `as_opened` is the save as this tab found it. A stamp that has come since is left alone, since
 // its tab may have the newer bay. Otherwise the two could go on redrawing each other's surveys.
-pub fn Career.redraw(edit self, number: BayNumber, shown: Edition, as_opened: Career) -> Bool {
-  spec is_of_another = (old self).notes_on(number, shown) is none
+pub fn Career.redraw(edit self, number: BayNumber, edition: Edition, as_opened: Career) -> Bool {
+  spec is_of_another = (old self).notes_on(number, edition) is none
   claim result == (is_of_another and (old self).stamp(number) == as_opened.stamp(number))
   claim if not result { identical(self, old self) }
   claim if result {
-    @notes_on(number, shown) == Survey() and @stamp(number) == shown.stamp
+    @notes_on(number, edition) == Survey() and @stamp(number) == edition.stamp
   }
 
   claim if result { @stars_in(number) == 0 }
   claim @stars() == (old self).stars() and @differs_only_in(number, old self)
 
-  if @is_of(number, shown) or @stamp(number) != as_opened.stamp(number) { return false }
+  if @is_of(number, edition) or @stamp(number) != as_opened.stamp(number) { return false }
   @earlier_stars += @stars_in(number)
-  @visits[number] = Visit { notes: Survey(), stars: 0, stamp: shown.stamp }
+  @visits[number] = Visit { notes: Survey(), stars: 0, stamp: edition.stamp }
   true
 }
 
@@ -121,18 +121,18 @@ pub fn Career.redraw(edit self, number: BayNumber, shown: Edition, as_opened: Ca
 pub fn Career.drop_float(
   edit self,
   number: BayNumber,
-  shown: Edition,
+  edition: Edition,
   drop: Release,
-  aimed: Kind,
+  kind: Kind,
   waters: Waters,
 ) {
   spec was = (old self).notes(number)
-  spec is_open = (old self).is_of(number, shown) and was.floats_left > 0
+  spec is_open = (old self).is_of(number, edition) and was.floats_left > 0
   claim succeeds
-    == (is_open and was.allows(drop, aimed, shown.marks) and survey.is_worth_a_float(drop, waters))
-  claim if succeeds { @notes(number).kind == aimed }
-  claim if succeeds { not @notes(number).has_closed_drop(shown.marks) }
-  claim if succeeds { @stamp(number) == shown.stamp } else { identical(self, old self) }
+    == (is_open and was.allows(drop, kind, edition.marks) and survey.is_worth_a_float(drop, waters))
+  claim if succeeds { @notes(number).kind == kind }
+  claim if succeeds { not @notes(number).has_closed_drop(edition.marks) }
+  claim if succeeds { @stamp(number) == edition.stamp } else { identical(self, old self) }
   claim @notes(number).drops == (if succeeds { was.drops + [drop] } else { was.drops })
   claim @notes(number).answer == was.answer and @notes(number).ruled_out == was.ruled_out
   claim @stars_in(number) == (old self).stars_in(number) and @differs_only_in(number, old self)
@@ -142,16 +142,16 @@ pub fn Career.drop_float(
     @notes(other).floats_left == (old self).notes(other).floats_left - used
   }
 
-  if not @is_of(number, shown) { fail Refusal.other_bay }
+  if not @is_of(number, edition) { fail Refusal.other_bay }
   var notes = @notes(number)
-  notes.drop_float(drop, aimed, waters, shown.marks)
-  @visits[number] = Visit { notes, stars: @stars_in(number), stamp: shown.stamp }
+  notes.drop_float(drop, kind, waters, edition.marks)
+  @visits[number] = Visit { notes, stars: @stars_in(number), stamp: edition.stamp }
 }
 
-pub fn Career.toggle_ruled_out(edit self, number: BayNumber, shown: Edition, cove: CoveIndex) {
+pub fn Career.toggle_ruled_out(edit self, number: BayNumber, edition: Edition, cove: CoveIndex) {
   spec was = (old self).notes(number)
-  spec counts = (old self).is_of(number, shown)
-  claim if counts { @stamp(number) == shown.stamp } else { identical(self, old self) }
+  spec counts = (old self).is_of(number, edition)
+  claim if counts { @stamp(number) == edition.stamp } else { identical(self, old self) }
   claim every other: CoveIndex {
     @notes(number).is_ruled_out(other) == (was.is_ruled_out(other) != (counts and other == cove))
   }
@@ -160,26 +160,26 @@ pub fn Career.toggle_ruled_out(edit self, number: BayNumber, shown: Edition, cov
   claim @stars_in(number) == (old self).stars_in(number) and @differs_only_in(number, old self)
   claim @stars() == (old self).stars()
 
-  var notes = @notes_on(number, shown) else return
+  var notes = @notes_on(number, edition) else return
   notes.toggle_ruled_out(cove)
-  @visits[number] = Visit { notes, stars: @stars_in(number), stamp: shown.stamp }
+  @visits[number] = Visit { notes, stars: @stars_in(number), stamp: edition.stamp }
 }
 
 // Only the first answer in a bay counts, and it's the one that earns the stars.
-pub fn Career.name_nursery(edit self, number: BayNumber, shown: Edition, cove: CoveIndex) {
+pub fn Career.name_nursery(edit self, number: BayNumber, edition: Edition, cove: CoveIndex) {
   spec was = (old self).notes(number)
-  spec counts = (old self).is_of(number, shown) and was.answer is none
-  claim if counts { @stamp(number) == shown.stamp } else { identical(self, old self) }
+  spec counts = (old self).is_of(number, edition) and was.answer is none
+  claim if counts { @stamp(number) == edition.stamp } else { identical(self, old self) }
   claim if counts { @notes(number).answer == cove }
   claim @notes(number).drops == was.drops and @notes(number).ruled_out == was.ruled_out
-  claim if counts { @stars_in(number) == @notes(number).stars(shown.nursery) }
+  claim if counts { @stars_in(number) == @notes(number).stars(edition.nursery) }
   claim if counts { @stars() == (old self).stars() + @stars_in(number) }
   claim @differs_only_in(number, old self)
 
-  var notes = @notes_on(number, shown) else return
+  var notes = @notes_on(number, edition) else return
   if notes.answer is not none { return }
   notes.name_nursery(cove)
-  @visits[number] = Visit { stars: notes.stars(shown.nursery), notes, stamp: shown.stamp }
+  @visits[number] = Visit { stars: notes.stars(edition.nursery), notes, stamp: edition.stamp }
 }
 
 pub fn Career.stars(self) -> Int {

@@ -5,8 +5,8 @@ import ./fixtures { release_at, river }
 const first = Edition { stamp: "first", nursery: 4, marks: [] }
 const second = Edition { stamp: "second", nursery: 3, marks: [] }
 
-fn drop_one(edit career: Career, number: BayNumber, shown: Edition) {
-  career.drop_float(number, shown, release_at(20_000, 500), :cove, river(0.0))
+fn drop_one(edit career: Career, number: BayNumber, edition: Edition) {
+  career.drop_float(number, edition, release_at(20_000, 500), :cove, river(0.0))
 }
 
 test "stars add up over bays, and a second answer earns none" {
@@ -27,11 +27,11 @@ test "a second answer takes no stars away, even if the bay has changed since the
 
 test "each redrawing keeps the stars, even one that goes back to an earlier bay" {
   var career = Career()
-  for index, shown in [first, second, first] {
+  for index, edition in [first, second, first] {
     as_opened = json.decode<Career>(json.encode(career))
-    expect as_opened == career and career.redraw(1, shown, as_opened) == (index > 0)
-    expect career.notes_on(1, shown) == Survey() and career.stars() == 3 * index
-    career.name_nursery(1, shown, shown.nursery)
+    expect as_opened == career and career.redraw(1, edition, as_opened) == (index > 0)
+    expect career.notes_on(1, edition) == Survey() and career.stars() == 3 * index
+    career.name_nursery(1, edition, edition.nursery)
   }
 }
 
@@ -59,15 +59,15 @@ test "however an old tab and a new one take turns, a chart is redrawn at most on
   var redrawings = 0, floats_used = 1
   for (is_old_tab, move) in moves {
     // The new tab may have been reloaded at any time.
-    (shown, as_opened) = if is_old_tab { (first, old_tab_opened) } else { (second, copy career) }
+    (edition, as_opened) = if is_old_tab { (first, old_tab_opened) } else { (second, copy career) }
     match move {
-      :open => if career.redraw(1, shown, as_opened) { redrawings += 1 }
+      :open => if career.redraw(1, edition, as_opened) { redrawings += 1 }
       :drop => {
-        career.drop_float(1, shown, release_at(20_000, 500), :cove, waters) catch _ { continue }
+        career.drop_float(1, edition, release_at(20_000, 500), :cove, waters) catch _ { continue }
         floats_used += 1
       }
-      :rule_out(cove) => career.toggle_ruled_out(1, shown, cove)
-      :name(cove) => career.name_nursery(1, shown, cove)
+      :rule_out(cove) => career.toggle_ruled_out(1, edition, cove)
+      :name(cove) => career.name_nursery(1, edition, cove)
     }
   }
 
@@ -82,16 +82,16 @@ test "whichever kinds the tabs aim under, the first drop's stands, and closed wa
 ) {
   var career = Career(), taken = List<Kind>()
   waters = river(0.0)
-  for (aimed, is_near) in tries {
+  for (kind, is_near) in tries {
     drop = release_at(if is_near { 38_000 } else { 38_001 }, 30_000)
-    career.drop_float(1, marked, drop, aimed, waters) catch _ { continue }
-    expect aimed == :cove or not is_near
-    taken.push(aimed)
+    career.drop_float(1, marked, drop, kind, waters) catch _ { continue }
+    expect kind == :cove or not is_near
+    taken.push(kind)
     career = json.decode<Career>(json.encode(career))
   }
 
-  lawful = tries.filter(((aimed, is_near)) => aimed == :cove or not is_near).map(tried => tried.0)
-  expect taken.size == min(lawful.count(aimed => aimed == lawful[0]), 5)
+  lawful = tries.filter(((kind, is_near)) => kind == :cove or not is_near).map(tried => tried.0)
+  expect taken.size == min(lawful.count(kind => kind == lawful[0]), 5)
   expect career.notes_on(1, marked) is some(notes) and notes.fixed_kind() == lawful.first()
 }
 
@@ -117,8 +117,8 @@ test "an answer that was saved before there were night drops keeps its stars thr
   for _ in 0..3 {
     drop_one(edit career, 1, first)
     career = json.decode<Career>(json.encode(career))
-    expect career.stars() == 3 and career.notes_on(1, first) is some(found) and found.stars(4) == 3
+    expect career.stars() == 3 and career.notes_on(1, first) is some(notes) and notes.stars(4) == 3
   }
 
-  expect drop_one(edit career, 1, first) fails Refusal.no_spares
+  expect drop_one(edit career, 1, first) fails Refusal.no_floats_at_night
 }

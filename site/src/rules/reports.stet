@@ -9,32 +9,32 @@ import ./tide { TideTime, ticks_per_tide }
 
 // When a float's report with this number is due. That's at high water in a cove survey, and in a
 // net survey it's six hours after the drop, and then every twelve.
-spec fn due_tick(drop: Release, played: Kind, number: Int) -> Int {
-  if played == :net { 6 * (drop.hour + 6 + 12 * (number - 1)) } else { 72 * number }
+spec fn due_tick(drop: Release, kind: Kind, number: Int) -> Int {
+  if kind == :net { 6 * (drop.hour + 6 + 12 * (number - 1)) } else { 72 * number }
 }
 
-pub fn first_report_tick(drop: Release, played: Kind) -> Size {
-  claim result == due_tick(drop, played, 1)
+pub fn first_report_tick(drop: Release, kind: Kind) -> Size {
+  claim result == due_tick(drop, kind, 1)
 
-  match played {
+  match kind {
     :cove => ticks_per_tide
     :net => drop.tick() + ticks_per_tide / 2
   }
 }
 
 // A float makes each report that it lasts to, and each is where it really was.
-pub fn reports(track: Track, played: Kind) -> List<Spot> {
+pub fn reports(track: Track, kind: Kind) -> List<Spot> {
   claim every number: Int {
     if number >= 1 {
-      (number <= result.size) == (due_tick(track.release, played, number) <= track.end_tick())
+      (number <= result.size) == (due_tick(track.release, kind, number) <= track.end_tick())
     }
   }
 
   claim every i in 0..result.size {
-    result[i] == track.path[due_tick(track.release, played, i + 1) - 6 * track.release.hour]
+    result[i] == track.path[due_tick(track.release, kind, i + 1) - 6 * track.release.hour]
   }
 
-  first = first_report_tick(track.release, played)
+  first = first_report_tick(track.release, kind)
   List.filled_by((track.end_tick() + ticks_per_tide - first) / ticks_per_tide, index => {
     track.path[first + ticks_per_tide * index - track.release.tick()]
   })
@@ -54,10 +54,10 @@ spec fn Leg.joins(self, from: Spot, to: Spot) -> Bool {
 }
 
 // Where a float was last heard of, after this many reports.
-spec fn last_heard(track: Track, played: Kind, count: Int) -> Spot {
-  require 0 <= count <= reports(track, played).size
+spec fn last_heard(track: Track, kind: Kind, count: Int) -> Spot {
+  require 0 <= count <= reports(track, kind).size
 
-  if count == 0 { track.release.spot } else { reports(track, played)[count - 1] }
+  if count == 0 { track.release.spot } else { reports(track, kind)[count - 1] }
 }
 
 // `legs` is private, so the page gets a report or a haul only by asking what has been `heard`.
@@ -78,38 +78,38 @@ pub type Voyage { pub readonly track: Track, pub readonly kind: Kind, legs: List
       and leg.joins(last_heard(@track, @kind, @legs.size - 1), @track.end())
   }
 
-pub fn Voyage.of(drop: Release, played: Kind, kept: Bay) -> Voyage? {
-  claim (result is none) == (kept.float_track(drop) is none)
+pub fn Voyage.of(drop: Release, kind: Kind, bay: Bay) -> Voyage? {
+  claim (result is none) == (bay.float_track(drop) is none)
   claim if result is some(voyage) {
-    kept.float_track(drop) == voyage.track and voyage.kind == played
+    bay.float_track(drop) == voyage.track and voyage.kind == kind
   }
 
   // A leg is made from its two ends and the chart, so it can't give away the track between them.
   claim if result is some(voyage) {
     every i in 0..voyage.legs.size {
-      to = reports(voyage.track, played).get(i) else voyage.track.end()
-      guess = routes.between(last_heard(voyage.track, played, i), to, kept.waters.chart)
+      to = reports(voyage.track, kind).get(i) else voyage.track.end()
+      guess = routes.between(last_heard(voyage.track, kind, i), to, bay.waters.chart)
       identical(voyage.legs[i].route, guess)
     }
   }
 
   // Each report of a net survey has the haul of the bay's own swarm, at the spot that it reports.
   claim if result is some(voyage) {
-    every i, spot in reports(voyage.track, played) {
-      voyage.legs[i].haul == (if played == :net { some(Haul.at(spot, kept.swarm)) } else { none })
+    every i, spot in reports(voyage.track, kind) {
+      voyage.legs[i].haul == (if kind == :net { some(Haul.at(spot, bay.swarm)) } else { none })
     }
   }
 
-  track = try kept.float_track(drop)
-  Voyage { legs: legs(track, played, kept.waters.chart, kept.swarm), track, kind: played }
+  track = try bay.float_track(drop)
+  Voyage { legs: legs(track, kind, bay.waters.chart, bay.swarm), track, kind }
 }
 
-fn legs(track: Track, played: Kind, coast: Chart, swarm: [Track]) -> List<Leg> {
+fn legs(track: Track, kind: Kind, coast: Chart, swarm: [Track]) -> List<Leg> {
   var found = List<Leg>(), from = track.release.spot
-  for index, to in reports(track, played) {
+  for index, to in reports(track, kind) {
     route = routes.between(from, to, coast)
-    end_tick = first_report_tick(track.release, played) + index * ticks_per_tide
-    haul = if played == :net { some(Haul.at(to, swarm)) } else { none }
+    end_tick = first_report_tick(track.release, kind) + index * ticks_per_tide
+    haul = if kind == :net { some(Haul.at(to, swarm)) } else { none }
     found.push(Leg { route, end_tick, number: index + 1, haul })
     from = to
   }

@@ -60,8 +60,8 @@ test "a float that's caught within six hours makes no report" {
   expect counts == [1, 0]
 }
 
-fn voyage_from(x: Int, y: Int, hour: Hour, played: Kind, kept: Bay) -> Voyage {
-  Voyage.of(release_at(1000 * x, 1000 * y, hour: hour), played, kept) else panic("it's on land")
+fn voyage_from(x: Int, y: Int, hour: Hour, kind: Kind, bay: Bay) -> Voyage {
+  Voyage.of(release_at(1000 * x, 1000 * y, hour: hour), kind, bay) else panic("it's on land")
 }
 
 // Each report to the nearest cell, with its haul, and then the float's fate.
@@ -82,8 +82,8 @@ fn arrival(number: Int, hour: Hour) -> News { :arrived(TideTime { tide: number, 
 
 test "each haul comes with its report, and the same drop has none in a cove survey" {
   set_time_limit(120s)
-  kept = puzzle.find(7).bay
-  (net, cove) = (voyage_from(72, 40, 7, :net, kept), voyage_from(72, 40, 7, :cove, kept))
+  bay = puzzle.find(7).bay
+  (net, cove) = (voyage_from(72, 40, 7, :net, bay), voyage_from(72, 40, 7, :cove, bay))
   expect logbook(net).0 == [(60.0, 43.0, :empty), (52.0, 37.0, :tide(2)), (70.0, 22.0, :tide(3))]
   expect [77, 78, 149, 150, 221, 222].map(tick => hauls(net, tick: tick).size) == [0, 1, 1, 2, 2, 3]
   expect logbook(net).1 == arrival(4, 8) and cove.track == net.track and hauls(cove) == []
@@ -92,17 +92,17 @@ test "each haul comes with its report, and the same drop has none in a cove surv
 
 test "a drop at hour 0 shows the ebb, and one at hour 6 the flood" {
   set_time_limit(120s)
-  kept = puzzle.find(7).bay
-  expect logbook(voyage_from(48, 30, 0, :net, kept)).0[0] == (30.0, 40.0, :empty)
-  (lines, fate) = logbook(voyage_from(48, 30, 6, :net, kept))
+  bay = puzzle.find(7).bay
+  expect logbook(voyage_from(48, 30, 0, :net, bay)).0[0] == (30.0, 40.0, :empty)
+  (lines, fate) = logbook(voyage_from(48, 30, 6, :net, bay))
   expect lines == [(66.0, 19.0, :tide(3))] and fate == arrival(2, 9)
 }
 
 test "a float that stays off the swarm's trail hauls nothing, for as long as it lasts" {
   set_time_limit(120s)
-  kept = puzzle.find(7).bay
+  bay = puzzle.find(7).bay
   for (hour, count) in [(6, 10), (7, 9)] {
-    voyage = voyage_from(22, 42, hour, :net, kept)
+    voyage = voyage_from(22, 42, hour, :net, bay)
     expect hauls(voyage) == List.filled(count, Haul.empty) and logbook(voyage).1 == :battery_flat
   }
 }

@@ -11,14 +11,14 @@ pub const float_count = 5
 // A position in the bay's list of coves.
 pub type CoveIndex = Int where 0 <= it < cove_count
 
-pub table Refusal | message: Str {
-  on_land         | "That's dry land. Pick a spot in the water."
-  at_intake       | "The intake would catch it at once. Drop the float outside the ring."
-  near_cove       | "The coves are closed in a net survey. Drop the float over eight cells from every mark."
-  other_kind      | "Another tab has made this the other kind of survey. Aim the float again."
-  no_floats       | "All your floats are out. It's time to name a cove."
-  no_spares       | "All your floats are out."
-  other_bay       | "Another tab has drawn this chart differently. Reload the page to go on."
+pub table Refusal    | message: Str {
+  on_land            | "That's dry land. Pick a spot in the water."
+  at_intake          | "The intake would catch it at once. Drop the float outside the ring."
+  near_cove          | "The coves are closed in a net survey. Drop the float over eight cells from every mark."
+  other_kind         | "Another tab has made this the other kind of survey. Aim the float again."
+  no_floats_by_day   | "All your floats are out. It's time to name a cove."
+  no_floats_at_night | "All your floats are out."
+  other_bay          | "Another tab has drawn this chart differently. Reload the page to go on."
 }
 
 // The last `night_drops` of the drops were made after the answer.
@@ -89,18 +89,18 @@ pub spec fn is_worth_a_float(drop: Release, waters: Waters) -> Bool {
 
 // A drop that's aimed under this kind is of the survey's own, or is the one that fixes it, and is
 // in open water.
-pub spec fn Survey.allows(self, drop: Release, aimed: Kind, marks: [Spot]) -> Bool {
-  ((@drops.is_empty() and @answer is none) or @kind == aimed) and not aimed.closes(drop.spot, marks)
+pub spec fn Survey.allows(self, drop: Release, kind: Kind, marks: [Spot]) -> Bool {
+  ((@drops.is_empty() and @answer is none) or @kind == kind) and not kind.closes(drop.spot, marks)
 }
 
 // A drop uses exactly one float, and one that's refused uses none.
-pub fn Survey.drop_float(edit self, drop: Release, aimed: Kind, waters: Waters, marks: [Spot]) {
+pub fn Survey.drop_float(edit self, drop: Release, kind: Kind, waters: Waters, marks: [Spot]) {
   claim succeeds
     == (old @floats_left > 0
-      and (old self).allows(drop, aimed, marks)
+      and (old self).allows(drop, kind, marks)
       and is_worth_a_float(drop, waters))
   claim if succeeds {
-    @floats_left == old @floats_left - 1 and @drops == old @drops + [drop] and @kind == aimed
+    @floats_left == old @floats_left - 1 and @drops == old @drops + [drop] and @kind == kind
   }
 
   claim if not (old self).has_closed_drop(marks) { not @has_closed_drop(marks) }
@@ -111,14 +111,14 @@ pub fn Survey.drop_float(edit self, drop: Release, aimed: Kind, waters: Waters, 
   claim every nursery: Size { @stars(nursery) == (old self).stars(nursery) }
 
   if @floats_left == 0 {
-    fail if @answer is none { Refusal.no_floats } else { Refusal.no_spares }
+    fail if @answer is none { Refusal.no_floats_by_day } else { Refusal.no_floats_at_night }
   }
 
-  if (@fixed_kind() else aimed) != aimed { fail Refusal.other_kind }
+  if (@fixed_kind() else kind) != kind { fail Refusal.other_kind }
   if not waters.chart.is_water(drop.spot) { fail Refusal.on_land }
   if waters.is_at_intake(drop.spot) { fail Refusal.at_intake }
-  if aimed.closes(drop.spot, marks) { fail Refusal.near_cove }
-  @kind = aimed
+  if kind.closes(drop.spot, marks) { fail Refusal.near_cove }
+  @kind = kind
   @floats_left -= 1
   @drops.push(drop)
   if @answer is not none { @night_drops += 1 }
@@ -126,8 +126,8 @@ pub fn Survey.drop_float(edit self, drop: Release, aimed: Kind, waters: Waters, 
 
 // There's one for each drop. It's none if that spot is now land, which can happen to a survey that
 // doesn't remember its bay.
-pub fn Survey.voyages(self, kept: Bay) -> List<Voyage?> {
-  @drops.map(drop => Voyage.of(drop, @kind, kept))
+pub fn Survey.voyages(self, bay: Bay) -> List<Voyage?> {
+  @drops.map(drop => Voyage.of(drop, @kind, bay))
 }
 
 pub fn Survey.is_ruled_out(self, cove: Size) -> Bool { @ruled_out.any(other => other == cove) }
@@ -154,7 +154,7 @@ pub fn Survey.name_nursery(edit self, cove: CoveIndex) {
   if @answer is none { @answer = cove }
 }
 
-pub fn most_stars(played: Kind) -> Int { 3 * played.star_factor }
+pub fn most_stars(kind: Kind) -> Int { 3 * kind.star_factor }
 
 pub fn Survey.stars(self, nursery: Size) -> Int {
   spec earned = if @spared() >= 3 { 3 } else if @spared() >= 1 { 2 } else { 1 }
@@ -175,21 +175,18 @@ table stars_for(is_right: Bool, spared: Size) -> Int {
 
 // A drop of the survey's kind is taken or refused at night as it would have been by day, and then
 // every float has the same track, reports, hauls and fate.
-pub proof fn night_drop_is_as_by_day(earlier: Survey, cove: CoveIndex, drop: Release, kept: Bay) {
-  claim identical(
-    voyages_after(earlier, cove, drop, kept),
-    voyages_after(earlier, none, drop, kept),
-  )
+pub proof fn night_drop_is_as_by_day(earlier: Survey, cove: CoveIndex, drop: Release, bay: Bay) {
+  claim identical(voyages_after(earlier, cove, drop, bay), voyages_after(earlier, none, drop, bay))
 }
 
 spec fn voyages_after(
   earlier: Survey,
   named: CoveIndex?,
   drop: Release,
-  kept: Bay,
+  bay: Bay,
 ) -> List<Voyage?> {
   var notes = earlier
   if named is some(cove) { notes.name_nursery(cove) }
-  notes.drop_float(drop, earlier.kind, kept.waters, kept.marks()) catch _ {}
-  notes.voyages(kept)
+  notes.drop_float(drop, earlier.kind, bay.waters, bay.marks()) catch _ {}
+  notes.voyages(bay)
 }

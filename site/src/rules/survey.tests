@@ -17,7 +17,12 @@ fn after_drops(count: Int) -> Survey {
 test "there are five floats and no sixth" {
   var survey = after_drops(5)
   expect survey.floats_left == 0 and survey.drops.size == 5
-  expect survey.drop_float(release_at(20_000, 500), :cove, waters, []) fails Refusal.no_floats
+  expect survey.drop_float(
+    release_at(20_000, 500),
+    :cove,
+    waters,
+    [],
+  ) fails Refusal.no_floats_by_day
 }
 
 test "a drop on land costs nothing" {
@@ -44,7 +49,12 @@ test "the first answer stands, and leaves the floats to be dropped" {
   }
 
   expect survey.answer == 2 and survey.floats_left == 0 and survey.drops.size == 5
-  expect survey.drop_float(release_at(20_000, 500), :cove, waters, []) fails Refusal.no_spares
+  expect survey.drop_float(
+    release_at(20_000, 500),
+    :cove,
+    waters,
+    [],
+  ) fails Refusal.no_floats_at_night
 }
 
 test "a cove can be ruled out and put back" {
@@ -116,16 +126,16 @@ test "a net survey's stars are doubled, unless it had no drop" {
 }
 
 test "night drops leave the stars as they were, even once they've been saved" {
-  (played, by_day) = (each(Kind.cove, Kind.net), each(1..=4))
+  (kind, by_day) = (each(Kind.cove, Kind.net), each(1..=4))
   var survey = Survey()
   for _ in 0..by_day {
-    survey.drop_float(release_at(20_000, 500), played, waters, marks)
+    survey.drop_float(release_at(20_000, 500), kind, waters, marks)
   }
 
   survey.name_nursery(2)
   earned = survey.stars(2)
   for _ in by_day..5 {
-    survey.drop_float(release_at(20_000, 500), played, waters, marks)
+    survey.drop_float(release_at(20_000, 500), kind, waters, marks)
     survey = json.decode<Survey>(json.encode(survey))
     expect survey.stars(2) == earned and survey.spared() == 5 - by_day
   }

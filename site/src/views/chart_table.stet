@@ -29,7 +29,7 @@ const full_width = 960.0
 // The page scrolls to keep what the keys reach this many pixels inside the window.
 const window_margin = 4
 
-pub view ChartTable(found: Puzzle) {
+pub view ChartTable(puzzle: Puzzle) {
   var zoom = Zoom.new()
   var width = full_width
 
@@ -43,10 +43,10 @@ pub view ChartTable(found: Puzzle) {
   // Labels keep their size on the screen as the chart shrinks. It's rounded, so that a pinch seldom
   // has them laid out again.
   live scale = (max(full_width / (@width * @zoom.scale), 1.0) * 10.0).ceil() / 10.0
-  live printed = Geography.of(found)
+  live printed = Geography.of(puzzle)
   live is_net = game.shown_kind == :net
   live form = Form.at_width(@width)
-  live landmarks = report_labels.landmark_rooms(found, @form)
+  live landmarks = report_labels.landmark_rooms(puzzle, @form)
   live float_places = labels.float_places(
     game.notes.drops.map(drop => drop.spot.point()),
     @scale,
@@ -111,7 +111,7 @@ pub view ChartTable(found: Puzzle) {
           <Sheet printed={@printed} light={:night} is_hatched={@is_net and launch.can_aim}/>
         }
         <Plot
-          kept={found.bay}
+          bay={puzzle.bay}
           float_places={@float_places}
           symbol_size={plot.symbol_size(@scale)}
           on.nudge={show_aim()}
@@ -119,7 +119,7 @@ pub view ChartTable(found: Puzzle) {
         if not night.has_fallen {
           <ReportLabels landmarks={@landmarks} float_places={@float_places} scale={@scale}/>
         }
-        <CoveTags found={found}/>
+        <CoveTags puzzle={puzzle}/>
       </div>
     </Zoomable>
   </div>
@@ -150,7 +150,7 @@ view Sheet(printed: Geography, light: Light, is_hatched: Bool) {
   ></canvas>
 }
 
-view Plot(kept: Bay, float_places: [Point], symbol_size: F64, on.nudge) {
+view Plot(bay: Bay, float_places: [Point], symbol_size: F64, on.nudge) {
   var canvas: HTMLCanvasElement? = none
   var wipes = 0
   live ticks = List.filled_by(game.floats.size, index => launch.tick_of(index))
@@ -167,7 +167,7 @@ view Plot(kept: Bay, float_places: [Point], symbol_size: F64, on.nudge) {
       night.compared
 
     pen = Pen.on_blank(@canvas else return, symbol_size: symbol_size) else return
-    paint_plot(pen, kept, game.notes, float_places)
+    paint_plot(pen, bay, game.notes, float_places)
   }
 
   <canvas
@@ -190,10 +190,10 @@ view Plot(kept: Bay, float_places: [Point], symbol_size: F64, on.nudge) {
   ></canvas>
 }
 
-fn paint_plot(pen: Pen, kept: Bay, notes: Survey, float_places: [Point]) {
+fn paint_plot(pen: Pen, bay: Bay, notes: Survey, float_places: [Point]) {
   claim before paint_night(_, _) { notes.answer is not none }
 
-  if notes.answer is none { paint_day(pen, float_places) } else { paint_night(pen, kept) }
+  if notes.answer is none { paint_day(pen, float_places) } else { paint_night(pen, bay) }
 }
 
 fn paint_day(pen: Pen, float_places: [Point]) {
@@ -214,14 +214,14 @@ fn paint_day(pen: Pen, float_places: [Point]) {
   if launch.target is some(spot) { plot.draw_target(pen, spot.point(), :day) }
 }
 
-fn paint_night(pen: Pen, kept: Bay) {
-  ripples.draw(pen, kept.waters, night.tick)
-  glow.draw_alarm(pen, kept, night.tick)
-  if night.compared is some(cove) and cove != kept.nursery {
-    glow.draw_swarm(pen, kept.trials[cove], :amber, night.tick)
+fn paint_night(pen: Pen, bay: Bay) {
+  ripples.draw(pen, bay.waters, night.tick)
+  glow.draw_alarm(pen, bay, night.tick)
+  if night.compared is some(cove) and cove != bay.nursery {
+    glow.draw_swarm(pen, bay.trials[cove], :amber, night.tick)
   }
 
-  glow.draw_swarm(pen, kept.swarm, :teal, night.tick)
+  glow.draw_swarm(pen, bay.swarm, :teal, night.tick)
 
   // The floats come last, so that no jellyfish can hide one.
   for index, float in game.floats {

@@ -42,16 +42,16 @@ test "the compass rose covers no sounding" {
 
 test "a net survey's chart shades the water within eight cells of each mark, and no other" {
   set_time_limit(180s)
-  kept = puzzle.find(7).bay
+  bay = puzzle.find(7).bay
   tab = open_bay(chart_7)
   points = List
     .filled_by(cell_count, cell => cell)
-    .filter(cell => cell % 3 == 0 and kept.waters.chart.is_wet[cell])
+    .filter(cell => cell % 3 == 0 and bay.waters.chart.is_wet[cell])
     .map(cell => chart.middle_of(cell))
   plain = colors_at(tab, ".sheet-day", points)
   tab.click("Net survey")
   for index, color in colors_at(tab, ".sheet-day", points) {
-    distance = kept.marks().map(mark => (mark.point() - points[index]).length()).min() else 0.0
+    distance = bay.marks().map(mark => (mark.point() - points[index]).length()).min() else 0.0
 
     // The mark is printed over the shading, and the line round it has some width.
     if distance > 0.8 and (distance - 8.0).abs() > 0.3 {
@@ -65,8 +65,8 @@ test "a net survey's chart shades the water within eight cells of each mark, and
 
 test "a float is plotted where it is at each high water, once that has come, and nowhere between" {
   set_time_limit(120s)
-  kept = puzzle.find(1).bay
-  track = kept.float_track(Release { spot: kept.coves[6].mark, hour: 9 }) else panic("it's on land")
+  bay = puzzle.find(1).bay
+  track = bay.float_track(Release { spot: bay.coves[6].mark, hour: 9 }) else panic("it's on land")
   tab = open_bay()
   click_chart(tab, 50.0, 10.0)
   tab.type("Hour of the drop", "9")

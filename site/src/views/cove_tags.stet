@@ -5,20 +5,20 @@ import ../launch
 import ../making/puzzle { Puzzle }
 import ../night
 
-pub view CoveTags(found: Puzzle) {
-  live marks = found.bay.marks()
-  live slim_places = tags.places(found.sketch.inlets, @marks, :slim)
-  live whole_places = tags.places(found.sketch.inlets, @marks, :whole)
-  live initial_places = tags.places(found.sketch.inlets, @marks, :initial)
+pub view CoveTags(puzzle: Puzzle) {
+  live marks = puzzle.bay.marks()
+  live slim_places = tags.places(puzzle.sketch.inlets, @marks, :slim)
+  live whole_places = tags.places(puzzle.sketch.inlets, @marks, :whole)
+  live initial_places = tags.places(puzzle.sketch.inlets, @marks, :initial)
 
-  for index, cove in found.bay.coves key index {
+  for index, cove in puzzle.bay.coves key index {
     slim = @slim_places[index].point()
     (whole, initial) = (@whole_places[index].point(), @initial_places[index].point())
     <button
       class="plain tag"
       class.ruled-out={game.notes.is_ruled_out(index)}
       class.night={night.has_fallen}
-      class.nursery={night.has_fallen and index == found.bay.nursery}
+      class.nursery={night.has_fallen and index == puzzle.bay.nursery}
       aria-label={cove.name}
       aria-pressed={(if night.has_fallen { night.compared } else { launch.cove }) == index}
       style.--slim-x="{slim.x}"

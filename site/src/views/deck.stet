@@ -8,15 +8,15 @@ import ../wording
 import ../rules/tide { hours_per_tide, ticks_per_hour }
 import ./slider { Slider }
 
-pub view Deck(kept: Bay) {
-  chosen = launch.cove.map(index => kept.coves[index])
+pub view Deck(bay: Bay) {
+  chosen = launch.cove.map(index => bay.coves[index])
 
   <section class="panel deck" aria-label="Drop a float">
     <p class="advice" role="status">
       if launch.is_aim_stale {
         {Refusal.other_kind.message}
       } else {
-        {wording.advice(game.notes, game.shown_kind, launch.planned, chosen, kept)}
+        {wording.advice(game.notes, game.shown_kind, launch.planned, chosen, bay)}
       }
     </p>
     <HourDial/>

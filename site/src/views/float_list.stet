@@ -20,7 +20,7 @@ task show_all {
   @singled_out = none
 }
 
-pub view FloatList(kept: Bay) {
+pub view FloatList(bay: Bay) {
   <section class="panel">
     <h2>"Your floats"</h2>
     <ol class="floats">
@@ -35,7 +35,7 @@ pub view FloatList(kept: Bay) {
           <Buoy index={index}/>
           <div>
             if news is some(heard) {
-              <span class="from">{wording.drop_text(game.notes.drops[index], kept.coves)}</span>
+              <span class="from">{wording.drop_text(game.notes.drops[index], bay.coves)}</span>
               <small class="news">{wording.news_text(heard)}</small>
               if not launch.hauls[index].is_empty() {
                 <Hauls hauls={launch.hauls[index]}/>
@@ -46,8 +46,8 @@ pub view FloatList(kept: Bay) {
             }
           </div>
           if news is some(:arrived(time)) {
-            <span class="timing" class.fits={kept.log.clog.covers(time)}>
-              {wording.timing(time, kept.log.clog)}
+            <span class="timing" class.fits={bay.log.clog.covers(time)}>
+              {wording.timing(time, bay.log.clog)}
             </span>
           }
         </li>

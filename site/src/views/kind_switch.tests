@@ -80,9 +80,9 @@ test "a drop that's aimed before hearing of another tab's net survey is refused"
 
 test "a tab follows the kind that another fixes, and has to aim again, even in open water" {
   set_time_limit(240s)
-  (fixed, aimed) = each(("Net survey", "Cove survey"), ("Cove survey", "Net survey"))
+  (fixed, chosen) = each(("Net survey", "Cove survey"), ("Cove survey", "Net survey"))
   (one, other) = (open_bay(), open_bay())
-  one.click(aimed)
+  one.click(chosen)
   click_chart(one, 55.0, 24.0)
   other.click(fixed)
   drop_at(other, 55.0, 24.0, 3)

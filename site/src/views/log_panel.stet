@@ -17,7 +17,8 @@ pub view LogPanel(log: IntakeLog, floats: [News?], now: TideTime?) {
   clog = log.clog
   counts = log.tally().map((time, count) => (time, count))
   times = floats.map(news => if news is some(:arrived(time)) { some(time) } else { none })
-  arrived = List.filled_by(times.size, float => Arrival.of(times, float)).filter_map(found => found)
+  arrived =
+    List.filled_by(times.size, float => Arrival.of(times, float)).filter_map(arrival => arrival)
 
   <section class="panel">
     <h2>"The intake's log"</h2>

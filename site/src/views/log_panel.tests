@@ -135,14 +135,14 @@ test "a night drop hides neither the day's float in its hour, nor one in the hou
 }
 
 // A float that starts with a jellyfish arrives with it.
-fn drop_arriving(kept: Bay, time: TideTime) -> Release {
-  jellyfish = kept.swarm.first_where(track => track.arrival() == time) else panic("none came then")
+fn drop_arriving(bay: Bay, time: TideTime) -> Release {
+  jellyfish = bay.swarm.first_where(track => track.arrival() == time) else panic("none came then")
   jellyfish.release
 }
 
 test "however five floats share four neighboring hours, each is read at its own tide and hour" {
   set_time_limit(300s)
-  kept = puzzle.find(7).bay
+  bay = puzzle.find(7).bay
   times = [(4, 8), (4, 9), (5, 8), (5, 9)].map(((tide, hour)) => TideTime { tide, hour })
   tab = open_bay(chart_7, window: (360, 740))
   for code in 0..4.pow(5) {
@@ -151,7 +151,7 @@ test "however five floats share four neighboring hours, each is read at its own 
     if sorted != sorted.sorted() { continue }
     arrivals = [0, 3, 1, 4, 2].map(place => times[sorted[place]])
 
-    drops = arrivals.map(time => drop_arriving(kept, time))
+    drops = arrivals.map(time => drop_arriving(bay, time))
     store_save(tab, early_save([EarlyVisit { number: 7, drops }]))
     wait(1s)
     expect read_log(tab) == List.filled_by(5, index => {

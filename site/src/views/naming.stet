@@ -4,9 +4,9 @@ import ../game
 import ../launch
 import ../rules/bay { Bay }
 
-pub view Naming(kept: Bay) {
+pub view Naming(bay: Bay) {
   fn name(index: Size) {
-    question = "Name {kept.coves[index].name} as the nursery?"
+    question = "Name {bay.coves[index].name} as the nursery?"
     detail = "You get one answer. Then night falls, and the swarm shows where it really starts."
     if await dialog.confirm(question, detail: detail, accept: "Name it", decline: "Not yet") {
       game.name_nursery(index)
@@ -15,7 +15,7 @@ pub view Naming(kept: Bay) {
 
   <section class="panel">
     if launch.cove is some(index) {
-      <h2>"Is it {kept.coves[index].name}?"</h2>
+      <h2>"Is it {bay.coves[index].name}?"</h2>
       <div class="row">
         <button class="name" on.click={await name(index)}>"This is the nursery"</button>
         <button on.click={game.toggle_ruled_out(index)}>

@@ -5,9 +5,9 @@ import ../rules/bay { Bay }
 import ../rules/tide { last_tick }
 import ./slider { Slider }
 
-pub view Player(kept: Bay) {
+pub view Player(bay: Bay) {
   time = night.time
-  caught = kept.swarm.count(track => track.fate == :caught and track.end_tick() <= night.whole_tick)
+  caught = bay.swarm.count(track => track.fate == :caught and track.end_tick() <= night.whole_tick)
 
   <section class="panel player" aria-label="The swarm's journey">
     <button on.click={night.toggle_playing()}>
@@ -20,7 +20,7 @@ pub view Player(kept: Bay) {
       }
     </button>
     <p class="clock">"Tide {time.tide}, hour {time.hour}, {tide.stage_name(time.hour)}"</p>
-    <p class="caught">"{caught} of {kept.swarm.size} at the intake"</p>
+    <p class="caught">"{caught} of {bay.swarm.size} at the intake"</p>
     <Slider
       class="time"
       aria-label="Time"
@@ -30,8 +30,8 @@ pub view Player(kept: Bay) {
       on.slide={night.skip_to(value)}
     />
     <small class="key muted">
-      if night.compared is some(cove) and cove != kept.nursery {
-        "The amber jellyfish are the trial release from {kept.coves[cove].name}."
+      if night.compared is some(cove) and cove != bay.nursery {
+        "The amber jellyfish are the trial release from {bay.coves[cove].name}."
       } else {
         "Choose another cove to see where its jellyfish would have gone."
       }

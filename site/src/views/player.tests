@@ -26,18 +26,18 @@ test "the journey plays by itself, and can be paused, wound on and replayed" {
 
 test "the swarm glows where it is, beside an amber trial from the wrong cove" {
   set_time_limit(120s)
-  kept = puzzle.find(1).bay
+  bay = puzzle.find(1).bay
   tab = open_bay()
   name_cove(tab, "Hermit Cove")
   tab.type("Time", "100")
-  (swarm, trial) = (kept.swarm[0].path[100 - 18].point(), kept.trials[7][0].path[100 - 18].point())
+  (swarm, trial) = (bay.swarm[0].path[100 - 18].point(), bay.trials[7][0].path[100 - 18].point())
   green = color_at(tab, ".plot", swarm.x, swarm.y)
   expect green.a > 100 and green.b > green.r
   amber = color_at(tab, ".plot", trial.x, trial.y)
   expect amber.a > 50 and amber.r > amber.b
 
   tab.type("Time", "287")
-  in_four_tides = kept.log.arrivals.count(time => time.tide <= 4)
+  in_four_tides = bay.log.arrivals.count(time => time.tide <= 4)
   expect tab.texts(css(".caught")) == ["{in_four_tides} of 400 at the intake"]
   tab.click("Flint Pool")
   expect tab.is_visible("The amber jellyfish are the trial release from Flint Pool.")
@@ -45,8 +45,8 @@ test "the swarm glows where it is, beside an amber trial from the wrong cove" {
 
 test "at night a float shows where it really is, and the log marks the hour" {
   set_time_limit(120s)
-  kept = puzzle.find(1).bay
-  track = kept.float_track(kept.coves[6].release()) else panic("it's on land")
+  bay = puzzle.find(1).bay
+  track = bay.float_track(bay.coves[6].release()) else panic("it's on land")
   tab = open_bay()
   drop_in(tab, "Garnet Haven")
   name_cove(tab, "Echo Cove")
@@ -61,9 +61,9 @@ test "at night a float shows where it really is, and the log marks the hour" {
 
 test "at night a float can be seen in the thick of the swarm, or of a trial" {
   set_time_limit(180s)
-  kept = puzzle.find(1).bay
-  cove = kept.coves[each(kept.nursery, 6)]
-  track = kept.float_track(cove.release()) else panic("it's on land")
+  bay = puzzle.find(1).bay
+  cove = bay.coves[each(bay.nursery, 6)]
+  track = bay.float_track(cove.release()) else panic("it's on land")
   tab = open_bay()
   drop_in(tab, cove.name)
   name_cove(tab, cove.name)

@@ -37,9 +37,9 @@ pub view ReportLabels(landmarks: [Room], float_places: [Point], scale: F64) {
 }
 
 // `form` is that of the coves' tags.
-pub fn landmark_rooms(found: Puzzle, form: Form) -> List<Room> {
-  marks = found.bay.marks()
-  tags.places(found.sketch.inlets, marks, form).map(tag => Room.around(tag.point(), form.reach()))
+pub fn landmark_rooms(puzzle: Puzzle, form: Form) -> List<Room> {
+  marks = puzzle.bay.marks()
+  tags.places(puzzle.sketch.inlets, marks, form).map(tag => Room.around(tag.point(), form.reach()))
     + marks.map(mark => Room.around(mark.point(), vec2(0.7, 0.7)))
 }
 

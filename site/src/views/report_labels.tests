@@ -8,7 +8,7 @@ import ../playing { chart_7, colors_at, drop_at, name_cove, open_bay, open_net_s
 with test_tabs
 
 // Each label's haul and then its number, in no special order.
-fn shown(tab: BrowserTab) -> List<Text> { tab.texts(css(".report")).sorted() }
+fn label_texts(tab: BrowserTab) -> List<Text> { tab.texts(css(".report")).sorted() }
 
 // How many reports the labels stand for.
 fn reports_numbered(tab: BrowserTab) -> Int {
@@ -35,10 +35,10 @@ test "each haul is flagged as its report comes, and the lowest so far stands out
   drop_at(tab, 72.0, 40.0, 7)
   wait(10s)
   expect tab.texts(css(".lowest")) == ["T2", "T2"]
-  expect shown(tab) == ["T22", "T23", "T33", "T92", "–1", "–1"]
+  expect label_texts(tab) == ["T22", "T23", "T33", "T92", "–1", "–1"]
 
   name_cove(tab, "Gorse Hole")
-  expect shown(tab) == [] and tab.count(css(".hauls")) == 2
+  expect label_texts(tab) == [] and tab.count(css(".hauls")) == 2
 }
 
 test "a label's ring is where its float reported" {
@@ -49,7 +49,7 @@ test "a label's ring is where its float reported" {
   (ring, ruler) = (tab.bounding_box(css(".ring")), ruler_on(tab, ".chart"))
   middle = vec2(ring.x + ring.width / 2.0, ring.y + ring.height / 2.0)
   expect (middle - ruler.in_window(vec2(66.0, 19.0))).length() < ruler.cell
-    and shown(tab) == ["T31"]
+    and label_texts(tab) == ["T31"]
 }
 
 test "numbers and hauls are large and uncovered in any window, even where floats circle" {
@@ -105,7 +105,7 @@ test "an eddy's ten reports share a label and keep their dots, and unlike hauls 
 
   drop_at(tab, 58.0, 46.0, 0)
   wait(10s)
-  expect shown(tab) == ["T23", "T92", "–1", "–1–10"]
+  expect label_texts(tab) == ["T23", "T92", "–1", "–1–10"]
 }
 
 // Whether a whole float of this color is drawn here, with a white number on it and no label or tag

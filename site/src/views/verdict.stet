@@ -8,17 +8,17 @@ import ../rules/bay { Bay, trial_size }
 import ../rules/survey
 import ./masthead { BayLink }
 
-pub view Verdict(kept: Bay, answer: Size) {
+pub view Verdict(bay: Bay, answer: Size) {
   var shows_trials = false
 
-  stars = game.notes.stars(kept.nursery)
+  stars = game.notes.stars(bay.nursery)
   most_stars = survey.most_stars(game.notes.kind)
-  nursery = kept.coves[kept.nursery].name
+  nursery = bay.coves[bay.nursery].name
 
   <section class="panel verdict">
     <header>
       <h2 tabindex="-1" autofocus>
-        if answer == kept.nursery { "Yes, it's {nursery}!" } else { "It was {nursery}" }
+        if answer == bay.nursery { "Yes, it's {nursery}!" } else { "It was {nursery}" }
       </h2>
       <span class="stars" role="img" aria-label="{stars} of {most_stars} stars">
         for star in 0..most_stars {
@@ -27,44 +27,44 @@ pub view Verdict(kept: Bay, answer: Size) {
       </span>
     </header>
     <p>
-      if answer == kept.nursery {
+      if answer == bay.nursery {
         "You traced the swarm with {game.notes.spared().with_noun("float", "floats")} to spare."
       } else {
-        "You named {kept.coves[answer].name}, where {kept.on_time(answer)} of {kept.trials[answer].size} trial jellyfish fit the log."
+        "You named {bay.coves[answer].name}, where {bay.on_time(answer)} of {bay.trials[answer].size} trial jellyfish fit the log."
       }
     </p>
-    if answer == kept.nursery and game.notes.kind == :net {
+    if answer == bay.nursery and game.notes.kind == :net {
       <p class="why muted">
         "A net survey doubles the stars: two for the right cove, four with a float to spare, and six with three."
       </p>
-    } else if answer == kept.nursery and game.notes.spared() == survey.float_count {
+    } else if answer == bay.nursery and game.notes.spared() == survey.float_count {
       <p class="why muted">"With no float dropped, this counts as a cove survey."</p>
     }
     <div class="row">
       <BayLink step={1} class="button primary">"Next bay"</BayLink>
       <button on.click={@shows_trials = true}>"See the trials"</button>
     </div>
-    if @shows_trials { <Trials kept={kept} on.close={@shows_trials = false}/> }
+    if @shows_trials { <Trials bay={bay} on.close={@shows_trials = false}/> }
   </section>
 }
 
 pub data TrialRow { cove: Text, caught: Int, on_time: Int }
 pub TrialRow is fields.Fields
 
-fn trial_rows(kept: Bay) -> List<TrialRow> {
-  List.filled_by(kept.coves.size, index => {
-    caught = kept.trials[index].count(track => track.fate == :caught)
-    TrialRow { cove: kept.coves[index].name, caught, on_time: kept.on_time(index) }
+fn trial_rows(bay: Bay) -> List<TrialRow> {
+  List.filled_by(bay.coves.size, index => {
+    caught = bay.trials[index].count(track => track.fate == :caught)
+    TrialRow { cove: bay.coves[index].name, caught, on_time: bay.on_time(index) }
   })
 }
 
-view Trials(kept: Bay, on.close) {
+view Trials(bay: Bay, on.close) {
   live columns = [
     data_table.column("cove", "Cove"),
     data_table.column("caught", "Reached the intake"),
     data_table.column("on_time", "Fit the log"),
   ]
-  live results = data_table.table(trial_rows(kept), row => row.cove, @columns)
+  live results = data_table.table(trial_rows(bay), row => row.cove, @columns)
 
   <dialog.Dialog aria-label="Trial releases" on.close={on.close()}>
     <h2 tabindex="-1" autofocus>"Trial releases"</h2>

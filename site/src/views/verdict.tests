@@ -27,12 +27,12 @@ test "the wrong cove wins nothing, and the trials show why" {
   expect tab.attribute(css(".stars"), "aria-label") == "0 of 3 stars"
 
   tab.click("See the trials")
-  kept = puzzle.find(1).bay
-  for index, trial in kept.trials {
+  bay = puzzle.find(1).bay
+  for index, trial in bay.trials {
     hours = trial.filter(track => track.fate == :caught).map(track => track.end_tick() / 6)
     fitting = hours.count(hour => 3 <= hour / 12 <= 5 and 8 <= hour % 12 <= 10)
     cells = tab.texts(css("tbody tr:nth-child({index + 1}) > *"))
-    expect cells == [kept.coves[index].name, "{hours.size}", "{fitting}"]
+    expect cells == [bay.coves[index].name, "{hours.size}", "{fitting}"]
   }
 }
 
