@@ -3,10 +3,13 @@ import browser
 import widgets/dialog
 import widgets/toasts
 import widgets/tooltips
+import ./aiming
 import ./double_press
+import ./float_clock
 import ./game
 import ./keys
 import ./making/puzzle { Puzzle }
+import ./night
 import ./rules/career { Career }
 import ./rules/currents { Flow }
 import ./rules/drift { Track }
@@ -20,10 +23,8 @@ import ./views/kind_switch { KindSwitch }
 import ./views/log_panel { LogPanel }
 import ./views/masthead { Masthead }
 import ./views/naming { Naming }
-import ./night
 import ./views/player { Player }
 import ./views/verdict { Verdict }
-import ./launch
 
 // The currents are worked out only to make a bay, to carry a float and to paint the night. Only the
 // night follows a track between its reports, and `paint_plot` waits for an answer to paint that.
@@ -38,7 +39,7 @@ claim never uses Haul.at except [Voyage.of]
 claim before Career.name_nursery(_, _, _, _) { dialog.confirm returned true }
 
 // Only the drop itself spends a float, so aiming, naming and ruling out are free.
-claim never uses Career.drop_float except [launch.drop_float]
+claim never uses Career.drop_float except [aiming.drop_float]
 
 // Only dropping, ruling out, naming or a redrawing changes the save, and no other control does
 // those.
@@ -51,7 +52,7 @@ claim never uses game.change_save except [
   game.redraw,
 ]
 
-claim never uses launch.drop_float except [Deck, keys.press]
+claim never uses aiming.drop_float except [Deck, keys.press]
 claim never uses Career.toggle_ruled_out except [Naming]
 claim never uses Career.name_nursery except [Naming]
 claim never uses Career.redraw except [game.make_bay]
@@ -89,7 +90,7 @@ view Desk(puzzle: Puzzle) {
     <div class="table">
       <ChartTable puzzle={puzzle}/>
       if night.has_fallen { <Player bay={puzzle.bay}/> }
-      if launch.can_aim { <Deck bay={puzzle.bay}/> }
+      if aiming.can_aim { <Deck bay={puzzle.bay}/> }
     </div>
     <aside>
       match game.notes.answer {
@@ -101,7 +102,7 @@ view Desk(puzzle: Puzzle) {
       }
       <LogPanel
         log={puzzle.bay.log}
-        floats={launch.news}
+        floats={float_clock.news}
         now={if night.has_fallen { night.time } else { none }}
       />
       <FloatList bay={puzzle.bay}/>

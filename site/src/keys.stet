@@ -1,7 +1,7 @@
 // The keys that work while the chart has the focus.
 import vectors { vec2 }
 import widgets/shortcuts { Command }
-import ./launch
+import ./aiming
 import ./rules/tide { hours_per_tide }
 
 pub type Order = west | east | north | south | earlier | later | drop
@@ -25,13 +25,13 @@ pub fn press(event: KeyEvent) -> Order? {
   // The frame round the chart would otherwise pan with the same arrows.
   event.stop_propagation()
   match order {
-    :west => launch.nudge(vec2(-1.0, 0.0))
-    :east => launch.nudge(vec2(1.0, 0.0))
-    :north => launch.nudge(vec2(0.0, -1.0))
-    :south => launch.nudge(vec2(0.0, 1.0))
-    :earlier => launch.set_hour((launch.hour - 1).floor_mod(hours_per_tide))
-    :later => launch.set_hour((launch.hour + 1) % hours_per_tide)
-    :drop => launch.drop_float()
+    :west => aiming.nudge(vec2(-1.0, 0.0))
+    :east => aiming.nudge(vec2(1.0, 0.0))
+    :north => aiming.nudge(vec2(0.0, -1.0))
+    :south => aiming.nudge(vec2(0.0, 1.0))
+    :earlier => aiming.set_hour((aiming.hour - 1).floor_mod(hours_per_tide))
+    :later => aiming.set_hour((aiming.hour + 1) % hours_per_tide)
+    :drop => aiming.drop_float()
   }
 
   order

@@ -1,4 +1,5 @@
 // The playing of the swarm's journey, once a cove has been named.
+import ./frames
 import ./game
 import ./rules/tide { TideTime, last_tick, ticks_per_tide }
 
@@ -52,13 +53,13 @@ task play {
   run while @has_fallen and @is_playing
 
   clog_end = F64((game.current else return).bay.log.clog.last_tide() * ticks_per_tide)
-  var last_frame = await Window.next_frame()
-  while @tick < F64(last_tick) {
-    now = await Window.next_frame()
-    speed = if @tick < clog_end { ticks_per_second } else { ticks_per_second * hurry }
-    @tick = min(@tick + speed * min(now - last_frame, 250.0) / 1000.0, F64(last_tick))
-    last_frame = now
-  }
+  await frames.repeat_while(
+    () => @tick < F64(last_tick),
+    gap => {
+      speed = if @tick < clog_end { ticks_per_second } else { ticks_per_second * hurry }
+      @tick = min(@tick + gap.ticks_at(speed), F64(last_tick))
+    },
+  )
 
   @is_playing = false
 }

@@ -8,9 +8,9 @@ import ./rules/reports { News }
 import ./rules/survey { Refusal, Survey }
 import ./rules/tide { TideTime }
 
-pub fn advice(notes: Survey, kind: Kind, planned: Release?, chosen: Cove?, bay: Bay) -> Text {
+pub fn advice(notes: Survey, kind: Kind, next_drop: Release?, chosen: Cove?, bay: Bay) -> Text {
   if notes.floats_left == 0 { return "All your floats are out. Choose a cove and name it." }
-  if planned is some(drop) { return advice_on_drop(drop, notes, kind, bay) }
+  if next_drop is some(drop) { return advice_on_drop(drop, notes, kind, bay) }
   if notes.answer is not none { return advice_by_night(kind) }
   if kind == :net { return advice_on_nets(notes, chosen) }
   if notes.drops.is_empty() {

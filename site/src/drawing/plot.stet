@@ -1,4 +1,4 @@
-// What the player pencils onto the chart: each float's reports, and the next drop's target.
+// What the player pencils onto the chart: each float's reports, and the next drop's aim.
 import vectors { vec2 }
 import ../rules/chart { Point }
 import ../rules/reports { Leg, Voyage }
@@ -14,7 +14,7 @@ const ripple_ticks = 60.0
 
 const float_radius = 1.35
 const dot_radius = 0.35
-const target_radius = 1.5
+const aim_radius = 1.5
 
 const origin: Point = vec2(0.0, 0.0)
 
@@ -28,7 +28,7 @@ pub fn float_reach(scale: F64) -> Point { vec2(float_radius, float_radius) * sym
 
 pub fn dot_reach(scale: F64) -> Point { vec2(dot_radius, dot_radius) * symbol_size(scale) }
 
-pub fn target_reach(scale: F64) -> Point { vec2(target_radius, target_radius) * symbol_size(scale) }
+pub fn aim_reach(scale: F64) -> Point { vec2(aim_radius, aim_radius) * symbol_size(scale) }
 
 // Draws as much of a voyage as has been reported by `tick`, and a line from the drop to `place`,
 // where its float will be drawn.
@@ -91,10 +91,10 @@ fn diamond(at: Point, size: F64) -> List<Point> {
 }
 
 // It's enlarged too, or a label would hide it.
-pub fn draw_target(pen: Pen, at: Point, light: Light) {
+pub fn draw_aim(pen: Pen, at: Point, light: Light) {
   pen.placed(at, pen.symbol_size, 0.0, () => {
-    pen.disc(origin, target_radius * cell_pixels, "#ffd16688")
-    pen.circle(origin, target_radius * cell_pixels)
+    pen.disc(origin, aim_radius * cell_pixels, "#ffd16688")
+    pen.circle(origin, aim_radius * cell_pixels)
     for tip in diamond(origin, 2.2) { pen.line([tip * 0.45, tip]) }
     pen.stroke(if light == :day { "#12263a" } else { "#ffd166" }, 2.0)
   })

@@ -3,21 +3,22 @@ import browser
 import page
 import vectors { vec2 }
 import extra/zoomable { Zoom, Zoomable }
+import ../aiming
 import ../drawing/framing { Span }
+import ../drawing/glow
 import ../drawing/labels { Room }
 import ../drawing/pen { Pen, canvas_height, canvas_width }
 import ../drawing/plot
 import ../drawing/ripples
 import ../drawing/sheet { Light }
 import ../drawing/tags { Form }
-import ../drawing/glow
-import ../night
-import ../rules/bay { Bay }
+import ../float_clock
 import ../game
 import ../keys
-import ../launch
 import ../making/geography { Geography }
 import ../making/puzzle { Puzzle }
+import ../night
+import ../rules/bay { Bay }
 import ../rules/chart { Point, columns, rows }
 import ../rules/survey { Survey }
 import ./cove_tags { CoveTags }
@@ -50,7 +51,7 @@ pub view ChartTable(puzzle: Puzzle) {
   live float_places = labels.float_places(
     game.notes.drops.map(drop => drop.spot.point()),
     @scale,
-    @landmarks + launch.heard.flat_map(legs => labels.dot_rooms(legs, @scale)),
+    @landmarks + float_clock.heard.flat_map(legs => labels.dot_rooms(legs, @scale)),
   )
 
   task show_whole_night {
@@ -76,8 +77,8 @@ pub view ChartTable(puzzle: Puzzle) {
   }
 
   fn show_aim() {
-    spot = launch.target else return
-    show(Room.around(spot.point(), plot.target_reach(@scale)))
+    aim = aiming.aim else return
+    show(Room.around(aim.spot.point(), plot.aim_reach(@scale)))
   }
 
   // A tag that's focused by a press stays under the pointer.
@@ -98,7 +99,7 @@ pub view ChartTable(puzzle: Puzzle) {
   <div
     id="chart-table"
     class.by-night={night.has_fallen}
-    class.over-deck={launch.can_aim}
+    class.over-deck={aiming.can_aim}
     on.mount={measure(element)}
     on.focusin={if not @has_left_window { show_tabbed_tag() }}
     on.focusout={@has_left_window = not document.has_focus()}
@@ -108,7 +109,7 @@ pub view ChartTable(puzzle: Puzzle) {
       <div class="chart" role="presentation" on.click={if event.click_count == 0 { show_aim() }}>
         <Sheet printed={@printed} light={:day} is_hatched={@is_net}/>
         if night.has_fallen {
-          <Sheet printed={@printed} light={:night} is_hatched={@is_net and launch.can_aim}/>
+          <Sheet printed={@printed} light={:night} is_hatched={@is_net and aiming.can_aim}/>
         }
         <Plot
           bay={puzzle.bay}
@@ -153,7 +154,7 @@ view Sheet(printed: Geography, light: Light, is_hatched: Bool) {
 view Plot(bay: Bay, float_places: [Point], symbol_size: F64, on.nudge) {
   var canvas: HTMLCanvasElement? = none
   var wipes = 0
-  live ticks = List.filled_by(game.floats.size, index => launch.tick_of(index))
+  live ticks = List.filled_by(game.floats.size, index => float_clock.tick_of(index))
 
   task paint {
     restart on @canvas is none,
@@ -161,7 +162,7 @@ view Plot(bay: Bay, float_places: [Point], symbol_size: F64, on.nudge) {
       @ticks,
       float_places,
       symbol_size,
-      launch.target,
+      aiming.aim,
       float_list.singled_out,
       night.tick,
       night.compared
@@ -182,9 +183,9 @@ view Plot(bay: Bay, float_places: [Point], symbol_size: F64, on.nudge) {
       element.on_contextrestored(_ => @wipes += 1)
     }
     on.keydown={
-      if launch.can_aim and keys.press(event) is :west | :east | :north | :south { on.nudge() }
+      if aiming.can_aim and keys.press(event) is :west | :east | :north | :south { on.nudge() }
     }
-    on.click={launch.aim_at(
+    on.click={aiming.aim_at(
       vec2(event.x / event.width * F64(columns), event.y / event.height * F64(rows))
     )}
   ></canvas>
@@ -201,7 +202,7 @@ fn paint_day(pen: Pen, float_places: [Point]) {
     voyage = float else continue
     pen.faded(
       float_list.opacity(index),
-      () => plot.draw_voyage(pen, voyage, index, float_places[index], launch.tick_of(index)),
+      () => plot.draw_voyage(pen, voyage, index, float_places[index], float_clock.tick_of(index)),
     )
   }
 
@@ -211,7 +212,7 @@ fn paint_day(pen: Pen, float_places: [Point]) {
     pen.faded(float_list.opacity(index), () => plot.draw_float(pen, float_places[index], index))
   }
 
-  if launch.target is some(spot) { plot.draw_target(pen, spot.point(), :day) }
+  if aiming.aim is some(aim) { plot.draw_aim(pen, aim.spot.point(), :day) }
 }
 
 fn paint_night(pen: Pen, bay: Bay) {
@@ -232,5 +233,5 @@ fn paint_night(pen: Pen, bay: Bay) {
     )
   }
 
-  if launch.target is some(spot) { plot.draw_target(pen, spot.point(), :night) }
+  if aiming.aim is some(aim) { plot.draw_aim(pen, aim.spot.point(), :night) }
 }

@@ -1,7 +1,7 @@
 // Each cove's name, as a button on the chart.
+import ../aiming
 import ../drawing/tags
 import ../game
-import ../launch
 import ../making/puzzle { Puzzle }
 import ../night
 
@@ -20,14 +20,14 @@ pub view CoveTags(puzzle: Puzzle) {
       class.night={night.has_fallen}
       class.nursery={night.has_fallen and index == puzzle.bay.nursery}
       aria-label={cove.name}
-      aria-pressed={(if night.has_fallen { night.compared } else { launch.cove }) == index}
+      aria-pressed={(if night.has_fallen { night.compared } else { aiming.cove }) == index}
       style.--slim-x="{slim.x}"
       style.--slim-y="{slim.y}"
       style.--whole-x="{whole.x}"
       style.--whole-y="{whole.y}"
       style.--initial-x="{initial.x}"
       style.--initial-y="{initial.y}"
-      on.click={launch.choose_cove(index)}
+      on.click={aiming.choose_cove(index)}
     >
       {cove.name.first_bytes(1)}<span>{cove.name[1..]}</span>
     </button>

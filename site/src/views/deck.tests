@@ -17,7 +17,7 @@ test "aiming is free, and a drop uses one float even if it's clicked twice" {
   expect stock(tab) == "4 floats left" and tab.is_disabled("Drop float")
 }
 
-test "a click on land says so, and takes away the old target" {
+test "a click on land says so, and takes away the old aim" {
   set_time_limit(120s)
   tab = open_bay()
   click_chart(tab, 55.0, 24.0)

@@ -1,10 +1,10 @@
 // The player's own logbook, with a line for each float.
 import ../drawing/plot { float_colors }
-import ../launch
+import ../float_clock
+import ../game
 import ../rules/bay { Bay }
 import ../rules/haul { Haul }
 import ../rules/survey { float_count }
-import ../game
 import ../wording
 
 // The float whose line has the pointer or the focus. The others fade on the chart meanwhile.
@@ -24,7 +24,7 @@ pub view FloatList(bay: Bay) {
   <section class="panel">
     <h2>"Your floats"</h2>
     <ol class="floats">
-      for index, news in launch.news key index {
+      for index, news in float_clock.news key index {
         <li
           tabindex="0"
           on.pointerenter={@singled_out = index}
@@ -37,8 +37,8 @@ pub view FloatList(bay: Bay) {
             if news is some(heard) {
               <span class="from">{wording.drop_text(game.notes.drops[index], bay.coves)}</span>
               <small class="news">{wording.news_text(heard)}</small>
-              if not launch.hauls[index].is_empty() {
-                <Hauls hauls={launch.hauls[index]}/>
+              if not float_clock.hauls[index].is_empty() {
+                <Hauls hauls={float_clock.hauls[index]}/>
               }
             } else {
               <span class="from">"Aground"</span>

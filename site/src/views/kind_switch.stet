@@ -1,6 +1,6 @@
 // The choice between a cove survey and a net survey.
+import ../aiming
 import ../game
-import ../launch
 import ../rules/kind { Kind }
 
 pub view KindSwitch() {
@@ -12,7 +12,7 @@ pub view KindSwitch() {
         <button
           aria-pressed={choice == game.shown_kind}
           disabled={is_fixed}
-          on.click={launch.switch_to(choice)}
+          on.click={aiming.switch_to(choice)}
         >
           {choice.title}
         </button>

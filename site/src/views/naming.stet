@@ -1,7 +1,7 @@
 // Crossing coves off, and naming one as the nursery.
 import widgets/dialog
+import ../aiming
 import ../game
-import ../launch
 import ../rules/bay { Bay }
 
 pub view Naming(bay: Bay) {
@@ -14,7 +14,7 @@ pub view Naming(bay: Bay) {
   }
 
   <section class="panel">
-    if launch.cove is some(index) {
+    if aiming.cove is some(index) {
       <h2>"Is it {bay.coves[index].name}?"</h2>
       <div class="row">
         <button class="name" on.click={await name(index)}>"This is the nursery"</button>

@@ -4,7 +4,7 @@ import ../drawing/labels { Label, Room, ring_radius }
 import ../drawing/pen { cell_pixels }
 import ../drawing/plot { float_colors }
 import ../drawing/tags { Form }
-import ../launch
+import ../float_clock
 import ../making/puzzle { Puzzle }
 import ../rules/chart { Point }
 import ../rules/haul { Haul }
@@ -13,8 +13,8 @@ import ./float_list
 // The labels keep off the `landmarks`, and the floats that are drawn at `float_places`.
 pub view ReportLabels(landmarks: [Room], float_places: [Point], scale: F64) {
   live floats = float_places.map(place => Room.around(place, plot.float_reach(scale)))
-  live laid_out = labels.lay_out(launch.heard, scale, landmarks + @floats)
-  live lowest = haul.lowest(launch.hauls.flat_map(hauls => hauls))
+  live laid_out = labels.lay_out(float_clock.heard, scale, landmarks + @floats)
+  live lowest = haul.lowest(float_clock.hauls.flat_map(hauls => hauls))
 
   // The list of floats tells a screen reader of the hauls.
   <svg class="labels" viewBox="0 0 960 640" aria-hidden="true">
