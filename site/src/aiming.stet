@@ -61,7 +61,7 @@ pub fn switch_to(choice: Kind) {
 pub fn choose_cove(index: Size) {
   bay = (game.current else return).bay
   (@cove, @aim) = (index, none)
-  if night.has_fallen { night.compare_with(index) }
+  if night.has_fallen { night.replay_with_trial(index) }
   if game.shown_kind == :net or not @can_aim { return }
 
   set_aim(bay.coves[index].mark)
@@ -107,5 +107,5 @@ pub fn drop_float() {
 
   @aim = none
   float_clock.listen(drop)
-  if night.has_fallen { night.begin_again() }
+  if night.has_fallen { night.replay_in_full_view() }
 }

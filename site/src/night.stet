@@ -13,8 +13,8 @@ pub live has_fallen = game.current is not none and game.notes.answer is not none
 pub var tick = 0.0
 pub var is_playing = true
 
-// How many times a drop has begun the night again. Each brings the whole chart into view.
-pub var restarts = 0
+// How many replays have asked for the whole chart to be brought into view.
+pub var full_view_replays = 0
 
 // The cove whose trial release is shown beside the swarm. At first it's the one that was named.
 var picked: Size? = none
@@ -25,11 +25,14 @@ pub live whole_tick: Size = @tick.to_int_clamped(0, last_tick)
 // The last tick belongs to the hour that it ends.
 pub live time: TideTime = tide.time_at(min(@whole_tick, last_tick - 1))
 
-task start_afresh {
+task reset_for_new_chart {
   restart on game.bay_number
 
-  (@tick, @is_playing, @picked) = (0.0, true, none)
+  @picked = none
+  play_from_start()
 }
+
+fn play_from_start() { (@tick, @is_playing) = (0.0, true) }
 
 pub fn toggle_playing() {
   if @whole_tick == last_tick { @tick = 0.0 }
@@ -41,13 +44,17 @@ pub fn skip_to(chosen: Size) {
   @is_playing = false
 }
 
-pub fn compare_with(cove: Size) {
+// The chart stays zoomed as it is.
+pub fn replay_with_trial(cove: Size) {
   @picked = cove
-  @tick = 0.0
-  @is_playing = true
+  play_from_start()
 }
 
-pub fn begin_again() { (@tick, @is_playing, @restarts) = (0.0, true, @restarts + 1) }
+// The same trial is shown as before.
+pub fn replay_in_full_view() {
+  @full_view_replays += 1
+  play_from_start()
+}
 
 task play {
   run while @has_fallen and @is_playing

@@ -56,7 +56,7 @@ pub view ChartTable(puzzle: Puzzle) {
 
   task show_whole_night {
     run while night.has_fallen
-    restart on night.restarts
+    restart on night.full_view_replays
 
     @zoom = Zoom.new()
     Window.scroll_into_view("chart-table")
