@@ -4,20 +4,23 @@ import page
 import vectors { vec2 }
 import extra/zoomable { Zoom, Zoomable }
 import ../aiming
-import ../drawing/framing { Span }
 import ../drawing/glow
-import ../drawing/labels { Room }
 import ../drawing/pen { Pen, canvas_height, canvas_width }
 import ../drawing/plot
 import ../drawing/ripples
 import ../drawing/sheet { Light }
-import ../drawing/tags { Form }
 import ../float_clock
 import ../game
 import ../keys
 import ../making/geography { Geography }
 import ../making/puzzle { Puzzle }
 import ../night
+import ../placing/floats
+import ../placing/framing { Span }
+import ../placing/labels
+import ../placing/landmarks { landmark_rooms }
+import ../placing/room { Room }
+import ../placing/tags { Form }
 import ../rules/bay { Bay }
 import ../rules/chart { Point, columns, rows }
 import ../rules/survey { Survey }
@@ -47,8 +50,8 @@ pub view ChartTable(puzzle: Puzzle) {
   live printed = Geography.of(puzzle)
   live is_net = game.shown_kind == :net
   live form = Form.at_width(@width)
-  live landmarks = report_labels.landmark_rooms(puzzle, @form)
-  live float_places = labels.float_places(
+  live landmarks = landmark_rooms(puzzle, @form)
+  live float_places = floats.float_places(
     game.notes.drops.map(drop => drop.spot.point()),
     @scale,
     @landmarks + float_clock.heard.flat_map(legs => labels.dot_rooms(legs, @scale)),

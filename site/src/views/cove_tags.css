@@ -1,9 +1,9 @@
-/* Whatever the font, a tag has to stay within the room that drawing/tags.stet leaves for it. */
+/* Whatever the font, a tag has to stay within the room that placing/tags.stet leaves for it. */
 .tag {
   --cell: calc(100cqw / 96);
   position: absolute;
-  left: calc(var(--whole-x) * var(--cell));
-  top: calc(var(--whole-y) * var(--cell));
+  left: calc(var(--wide-x) * var(--cell));
+  top: calc(var(--wide-y) * var(--cell));
   max-width: calc(22 * var(--cell));
   overflow: hidden;
   text-overflow: ellipsis;

@@ -1,11 +1,9 @@
 // Each report's number and haul, laid over the chart at a size that can be read.
-import vectors { vec2 }
-import ../drawing/labels { Label, Room, ring_radius }
 import ../drawing/pen { cell_pixels }
 import ../drawing/plot { float_colors }
-import ../drawing/tags { Form }
 import ../float_clock
-import ../making/puzzle { Puzzle }
+import ../placing/labels { Label, ring_radius }
+import ../placing/room { Room }
 import ../rules/chart { Point }
 import ../rules/haul { Haul }
 import ./float_list
@@ -34,13 +32,6 @@ pub view ReportLabels(landmarks: [Room], float_places: [Point], scale: F64) {
       <Badge label={label} scale={scale} is_lowest={@lowest is some(best) and label.haul == best}/>
     }
   </svg>
-}
-
-// `form` is that of the coves' tags.
-pub fn landmark_rooms(puzzle: Puzzle, form: Form) -> List<Room> {
-  marks = puzzle.bay.marks()
-  tags.places(puzzle.sketch.inlets, marks, form).map(tag => Room.around(tag.point(), form.reach()))
-    + marks.map(mark => Room.around(mark.point(), vec2(0.7, 0.7)))
 }
 
 view Badge(label: Label, scale: F64, is_lowest: Bool) {

@@ -1,4 +1,5 @@
 import test_tabs { BrowserTab, css, wait }
+import vectors { vec2 }
 import ../making/puzzle
 import ../rules/chart { Point }
 import ../rules/fixtures { release_at }

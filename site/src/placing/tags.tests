@@ -14,12 +14,12 @@ test "every tag of a random coast finds room on the chart, nearest to its own ma
   }
 }
 
-// Whole names on a middling chart are so wide that about one in 250 finds no such place.
+// Names on a middling chart are so wide that about one in 250 finds no such place.
 test "on a large or a small chart, every tag of a random coast keeps out of every mouth" (
   seed: u32,
 ) {
   var rng = random.new(seed)
-  (inlets, form) = (Layout.random(edit rng).inlets, each(Form.slim, Form.initial))
+  (inlets, form) = (Layout.random(edit rng).inlets, each(Form.slim_name, Form.initial))
   marks = inlets.map(inlet => Spot.near(inlet.pool.middle - inlet.heading()))
   for tag in places(inlets, marks, form) {
     expect not inlets.any(inlet => is_in_mouth(tag, form, inlet))

@@ -1,19 +1,17 @@
-// Where the floats and the reports' labels go, so that none hides another. A label is a ring with
-// the report's number, and in a net survey a flag to the right of that with its haul. Consecutive
-// reports that crowd each other share one, whose ring is stretched to hold two numbers.
+// Where the reports' labels go, so that none hides another. A label is a ring with the report's
+// number, and in a net survey a flag to the right of that with its haul. Consecutive reports that
+// crowd each other share one, whose ring is stretched to hold two numbers.
 import vectors { vec2 }
-import ../making/shapes { direction }
-import ../rules/chart { Point, columns, rows }
+import ../drawing/pen { cell_pixels }
+import ../drawing/plot
+import ../rules/chart { Point }
 import ../rules/haul { Haul }
 import ../rules/reports { Leg }
-import ./pen { cell_pixels }
-import ./plot
+import ./room { Room, nearest_free }
 
 // These sizes are in the screen's pixels, or more on a chart that's over 960 wide.
 pub const ring_radius = 9.0
 const gap = 1.0
-const search_step = 4.0
-const search_steps = 60
 
 // It stands for the reports from `first` to `last`. `place` is the middle of its ring before any
 // stretching, which is at the first `report` itself unless that's taken.
@@ -36,25 +34,6 @@ pub fn Label.stretch(self) -> F64 {
 }
 
 fn Label.room(self, pixel: F64) -> Room { room_for(@stretch() + flag_width(@haul), pixel) }
-
-// A rectangle of the chart, in cells.
-pub data Room { from: Point, to: Point }
-
-pub fn Room.around(middle: Point, reach: Point) -> Room {
-  Room { from: middle - reach, to: middle + reach }
-}
-
-fn Room.moved_by(self, offset: Point) -> Room { Room { from: @from + offset, to: @to + offset } }
-
-fn Room.meets(self, other: Room) -> Bool {
-  @from.x < other.to.x and other.from.x < @to.x and @from.y < other.to.y and other.from.y < @to.y
-}
-
-fn Room.meets_any(self, others: [Room]) -> Bool { others.any(other => @meets(other)) }
-
-fn Room.is_on_chart(self) -> Bool {
-  @from.x >= 0.0 and @from.y >= 0.0 and @to.x <= F64(columns) and @to.y <= F64(rows)
-}
 
 // How far a haul's flag sticks out from its ring.
 pub table flag_width(haul: Haul?) -> F64 {
@@ -95,31 +74,6 @@ pub fn lay_out(heard: [List<Leg>], scale: F64, take taken: List<Room>) -> List<L
 
 pub fn dot_rooms(legs: [Leg], scale: F64) -> List<Room> {
   legs.map(leg => Room.around(leg.end(), plot.dot_reach(scale)))
-}
-
-// Where each float is drawn by day. That's its own spot, unless it would overlap an earlier float
-// there. Then it's the nearest place that's clear of the other floats and of what's `taken`.
-pub fn float_places(spots: [Point], scale: F64, take taken: List<Room>) -> List<Point> {
-  reach = plot.float_reach(scale)
-  var places: List<Point> = spots, unmoved = List<Point>(), crowded = List<Size>()
-  for index, spot in spots {
-    // A float is a diamond.
-    if unmoved.any(other => (other.x - spot.x).abs() + (other.y - spot.y).abs() < 2.0 * reach.x) {
-      crowded.push(index)
-    } else {
-      unmoved.push(spot)
-      taken.push(Room.around(spot, reach))
-    }
-  }
-
-  room = Room { from: -reach, to: reach }
-  for index in crowded {
-    places[index] =
-      nearest_free(spots[index], room, scale / cell_pixels, taken, []) else spots[index]
-    taken.push(room.moved_by(places[index]))
-  }
-
-  places
 }
 
 // The positions of some reports that share a label, up to but not including `to`.
@@ -163,20 +117,4 @@ fn can_share(one: Leg, next: Leg, pixel: F64) -> Bool {
 fn room_for(extra: F64, pixel: F64) -> Room {
   reach = vec2(ring_radius + gap, ring_radius + gap) * pixel
   Room { from: -reach, to: reach + vec2(extra * pixel, 0.0) }
-}
-
-// Looks round wider and wider circles. `needed` is the room to find, measured from the result.
-fn nearest_free(wish: Point, needed: Room, pixel: F64, taken: [Room], dots: [Room]) -> Point? {
-  for step in 0..search_steps {
-    turns = max(8 * step, 1)
-    for turn in 0..turns {
-      place = wish + direction(F64(turn) / F64(turns)) * (F64(step) * search_step * pixel)
-      room = needed.moved_by(place)
-      if room.is_on_chart() and not room.meets_any(taken) and not room.meets_any(dots) {
-        return place
-      }
-    }
-  }
-
-  none
 }

@@ -4,18 +4,18 @@ import vectors { vec2 }
 import ../making/layout { Inlet }
 import ../rules/chart { Point, Spot, cell_count, cell_size, columns, rows }
 
-// A tag has a cove's whole name, which takes fewer cells on a large chart, or on a small one just
-// its initial. This is the most room that it takes each way from its middle, in a Spot's units.
+// A tag has a cove's name, which takes fewer cells on a large chart, or on a small one just its
+// initial. This is the most room that it takes each way from its middle, in a Spot's units.
 // cove_tags.css keeps it within that.
 pub table Form | across: Int | down: Int {
-  slim         | 7500        | 1300
-  whole        | 11_000      | 1900
+  slim_name    | 7500        | 1300
+  wide_name    | 11_000      | 1900
   initial      | 4100        | 4100
 }
 
 // The form that cove_tags.css gives the tags, on a chart that's this many pixels wide.
 pub fn Form.at_width(width: F64) -> Form {
-  if width <= 512.0 { :initial } else if width < 752.0 { :whole } else { :slim }
+  if width <= 512.0 { :initial } else if width < 752.0 { :wide_name } else { :slim_name }
 }
 
 pub fn Form.reach(self) -> Point { Spot { x: @across, y: @down }.point() }
