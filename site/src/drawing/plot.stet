@@ -12,23 +12,15 @@ pub const float_colors: List<Literal> = ["#d1431d", "#1f66d0", "#17824a", "#8543
 const drawing_ticks = 22.0
 const ripple_ticks = 60.0
 
-const float_radius = 1.35
-const dot_radius = 0.35
-const aim_radius = 1.5
+// These are in cells, before they're enlarged.
+pub const float_radius = 1.35
+pub const dot_radius = 0.35
+pub const aim_radius = 1.5
 
 const origin: Point = vec2(0.0, 0.0)
 
 // Digits have no tails, so they look centered when they're set a little low.
 const figure_middle: Point = vec2(0.0, 0.06)
-
-// Floats needn't grow as much as labels, which are enlarged by `scale`.
-pub fn symbol_size(scale: F64) -> F64 { max(0.8 * scale, 1.0) }
-
-pub fn float_reach(scale: F64) -> Point { vec2(float_radius, float_radius) * symbol_size(scale) }
-
-pub fn dot_reach(scale: F64) -> Point { vec2(dot_radius, dot_radius) * symbol_size(scale) }
-
-pub fn aim_reach(scale: F64) -> Point { vec2(aim_radius, aim_radius) * symbol_size(scale) }
 
 // Draws as much of a voyage as has been reported by `tick`, and a line from the drop to `place`,
 // where its float will be drawn.

@@ -1,13 +1,16 @@
 // Where the floats are drawn by day, so that none hides another.
-import ../drawing/pen { cell_pixels }
-import ../drawing/plot
 import ../rules/chart { Point }
+import ./enlargement { Enlargement }
 import ./room { Room, nearest_free }
 
 // A float's place is its own spot, unless it would overlap an earlier float there. Then it's the
 // nearest place that's clear of the other floats and of what's `taken`.
-pub fn float_places(spots: [Point], scale: F64, take taken: List<Room>) -> List<Point> {
-  reach = plot.float_reach(scale)
+pub fn float_places(
+  spots: [Point],
+  enlargement: Enlargement,
+  take taken: List<Room>,
+) -> List<Point> {
+  reach = enlargement.float_reach()
   var places: List<Point> = spots, unmoved = List<Point>(), crowded = List<Size>()
   for index, spot in spots {
     // A float is a diamond.
@@ -21,8 +24,7 @@ pub fn float_places(spots: [Point], scale: F64, take taken: List<Room>) -> List<
 
   room = Room { from: -reach, to: reach }
   for index in crowded {
-    places[index] =
-      nearest_free(spots[index], room, scale / cell_pixels, taken, []) else spots[index]
+    places[index] = nearest_free(spots[index], room, enlargement, taken, []) else spots[index]
     taken.push(room.moved_by(places[index]))
   }
 

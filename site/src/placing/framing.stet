@@ -34,8 +34,8 @@ pub fn panned_to(zoom: Zoom, room: Room) -> Zoom {
 }
 
 // A middle is a share of the chart's length, as in a Zoom. `from` and `to` are in cells.
-fn new_middle(middle: F64, scale: F64, from: F64, to: F64, cells: Int) -> F64 {
-  (length, reach) = (F64(cells * cell_size), 0.5 / scale)
+fn new_middle(middle: F64, zoomed_by: F64, from: F64, to: F64, cells: Int) -> F64 {
+  (length, reach) = (F64(cells * cell_size), 0.5 / zoomed_by)
   visible = Span.between((middle - reach) * length, (middle + reach) * length)
   wanted = Span.between(from * F64(cell_size), to * F64(cell_size))
 

@@ -1,11 +1,14 @@
 import ../rules/chart { Spot }
 
+const on_laptop = Enlargement { labels: 1.0 }
+const on_phone = Enlargement { labels: 2.8 }
+
 fn report_at(point: Point, haul: Haul?) -> Leg {
   Leg { route: [point, point], end_tick: 72, number: 1, haul }
 }
 
-fn room_of(label: Label, scale: F64) -> Room {
-  label.room(scale / cell_pixels).moved_by(label.place)
+fn room_of(label: Label, enlargement: Enlargement) -> Room {
+  label.room(enlargement).moved_by(label.place)
 }
 
 // A float's reports, each with its distance east along one row, and its haul.
@@ -16,8 +19,8 @@ fn along_row(stops: [(F64, Haul?)]) -> List<Leg> {
   })
 }
 
-fn numbers(heard: [List<Leg>], scale: F64) -> List<Text> {
-  lay_out(heard, scale, [])
+fn numbers(heard: [List<Leg>], enlargement: Enlargement) -> List<Text> {
+  lay_out(heard, enlargement, [])
     .sorted_by(label => (label.float, label.first))
     .map(label => label.numbers())
 }
@@ -30,13 +33,14 @@ test "a label stays on its report unless that's taken, and the lowest haul has f
     report_at(shared, :tide(2)),
     report_at(apart, :empty),
   ]
-  unmoved = lay_out([legs], 1.0, []).filter(label => label.place == label.report)
+  unmoved = lay_out([legs], on_laptop, []).filter(label => label.place == label.report)
   expect unmoved.map(label => (label.haul, label.place))
     == [(some(Haul.tide(2)), shared), (some(Haul.empty), apart)]
 }
 
 test "an arrival has no label" {
-  expect lay_out([[Leg { ..report_at(vec2(9.0, 9.0), none), number: none }]], 1.0, []).is_empty()
+  expect lay_out([[Leg { ..report_at(vec2(9.0, 9.0), none), number: none }]], on_laptop, [])
+    .is_empty()
 }
 
 test "on a phone, ten labels stay on the chart and apart, even from one spot" (
@@ -44,8 +48,8 @@ test "on a phone, ten labels stay on the chart and apart, even from one spot" (
   haul: Haul?,
 ) {
   // Each is a float's only report, so that none can share.
-  laid_out = lay_out(List.filled(10, List.filled(1, report_at(spot.point(), haul))), 2.8, [])
-  rooms = laid_out.map(label => room_of(label, 2.8))
+  laid_out = lay_out(List.filled(10, List.filled(1, report_at(spot.point(), haul))), on_phone, [])
+  rooms = laid_out.map(label => room_of(label, on_phone))
   expect rooms.size == 10
   for room in rooms {
     expect room.is_on_chart() and rooms.count(other => other.meets(room)) == 1
@@ -55,17 +59,17 @@ test "on a phone, ten labels stay on the chart and apart, even from one spot" (
 test "reports share a label only while they crowd each other, and more do on a small chart" {
   legs =
     along_row([(10.0, none), (20.0, none), (21.9, none), (20.5, none), (22.6, none), (10.0, none)])
-  expect numbers([legs], 1.0) == ["1", "2–4", "5", "6"]
-  expect numbers([legs], 2.8) == ["1", "2–5", "6"]
+  expect numbers([legs], on_laptop) == ["1", "2–4", "5", "6"]
+  expect numbers([legs], on_phone) == ["1", "2–5", "6"]
 }
 
 test "reports on one spot don't share across a change of haul, with another float or with an arrival" {
   hauls: List<Haul> = [:empty, :empty, :tide(3), :tide(3), :tide(4), :empty]
-  expect numbers([along_row(hauls.map(haul => (40.0, some(haul))))], 1.0)
+  expect numbers([along_row(hauls.map(haul => (40.0, some(haul))))], on_laptop)
     == ["1–2", "3–4", "5", "6"]
 
   one = along_row([(40.0, none)])
-  expect numbers([one, one + [Leg { ..one[0], number: none }]], 1.0) == ["1", "1"]
+  expect numbers([one, one + [Leg { ..one[0], number: none }]], on_laptop) == ["1", "1"]
 }
 
 type Step = Int where -40 <= it <= 40
@@ -75,7 +79,7 @@ test "each report is numbered once, with its own haul, and a shared label leaves
   stops: Stops,
   is_phone: Bool,
 ) {
-  scale = if is_phone { 2.8 } else { 1.0 }
+  enlargement = if is_phone { on_phone } else { on_laptop }
   legs = along_row(
     stops.map(
       ((step, is_empty)) => (
@@ -84,17 +88,18 @@ test "each report is numbered once, with its own haul, and a shared label leaves
       )
     )
   )
-  laid_out = lay_out([legs], scale, [])
-  for index, dot in dot_rooms(legs, scale) {
+  laid_out = lay_out([legs], enlargement, [])
+  for index, dot in dot_rooms(legs, enlargement) {
     [own] = laid_out.filter(label => label.first <= index + 1 <= label.last)
       else panic("it hasn't one label")
     expect own.haul == legs[index].haul
     for label in laid_out {
-      if own.is_shared() or label.is_shared() { expect not room_of(label, scale).meets(dot) }
+      if own.is_shared() or label.is_shared() { expect not room_of(label, enlargement).meets(dot) }
     }
   }
 
   for label in laid_out {
-    expect laid_out.count(other => room_of(other, scale).meets(room_of(label, scale))) == 1
+    expect laid_out.count(other => room_of(other, enlargement).meets(room_of(label, enlargement)))
+      == 1
   }
 }

@@ -1,8 +1,9 @@
 // The room that something takes up on the chart, and the search for some that's free.
 import ../making/shapes { direction }
 import ../rules/chart { Point, columns, rows }
+import ./enlargement { Enlargement }
 
-// A step is in the screen's pixels, or more on a chart that's over 960 wide.
+// A step is in a label's pixels.
 const search_step = 4.0
 const search_steps = 60
 
@@ -28,7 +29,14 @@ pub fn Room.is_on_chart(self) -> Bool {
 }
 
 // Looks round wider and wider circles. `needed` is the room to find, measured from the result.
-pub fn nearest_free(wish: Point, needed: Room, pixel: F64, taken: [Room], dots: [Room]) -> Point? {
+pub fn nearest_free(
+  wish: Point,
+  needed: Room,
+  enlargement: Enlargement,
+  taken: [Room],
+  dots: [Room],
+) -> Point? {
+  pixel = enlargement.pixel()
   for step in 0..search_steps {
     turns = max(8 * step, 1)
     for turn in 0..turns {

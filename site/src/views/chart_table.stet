@@ -15,6 +15,7 @@ import ../keys
 import ../making/geography { Geography }
 import ../making/puzzle { Puzzle }
 import ../night
+import ../placing/enlargement { Enlargement, full_width }
 import ../placing/floats
 import ../placing/framing { Span }
 import ../placing/labels
@@ -27,8 +28,6 @@ import ../rules/survey { Survey }
 import ./cove_tags { CoveTags }
 import ./float_list
 import ./report_labels { ReportLabels }
-
-const full_width = 960.0
 
 // The page scrolls to keep what the keys reach this many pixels inside the window.
 const window_margin = 4
@@ -44,17 +43,15 @@ pub view ChartTable(puzzle: Puzzle) {
   // Coming back from another window gives a tag the focus again, which shouldn't move anything.
   var has_left_window = false
 
-  // Labels keep their size on the screen as the chart shrinks. It's rounded, so that a pinch seldom
-  // has them laid out again.
-  live scale = (max(full_width / (@width * @zoom.scale), 1.0) * 10.0).ceil() / 10.0
+  live enlargement = Enlargement.at_width(@width * @zoom.scale)
   live printed = Geography.of(puzzle)
   live is_net = game.shown_kind == :net
   live form = Form.at_width(@width)
   live landmarks = landmark_rooms(puzzle, @form)
   live float_places = floats.float_places(
     game.notes.drops.map(drop => drop.spot.point()),
-    @scale,
-    @landmarks + float_clock.heard.flat_map(legs => labels.dot_rooms(legs, @scale)),
+    @enlargement,
+    @landmarks + float_clock.heard.flat_map(legs => labels.dot_rooms(legs, @enlargement)),
   )
 
   task show_whole_night {
@@ -81,7 +78,7 @@ pub view ChartTable(puzzle: Puzzle) {
 
   fn show_aim() {
     aim = aiming.aim else return
-    show(Room.around(aim.spot.point(), plot.aim_reach(@scale)))
+    show(Room.around(aim.spot.point(), @enlargement.aim_reach()))
   }
 
   // A tag that's focused by a press stays under the pointer.
@@ -117,11 +114,15 @@ pub view ChartTable(puzzle: Puzzle) {
         <Plot
           bay={puzzle.bay}
           float_places={@float_places}
-          symbol_size={plot.symbol_size(@scale)}
+          enlargement={@enlargement}
           on.nudge={show_aim()}
         />
         if not night.has_fallen {
-          <ReportLabels landmarks={@landmarks} float_places={@float_places} scale={@scale}/>
+          <ReportLabels
+            landmarks={@landmarks}
+            float_places={@float_places}
+            enlargement={@enlargement}
+          />
         }
         <CoveTags puzzle={puzzle}/>
       </div>
@@ -154,7 +155,7 @@ view Sheet(printed: Geography, light: Light, is_hatched: Bool) {
   ></canvas>
 }
 
-view Plot(bay: Bay, float_places: [Point], symbol_size: F64, on.nudge) {
+view Plot(bay: Bay, float_places: [Point], enlargement: Enlargement, on.nudge) {
   var canvas: HTMLCanvasElement? = none
   var wipes = 0
   live ticks = List.filled_by(game.floats.size, index => float_clock.tick_of(index))
@@ -164,13 +165,13 @@ view Plot(bay: Bay, float_places: [Point], symbol_size: F64, on.nudge) {
       @wipes,
       @ticks,
       float_places,
-      symbol_size,
+      enlargement.symbols(),
       aiming.aim,
       float_list.singled_out,
       night.tick,
       night.compared
 
-    pen = Pen.on_blank(@canvas else return, symbol_size: symbol_size) else return
+    pen = Pen.on_blank(@canvas else return, symbol_size: enlargement.symbols()) else return
     paint_plot(pen, bay, game.notes, float_places)
   }
 

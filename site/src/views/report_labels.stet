@@ -2,6 +2,7 @@
 import ../drawing/pen { cell_pixels }
 import ../drawing/plot { float_colors }
 import ../float_clock
+import ../placing/enlargement { Enlargement }
 import ../placing/labels { Label, ring_radius }
 import ../placing/room { Room }
 import ../rules/chart { Point }
@@ -9,9 +10,9 @@ import ../rules/haul { Haul }
 import ./float_list
 
 // The labels keep off the `landmarks`, and the floats that are drawn at `float_places`.
-pub view ReportLabels(landmarks: [Room], float_places: [Point], scale: F64) {
-  live floats = float_places.map(place => Room.around(place, plot.float_reach(scale)))
-  live laid_out = labels.lay_out(float_clock.heard, scale, landmarks + @floats)
+pub view ReportLabels(landmarks: [Room], float_places: [Point], enlargement: Enlargement) {
+  live floats = float_places.map(place => Room.around(place, enlargement.float_reach()))
+  live laid_out = labels.lay_out(float_clock.heard, enlargement, landmarks + @floats)
   live lowest = haul.lowest(float_clock.hauls.flat_map(hauls => hauls))
 
   // The list of floats tells a screen reader of the hauls.
@@ -23,25 +24,29 @@ pub view ReportLabels(landmarks: [Room], float_places: [Point], scale: F64) {
         y1={from.y}
         x2={to.x}
         y2={to.y}
-        stroke-width={scale}
+        stroke-width={enlargement.labels}
         style.stroke={float_colors[label.float]}
         opacity={float_list.opacity(label.float)}
       />
     }
     for label in @laid_out key (label.float, label.first) {
-      <Badge label={label} scale={scale} is_lowest={@lowest is some(best) and label.haul == best}/>
+      <Badge
+        label={label}
+        enlargement={enlargement}
+        is_lowest={@lowest is some(best) and label.haul == best}
+      />
     }
   </svg>
 }
 
-view Badge(label: Label, scale: F64, is_lowest: Bool) {
+view Badge(label: Label, enlargement: Enlargement, is_lowest: Bool) {
   (middle, color) = (label.place * cell_pixels, float_colors[label.float])
   (stretch, flag) = (label.stretch(), labels.flag_width(label.haul))
   radius = ring_radius - 0.75
 
   <g
     class="report"
-    transform="translate({middle.x} {middle.y}) scale({scale})"
+    transform="translate({middle.x} {middle.y}) scale({enlargement.labels})"
     opacity={float_list.opacity(label.float)}
   >
     if label.haul is some(netted) {
