@@ -24,13 +24,14 @@ import ./views/log_panel { LogPanel }
 import ./views/masthead { Masthead }
 import ./views/naming { Naming }
 import ./views/player { Player }
+import ./views/plot_layer
 import ./views/verdict { Verdict }
 
 // The currents are worked out only to make a bay, to carry a float and to paint the night. Only the
 // night follows a track between its reports, and `paint_plot` waits for an answer to paint that.
-claim never uses Flow.at except [puzzle.find, Voyage.of, chart_table.paint_night]
-claim never uses Track.point_at except [chart_table.paint_night]
-claim never uses chart_table.paint_night except [chart_table.paint_plot]
+claim never uses Flow.at except [puzzle.find, Voyage.of, plot_layer.paint_night]
+claim never uses Track.point_at except [plot_layer.paint_night]
+claim never uses plot_layer.paint_night except [plot_layer.paint_plot]
 
 // The swarm is netted only where a float reports.
 claim never uses Haul.at except [Voyage.of]

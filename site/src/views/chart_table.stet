@@ -4,14 +4,8 @@ import page
 import vectors { vec2 }
 import extra/zoomable { Zoom, Zoomable }
 import ../aiming
-import ../drawing/glow
-import ../drawing/pen { Pen, canvas_height, canvas_width }
-import ../drawing/plot
-import ../drawing/ripples
-import ../drawing/sheet { Light }
 import ../float_clock
 import ../game
-import ../keys
 import ../making/geography { Geography }
 import ../making/puzzle { Puzzle }
 import ../night
@@ -22,12 +16,11 @@ import ../placing/labels
 import ../placing/landmarks { landmark_rooms }
 import ../placing/room { Room }
 import ../placing/tags { Form }
-import ../rules/bay { Bay }
-import ../rules/chart { Point, columns, rows }
-import ../rules/survey { Survey }
+import ../rules/chart { columns, rows }
 import ./cove_tags { CoveTags }
-import ./float_list
+import ./plot_layer { PlotLayer }
 import ./report_labels { ReportLabels }
+import ./sheet_layer { SheetLayer }
 
 // The page scrolls to keep what the keys reach this many pixels inside the window.
 const window_margin = 4
@@ -107,11 +100,11 @@ pub view ChartTable(puzzle: Puzzle) {
     <Zoomable label="Chart" class="frame" zoom={edit @zoom}>
       // A click that's counted as none came from a key.
       <div class="chart" role="presentation" on.click={if event.click_count == 0 { show_aim() }}>
-        <Sheet printed={@printed} light={:day} is_hatched={@is_net}/>
+        <SheetLayer printed={@printed} light={:day} is_hatched={@is_net}/>
         if night.has_fallen {
-          <Sheet printed={@printed} light={:night} is_hatched={@is_net and aiming.can_aim}/>
+          <SheetLayer printed={@printed} light={:night} is_hatched={@is_net and aiming.can_aim}/>
         }
-        <Plot
+        <PlotLayer
           bay={puzzle.bay}
           float_places={@float_places}
           enlargement={@enlargement}
@@ -128,114 +121,4 @@ pub view ChartTable(puzzle: Puzzle) {
       </div>
     </Zoomable>
   </div>
-}
-
-// The browser may lose a canvas, as when its graphics driver fails, and it restores it blank. So
-// each one here counts those `wipes`, and is painted again.
-view Sheet(printed: Geography, light: Light, is_hatched: Bool) {
-  var canvas: HTMLCanvasElement? = none
-  var wipes = 0
-
-  task print {
-    restart on @canvas is none, @wipes, is_hatched
-
-    pen = Pen.on_blank(@canvas else return) else return
-    sheet.draw(pen, printed, light, is_hatched)
-  }
-
-  <canvas
-    class="sheet-{light.name}"
-    width={canvas_width}
-    height={canvas_height}
-    aria-hidden="true"
-    on.mount={
-      @canvas = element
-      element.on_contextrestored(_ => @wipes += 1)
-    }
-  ></canvas>
-}
-
-view Plot(bay: Bay, float_places: [Point], enlargement: Enlargement, on.nudge) {
-  var canvas: HTMLCanvasElement? = none
-  var wipes = 0
-  live ticks = List.filled_by(game.floats.size, index => float_clock.tick_of(index))
-
-  task paint {
-    restart on @canvas is none,
-      @wipes,
-      @ticks,
-      float_places,
-      enlargement.symbols(),
-      aiming.aim,
-      float_list.singled_out,
-      night.tick,
-      night.compared
-
-    pen = Pen.on_blank(@canvas else return, symbol_size: enlargement.symbols()) else return
-    paint_plot(pen, bay, game.notes, float_places)
-  }
-
-  <canvas
-    class="plot"
-    width={canvas_width}
-    height={canvas_height}
-    role="button"
-    tabindex="0"
-    aria-label="The chart of the bay, with the reports of {game.floats.size.with_noun("float", "floats")}"
-    on.mount={
-      @canvas = element
-      element.on_contextrestored(_ => @wipes += 1)
-    }
-    on.keydown={
-      if aiming.can_aim and keys.press(event) is :west | :east | :north | :south { on.nudge() }
-    }
-    on.click={aiming.aim_at(
-      vec2(event.x / event.width * F64(columns), event.y / event.height * F64(rows))
-    )}
-  ></canvas>
-}
-
-fn paint_plot(pen: Pen, bay: Bay, notes: Survey, float_places: [Point]) {
-  claim before paint_night(_, _) { notes.answer is not none }
-
-  if notes.answer is none { paint_day(pen, float_places) } else { paint_night(pen, bay) }
-}
-
-fn paint_day(pen: Pen, float_places: [Point]) {
-  for index, float in game.floats {
-    voyage = float else continue
-    pen.faded(
-      float_list.opacity(index),
-      () => plot.draw_voyage(pen, voyage, index, float_places[index], float_clock.tick_of(index)),
-    )
-  }
-
-  // The floats come after all the voyages, so that no line or dot can hide a number.
-  for index, float in game.floats {
-    if float is none { continue }
-    pen.faded(float_list.opacity(index), () => plot.draw_float(pen, float_places[index], index))
-  }
-
-  if aiming.aim is some(aim) { plot.draw_aim(pen, aim.spot.point(), :day) }
-}
-
-fn paint_night(pen: Pen, bay: Bay) {
-  ripples.draw(pen, bay.waters, night.tick)
-  glow.draw_alarm(pen, bay, night.tick)
-  if night.compared is some(cove) and cove != bay.nursery {
-    glow.draw_swarm(pen, bay.trials[cove], :amber, night.tick)
-  }
-
-  glow.draw_swarm(pen, bay.swarm, :teal, night.tick)
-
-  // The floats come last, so that no jellyfish can hide one.
-  for index, float in game.floats {
-    voyage = float else continue
-    pen.faded(
-      float_list.opacity(index),
-      () => glow.draw_true_voyage(pen, voyage.track, index, night.tick),
-    )
-  }
-
-  if aiming.aim is some(aim) { plot.draw_aim(pen, aim.spot.point(), :night) }
 }
