@@ -2,7 +2,9 @@
 import vectors { vec2 }
 import widgets/shortcuts { Command }
 import ./aiming
+import ./rules/chart { Point }
 import ./rules/tide { hours_per_tide }
+import ./views/viewport
 
 pub type Order = west | east | north | south | earlier | later | drop
 
@@ -18,21 +20,24 @@ pub const commands: List<Command<Order>> = [
 
 var listener = shortcuts.Listener()
 
-// Carries out the key's order, if it has one, and says which it was.
-pub fn press(event: KeyEvent) -> Order? {
-  order = try @listener.press(event, commands)
+// Carries out the key's order, if it has one.
+pub fn press(event: KeyEvent) {
+  order = @listener.press(event, commands) else return
 
   // The frame round the chart would otherwise pan with the same arrows.
   event.stop_propagation()
   match order {
-    :west => aiming.nudge(vec2(-1.0, 0.0))
-    :east => aiming.nudge(vec2(1.0, 0.0))
-    :north => aiming.nudge(vec2(0.0, -1.0))
-    :south => aiming.nudge(vec2(0.0, 1.0))
+    :west => nudge(vec2(-1.0, 0.0))
+    :east => nudge(vec2(1.0, 0.0))
+    :north => nudge(vec2(0.0, -1.0))
+    :south => nudge(vec2(0.0, 1.0))
     :earlier => aiming.set_hour((aiming.hour - 1).floor_mod(hours_per_tide))
     :later => aiming.set_hour((aiming.hour + 1) % hours_per_tide)
     :drop => aiming.drop_float()
   }
+}
 
-  order
+fn nudge(heading: Point) {
+  aiming.nudge(heading)
+  viewport.show_aim()
 }

@@ -4,7 +4,7 @@ import test_tabs { BrowserTab, becomes_true, css }
 import ./making/puzzle
 import ./playing {
   can_switch, chart_7, drop_in, laptop, name_cove, open_bay, reload, shown_kind, stock, store_save,
-  stored_save, total, turn_to, visit,
+  stored_save, total, turn_to, visit, zoom_in, zoom_of,
 }
 import ./rules/career { Career }
 import ./rules/drift { Release }
@@ -242,6 +242,16 @@ test "a tab leaves alone a survey that another tab has since made in another bay
 
   reload(tab)
   expect says_redrawn(tab) and stock(tab) == "5 floats left"
+}
+
+test "a chart that was hidden for another tab's survey comes back whole" {
+  set_time_limit(180s)
+  tab = open_bay()
+  zoom_in(tab, 1)
+  store_save(tab, save_from_another_bay())
+  expect tab.count(css(".chart")) == 0
+  store_save(tab, none)
+  expect zoom_of(tab) == 1.0
 }
 
 test "copying the link leaves the stars, the answer and the floats as they were" {

@@ -4,6 +4,7 @@ import ../game
 import ../making/puzzle { Puzzle }
 import ../night
 import ../placing/tags
+import ./viewport
 
 pub view CoveTags(puzzle: Puzzle) {
   live marks = puzzle.bay.marks()
@@ -27,7 +28,10 @@ pub view CoveTags(puzzle: Puzzle) {
       style.--wide-y="{wide.y}"
       style.--initial-x="{initial.x}"
       style.--initial-y="{initial.y}"
-      on.click={aiming.choose_cove(index)}
+      on.click={
+        aiming.choose_cove(index)
+        viewport.show_aim_if_by_key(event)
+      }
     >
       {cove.name.first_bytes(1)}<span>{cove.name[1..]}</span>
     </button>

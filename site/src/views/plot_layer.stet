@@ -15,8 +15,9 @@ import ../rules/chart { Point, columns, rows }
 import ../rules/survey { Survey }
 import ./canvas { Canvas, surface }
 import ./float_list
+import ./viewport
 
-pub view PlotLayer(bay: Bay, float_places: [Point], enlargement: Enlargement, on.nudge) {
+pub view PlotLayer(bay: Bay, float_places: [Point], enlargement: Enlargement) {
   live layer = surface()
   live ticks = List.filled_by(game.floats.size, index => float_clock.tick_of(index))
 
@@ -40,12 +41,11 @@ pub view PlotLayer(bay: Bay, float_places: [Point], enlargement: Enlargement, on
     role="button"
     tabindex="0"
     aria-label="The chart of the bay, with the reports of {game.floats.size.with_noun("float", "floats")}"
-    on.keydown={
-      if aiming.can_aim and keys.press(event) is :west | :east | :north | :south { on.nudge() }
+    on.keydown={if aiming.can_aim { keys.press(event) }}
+    on.click={
+      aiming.aim_at(vec2(event.x / event.width * F64(columns), event.y / event.height * F64(rows)))
+      viewport.show_aim_if_by_key(event)
     }
-    on.click={aiming.aim_at(
-      vec2(event.x / event.width * F64(columns), event.y / event.height * F64(rows))
-    )}
   />
 }
 

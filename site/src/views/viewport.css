@@ -1,4 +1,4 @@
-#chart-table, .frame { container-type: inline-size }
+#viewport, .frame { container-type: inline-size }
 
 /* The swarm crosses the whole chart, so that has to fit in the window, with its zoom buttons. */
 .by-night { width: min(100%, (100svh - 2.75rem) * 3 / 2); margin-inline: auto; scroll-margin-block: 0.25rem }
