@@ -1,10 +1,28 @@
-import test_tabs { becomes_true, css }
+import test_tabs { css, wait }
 import ./playing {
   chart_7, drop_in, laptop, name_cove, night_clock, open_bay, stock, total, turn_to, visit,
   wait_for_chart, zoom_in, zoom_of,
 }
 
 with test_tabs
+
+test "the example in README.md plays as it's written" {
+  set_time_limit(180s)
+  tab = open_bay(chart_7)
+  expect tab.is_visible("Chart 7 · Pilgrim Sound")
+  expect tab.texts(css(".clue strong")) == ["hours 8–10", "tides 4–6"]
+  for cove in ["Ember Cove", "Gorse Hole"] {
+    drop_in(tab, cove)
+    wait(5s)
+  }
+
+  expect tab.texts(css(".news, .timing"))
+    == ["Intake in tide 7, hour 9", "Too late", "Intake in tide 4, hour 9", "Fits the log"]
+  for button in ["This is the nursery", "Name it"] { tab.click(button) }
+  expect tab.is_visible("Yes, it's Gorse Hole!") and total(tab) == "3"
+  expect tab.is_visible("You traced the swarm with 3 floats to spare.")
+    and tab.is_visible("Next bay")
+}
 
 test "the address chooses the bay, and a bad one gives the first" {
   set_time_limit(120s)
